@@ -1,0 +1,77 @@
+// Whether two vessels will come close, and how each bears from the other.
+//
+// Each pair is plotted on a flat chart at its own middle latitude, as in mid-latitude sailing.
+import ./encounter { Angle }
+import ./report { Track }
+
+pub type Miles = F64 where it > 0.0 and it.is_finite(), "must be above 0"  // nautical miles
+
+const miles_per_degree = 60.0
+
+// The relative bearing on which each vessel sees the other.
+pub data Approach { own_bearing: Angle, other_bearing: Angle }
+
+data Vector { east: F64, north: F64 }
+
+fn Vector.plus(self, other: Vector) -> Vector {
+  Vector { east: @east + other.east, north: @north + other.north }
+}
+
+fn Vector.minus(self, other: Vector) -> Vector { @plus(other.times(-1.0)) }
+
+fn Vector.times(self, factor: F64) -> Vector {
+  Vector { east: @east * factor, north: @north * factor }
+}
+
+fn Vector.dot(self, other: Vector) -> F64 { @east * other.east + @north * other.north }
+
+// In knots.
+fn velocity(track: Track) -> Vector {
+  course = (F64(track.course) / 10.0).to_radians()
+  Vector { east: course.sin(), north: course.cos() }.times(F64(track.speed) / 10.0)
+}
+
+// The miles from one reported position to the other, the short way round the globe.
+fn reported_offset(from: Track, to: Track) -> Vector {
+  var degrees_east = to.longitude - from.longitude
+  if degrees_east > 180.0 { degrees_east -= 360.0 }
+  if degrees_east < -180.0 { degrees_east += 360.0 }
+  middle_latitude = ((from.latitude + to.latitude) / 2.0).to_radians()
+  Vector { east: degrees_east * middle_latitude.cos(), north: to.latitude - from.latitude }.times(
+    miles_per_degree
+  )
+}
+
+fn hours_since(track: Track, now: Moment) -> F64 { (now - track.time).float_seconds() / 3600.0 }
+
+// The offset at its shortest from now on, if it keeps changing by `drift`.
+fn closest_offset(offset: Vector, drift: Vector) -> Vector {
+  if offset.dot(drift) >= 0.0 { return offset }
+  offset.plus(drift.times(-offset.dot(drift) / drift.dot(drift)))
+}
+
+fn relative_bearing(offset: Vector, course: Angle) -> Angle {
+  // Two vessels at one spot have no bearing. Dead ahead has both of them keep clear.
+  if offset.east == 0.0 and offset.north == 0.0 { return 0 }
+  tenths = (offset.east.atan2(offset.north).to_degrees() * 10.0).round()
+  true_bearing = tenths.to_int(-1800, 1800) else panic("an offset is finite")
+  (true_bearing - course).floor_mod(3600)
+}
+
+// Returns none unless the two are within `distance`, or will be if they hold course and speed. The
+// one with the earlier report is first run on to the time of the later.
+pub fn assess(own: Track, other: Track, distance: Miles) -> Approach? {
+  now = max(own.time, other.time)
+  (own_velocity, other_velocity) = (velocity(own), velocity(other))
+  own_run = own_velocity.times(hours_since(own, now))
+  other_run = other_velocity.times(hours_since(other, now))
+  offset = reported_offset(own, other).plus(other_run.minus(own_run))
+
+  closest = closest_offset(offset, other_velocity.minus(own_velocity))
+  if closest.dot(closest) > distance * distance { return none }
+
+  Approach {
+    own_bearing: relative_bearing(offset, own.course),
+    other_bearing: relative_bearing(offset.times(-1.0), other.course),
+  }
+}

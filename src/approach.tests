@@ -1,0 +1,79 @@
+import ./report
+
+// A track so many miles from where the equator meets the prime meridian.
+fn at(east: F64, north: F64, course: Angle, knots: u8, minute: u8 = 0) -> Track {
+  Track {
+    time: Moment.epoch() + 1m * Int(minute),
+    latitude: north / 60.0,
+    longitude: east / 60.0,
+    course,
+    speed: Int(knots) * 10,
+  }
+}
+
+fn track(fields: Str) -> Track { report.parse("2027-01-07T09:00:00Z A {fields}").track }
+
+fn bearings(own: Track, other: Track, distance: Miles = 1.0) -> (Int, Int)? {
+  approach = try assess(own, other, distance)
+  (approach.own_bearing, approach.other_bearing)
+}
+
+test "bearings are measured from each vessel's bow" {
+  northbound = at(0.0, 0.0, 0, 10)
+  expect bearings(northbound, at(0.0, 5.0, 1800, 10)) == (0, 0)
+  expect bearings(northbound, at(5.0, 5.0, 2700, 10)) == (450, 3150)
+  expect bearings(northbound, at(0.0, 5.0, 0, 5)) == (0, 1800)
+}
+
+test "only the distance from now on counts" {
+  northbound = at(0.0, 0.0, 0, 10)
+  expect bearings(northbound, at(0.99, 50.0, 1800, 10)) is not none
+  expect bearings(northbound, at(1.01, 50.0, 1800, 10)) is none
+  expect bearings(northbound, at(0.0, -0.99, 1800, 10)) is not none
+  expect bearings(northbound, at(0.0, -1.01, 1800, 10)) is none
+  expect bearings(northbound, at(0.99, 0.0, 0, 10)) is not none
+  expect bearings(northbound, at(1.01, 0.0, 0, 10)) is none
+}
+
+test "the earlier report is run on to the later one's time" {
+  expect bearings(at(0.0, -5.0, 0, 10), at(5.0, 5.0, 2700, 10, minute: 30)) == (450, 3150)
+}
+
+test "a degree of longitude is shorter away from the equator" {
+  expect bearings(track("60 0 0.0 0.0"), track("60 0.03 0.0 0.0")) == (900, 2700)
+  expect bearings(track("0 0 0.0 0.0"), track("0 0.03 0.0 0.0")) is none
+}
+
+test "vessels meet across the date line" {
+  expect bearings(track("0 179.9 90.0 10.0"), track("0 -179.9 270.0 10.0")) == (0, 0)
+}
+
+test "vessels at one spot see each other dead ahead" {
+  expect bearings(at(0.0, 0.0, 300, 10), at(0.0, 0.0, 1000, 4)) == (0, 0)
+}
+
+test "it doesn't matter which vessel is ours" (one: Track, two: Track, distance: Miles) {
+  expect bearings(one, two, distance) == bearings(two, one, distance).map(((a, b)) => (b, a))
+}
+
+// The model steps both vessels along, and keeps the least distance that it sees.
+test "the closest approach agrees with sailing it out" (
+  east: i8,
+  north: i8,
+  courses: (Angle, Angle),
+) {
+  (own_course, other_course) = (F64(courses.0) / 10.0, F64(courses.1) / 10.0)
+  var x = F64(east) / 20.0, y = F64(north) / 20.0, least = F64.infinity()
+  (own, other) = (at(0.0, 0.0, courses.0, 10), at(x, y, courses.1, 15))
+
+  // Steps of 0.001 hours. They close at 5 knots or more, from 9.1 miles or less.
+  for _ in 0..2000 {
+    least = min(least, (x * x + y * y).sqrt())
+    x += 0.015 * other_course.to_radians().sin() - 0.010 * own_course.to_radians().sin()
+    y += 0.015 * other_course.to_radians().cos() - 0.010 * own_course.to_radians().cos()
+  }
+
+  // The model's steps can miss the least distance by half of their 0.025 miles.
+  expect assess(own, other, least + 0.001) is not none
+  if least > 0.013 { expect assess(own, other, least - 0.013) is none }
+}
