@@ -1,0 +1,48 @@
+import ./report
+
+with Board = Ledger.new(1.0)
+
+const giving_way = Ruling { situation: :crossing, keeps_clear: :own }
+const standing_on = Ruling { situation: :crossing, keeps_clear: :other }
+
+// The line begins with its minute and second, as in "05:00".
+fn hear(line: Str) -> Bool {
+  record(report.parse("2027-01-07T09:{line.replace("| ", "Z ")}"))
+}
+
+fn rows(vessel: Str) -> List<(Text, Ruling)> { Board.snapshot().tables.rows(vessel) }
+
+// B comes from A's starboard side.
+fn hear_crossing() {
+  expect hear("05:00| A 0 0 0.0 10.0")
+  expect hear("05:00| B 0.1 0.1 270.0 10.0")
+}
+
+test "a vessel owes way to one neighbour and is owed it by another" {
+  hear_crossing()
+  expect hear("05:00| C 0.05 -0.05 90.0 10.0")
+  expect rows("A") == [("B", giving_way), ("C", standing_on)]
+}
+
+test "a pair leaves both tables when one vessel turns away" {
+  hear_crossing()
+  expect rows("B") == [("A", standing_on)]
+  expect hear("05:01| A 0 0 180.0 10.0")
+  expect rows("A").is_empty() and rows("B").is_empty()
+}
+
+test "an older report is ignored, and one with the same time replaces the latest" {
+  hear_crossing()
+  before = Board.snapshot()
+  expect not hear("04:59.999999| A 0 0 180.0 10.0")
+  expect Board.snapshot() == before
+
+  expect hear("05:00| A 0 0 180.0 10.0")
+  expect rows("A").is_empty()
+}
+
+test "a report is only compared in age with its own vessel's" {
+  expect hear("05:00| A 0 0 0.0 10.0")
+  expect hear("04:59| B 0.1 0.1 270.0 10.0")
+  expect rows("A") == [("B", giving_way)]
+}
