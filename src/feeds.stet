@@ -1,0 +1,86 @@
+// Reads the receivers' feeds into the ledger, and counts what became of each line.
+import io
+import ./ledger
+import ./report { Malformed, Report }
+
+pub data Counts { applied: Int = 0, out_of_date: Int = 0, malformed: Int = 0 }
+
+pub data BadLine { number: Int, reason: Malformed }
+
+// What came of one feed.
+pub data Outcome {
+  name: Text,
+  counts: Counts = Counts {},
+  first_bad_line: BadLine? = none,
+  failure: Text? = none,
+}
+
+// A feed holds a report until no other has an earlier one.
+type State = reading | holding(Report) | ended
+
+pub type Feed { reader: io.Reader, outcome: Outcome, state: State = :reading }
+
+// Opens a file, or standard input if there's no path.
+pub fn open(name: Str, path: Path?) -> Feed {
+  Feed { reader: io.reader_or_stdin(path), outcome: Outcome { name } }
+}
+
+// Returns the line's report, or else counts the line as malformed.
+fn Outcome.parse_or_count(edit self, line: [u8]) -> Report? {
+  claim @counts.malformed == old @counts.malformed + if result is none { 1 } else { 0 }
+  claim @counts.applied == old @counts.applied and @counts.out_of_date == old @counts.out_of_date
+  claim if result is none { report.parse failed _ } else { report.parse returned _ }
+
+  report.parse(line) catch reason {
+    @counts.malformed += 1
+    number = @counts.applied + @counts.out_of_date + @counts.malformed
+    if @first_bad_line is none { @first_bad_line = BadLine { number, reason } }
+    return none
+  }
+}
+
+fn Feed.read_line(edit self) {
+  claim never uses ledger.Board
+
+  next_line = @reader.read_line() catch e {
+    @outcome.failure = "{e}"
+    io.print_error("role-ledger: {e}")
+    @state = :ended
+    return
+  }
+
+  if next_line is some(line) {
+    if @outcome.parse_or_count(line) is some(parsed) { @state = :holding(parsed) }
+  } else {
+    @state = :ended
+  }
+}
+
+fn Feed.held_time(self) -> Moment? {
+  if @state is :holding(held) { held.track.time } else { none }
+}
+
+fn Feed.record_held(edit self) {
+  :holding(held) = replace(edit @state, :reading) else panic("the feed holds a report")
+  if ledger.record(held) { @outcome.counts.applied += 1 } else { @outcome.counts.out_of_date += 1 }
+}
+
+// Records the feeds' reports in order of time, with a tie going to the feed that was named first.
+fn merge(edit feeds: [Feed]) {
+  loop {
+    if edit feeds.first_where(feed => feed.state is :reading) is some(feed) {
+      feed.read_line()
+    } else {
+      earliest = feeds.filter_map(feed => feed.held_time()).min() else return
+      edit next = feeds.first_where(feed => feed.held_time() == earliest)
+        else panic("a feed holds the earliest report")
+      next.record_held()
+    }
+  }
+}
+
+// Reads every feed to its end.
+pub fn read_all(take feeds: List<Feed>) -> List<Outcome> {
+  merge(edit feeds)
+  feeds.map(feed => feed.outcome)
+}
