@@ -1,5 +1,6 @@
 // Reads the receivers' feeds into the ledger, and counts what became of each line.
 import io
+import tasks
 import ./ledger
 import ./report { Malformed, Report }
 
@@ -67,7 +68,7 @@ fn Feed.record_held(edit self) {
 
 // Records the feeds' reports in order of time, with a tie going to the feed that was named first.
 fn merge(edit feeds: [Feed]) {
-  loop {
+  while tasks.yield_now() {  // Reading a file never waits, so the other tasks need these turns.
     if edit feeds.first_where(feed => feed.state is :reading) is some(feed) {
       feed.read_line()
     } else {
@@ -79,8 +80,21 @@ fn merge(edit feeds: [Feed]) {
   }
 }
 
-// Reads every feed to its end.
+fn Feed.is_file(self) -> Bool { @reader.size() is not none }
+
+// Reads every feed to its end, and returns their outcomes in the same order.
+//
+// The files are merged by one task, so that a replay doesn't depend on which is read fastest. Each
+// pipe has a task of its own, because waiting for a silent receiver would hold up the rest.
 pub fn read_all(take feeds: List<Feed>) -> List<Outcome> {
-  merge(edit feeds)
-  feeds.map(feed => feed.outcome)
+  var groups: List<List<Feed>> = [[]]
+  names = feeds.map(feed => feed.outcome.name)
+  for feed in take feeds {
+    if feed.is_file() { groups[0].push(feed) } else { groups.push([feed]) }
+  }
+
+  tasks.each(edit groups, (_, group) => merge(edit group))
+  groups
+    .flat_map(group => group.map(feed => feed.outcome))
+    .sorted_by(outcome => names.find(outcome.name) else panic("every feed's name was listed"))
 }

@@ -1,4 +1,5 @@
 import cli
+import error
 import io
 import ./approach { Miles }
 import ./display
@@ -17,6 +18,28 @@ data Options {
 
 Options is cli.Cli { feeds as "FEED", distance as "-d --distance MILES" }
 
+fn is_same_feed(first: cli.FileOrDash, second: cli.FileOrDash) -> Bool {
+  if first.path() is some(one) and second.path() is some(two) {
+    io.is_same_file(one, two)
+  } else {
+    first.text() == second.text()
+  }
+}
+
+fn open_feeds(names: [cli.FileOrDash]) -> List<Feed> {
+  var opened = List<Feed>()
+  for at, name in names {
+    // Two readers of one pipe would each get parts of its lines.
+    if names[..at].any(earlier => is_same_feed(earlier, name)) {
+      fail error.other("the feed {name} is named twice")
+    }
+
+    opened.push(feeds.open(name.text(), name.path()))
+  }
+
+  opened
+}
+
 fn watch(take opened: List<Feed>) -> u8 {
   outcomes = feeds.read_all(opened)
   io.write_stdout(display.summary(Board.snapshot(), outcomes))
@@ -25,9 +48,7 @@ fn watch(take opened: List<Feed>) -> u8 {
 
 fn main() -> u8 {
   options = cli.read<Options>("role-ledger") catch e { return cli.report(e) }
-  opened = options.feeds.map(name => feeds.open(name.text(), name.path())) catch e {
-    return io.report(2, "role-ledger: {e}")
-  }
+  opened = open_feeds(options.feeds) catch e { return io.report(2, "role-ledger: {e}") }
 
   with Board = Ledger.new(options.distance) {
     watch(opened) catch e { io.report(3, "role-ledger: output was lost: {e}") }

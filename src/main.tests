@@ -80,6 +80,25 @@ test "a wrong command line is refused before anything is read" with scenarios {
   })
 }
 
+test "a feed can't be named twice" with scenarios {
+  with_tool(() => {
+    expect run_command("- north -")
+      == CommandResult { exit_code: 2, stderr: "role-ledger: the feed - is named twice\n" }
+    expect run_command("north south ./north").exit_code == 2
+  })
+}
+
+test "a pipe is read beside the files, until it ends" with scenarios {
+  with_tool(() => {
+    process = start_command("- odd")
+    expect process.wait_for_exit(1h) is none
+    process.type_text("2027-01-07T09:00:02Z A 0 0 0.0 0.0\n2027-01-07T09:00:05Z A 0 0 0.0 1")
+    process.close_input()
+    expect process.wait_for_exit(1m) == 0
+    expect process.stdout().contains("Feed -: 0 applied, 1 out of date, 1 malformed\n")
+  })
+}
+
 test "output that can't be written is reported" with scenarios {
   with_tool(() => {
     process = start_command("north")

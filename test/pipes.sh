@@ -1,0 +1,15 @@
+#!/bin/sh
+# Runs the built program, $PROGRAM, on named pipes. One of them stays silent meanwhile.
+set -eu
+
+mkfifo silent busy
+timeout 60 "$PROGRAM" silent busy > out &
+ledger=$!
+
+# This is far more than a pipe holds, so it only ends if the program reads past the silent one.
+timeout 30 sh -c 'yes "2027-01-07T09:00:00Z ALDER 50.0 -1.0 000.0 10.0" | head -n 20000 > busy'
+
+timeout 30 sh -c 'echo "2027-01-07T09:00:00Z BIRCH 50.1 -1.0 180.0 10.0" > silent'
+wait "$ledger"
+grep -qx '== Summary: 2 vessels, 1 pair' out
+grep -qx 'All feeds: 20001 applied, 0 out of date, 0 malformed' out
