@@ -1,7 +1,9 @@
 // The text that watch officers read.
+import io
+import tasks
 import ./encounter { Ruling }
 import ./feeds { Counts, Outcome }
-import ./ledger { Ledger }
+import ./ledger { Ledger, VesselTable }
 
 fn role_line(label: Str, rows: [(Text, Ruling)]) -> Text {
   if rows.is_empty() { return "" }
@@ -9,23 +11,30 @@ fn role_line(label: Str, rows: [(Text, Ruling)]) -> Text {
   "  {label} {vessels.join(", ")}\n"
 }
 
-// Every vessel's table, in order of id.
-fn tables(board: Ledger) -> Text {
-  var text = ""
-  for vessel in board.tracks.keys().sorted() {
-    rows = board.tables.rows(vessel)
-    text.add("{vessel}, last report {board.tracks[vessel].time}\n")
-    if rows.is_empty() { text.add("  clear\n") }
-    text.add(role_line("gives way to:", rows.filter(row => row.1.gives_way())))
-    text.add(role_line("owed way by: ", rows.filter(row => row.1.is_owed_way())))
-  }
-
-  text
+fn table_text(table: VesselTable) -> Text {
+  heading = "{table.vessel}, last report {table.last_report}\n"
+  if table.rows.is_empty() { return heading + "  clear\n" }
+  heading
+    + role_line("gives way to:", table.rows.filter(row => row.1.gives_way()))
+    + role_line("owed way by: ", table.rows.filter(row => row.1.is_owed_way()))
 }
 
-fn totals(board: Ledger) -> Text {
-  pairs = board.tracks.keys().sum(vessel => board.tables.rows(vessel).size) / 2
-  "{board.tracks.size.with_noun("vessel", "vessels")}, {pairs.with_noun("pair", "pairs")}"
+// A heading and some tables, with a blank line to end them.
+fn block(heading: Str, tables: [VesselTable]) -> Text {
+  "== {heading}\n{tables.map(table => table_text(table)).join("")}\n"
+}
+
+// Prints the tables as they change, until it's canceled.
+pub fn show_updates() {
+  while ledger.next_update() is some(tables) {
+    // A write that was cut short could show just one side of a pair.
+    tasks.uncanceled(forever, () => io.write_stdout(block("Update", tables)))
+  }
+}
+
+fn totals(tables: [VesselTable]) -> Text {
+  pairs = tables.sum(table => table.rows.size) / 2
+  "{tables.size.with_noun("vessel", "vessels")}, {pairs.with_noun("pair", "pairs")}"
 }
 
 fn describe(counts: Counts) -> Text {
@@ -33,7 +42,8 @@ fn describe(counts: Counts) -> Text {
 }
 
 pub fn summary(board: Ledger, outcomes: [Outcome]) -> Text {
-  var text = "== Summary: {totals(board)}\n{tables(board)}\n"
+  tables = board.tables_of(board.tracks.keys())
+  var text = block("Summary: {totals(tables)}", tables)
   for outcome in outcomes {
     text.add("Feed {outcome.name}: {describe(outcome.counts)}\n")
     if outcome.first_bad_line is some(bad) {

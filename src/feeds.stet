@@ -19,12 +19,7 @@ pub data Outcome {
 // A feed holds a report until no other has an earlier one.
 type State = reading | holding(Report) | ended
 
-pub type Feed { reader: io.Reader, outcome: Outcome, state: State = :reading }
-
-// Opens a file, or standard input if there's no path.
-pub fn open(name: Str, path: Path?) -> Feed {
-  Feed { reader: io.reader_or_stdin(path), outcome: Outcome { name } }
-}
+type Feed { position: Int, reader: io.Reader, outcome: Outcome, state: State = :reading }
 
 // Returns the line's report, or else counts the line as malformed.
 fn Outcome.parse_or_count(edit self, line: [u8]) -> Report? {
@@ -76,25 +71,33 @@ fn merge(edit feeds: [Feed]) {
       edit next = feeds.first_where(feed => feed.held_time() == earliest)
         else panic("a feed holds the earliest report")
       next.record_held()
+
+      // A file can wait for the display, so a replay shows every change. A live receiver can't.
+      if next.is_file() { ledger.wait_until_shown() }
     }
   }
 }
 
 fn Feed.is_file(self) -> Bool { @reader.size() is not none }
 
-// Reads every feed to its end, and returns their outcomes in the same order.
-//
-// The files are merged by one task, so that a replay doesn't depend on which is read fastest. Each
-// pipe has a task of its own, because waiting for a silent receiver would hold up the rest.
-pub fn read_all(take feeds: List<Feed>) -> List<Outcome> {
-  var groups: List<List<Feed>> = [[]]
-  names = feeds.map(feed => feed.outcome.name)
-  for feed in take feeds {
-    if feed.is_file() { groups[0].push(feed) } else { groups.push([feed]) }
-  }
+// Each group is read by a task of its own. The files share the first, so that a replay doesn't
+// depend on which is read fastest. Each pipe is alone, so that a silent one holds up no other.
+pub type Feeds { groups: List<List<Feed>> = [[]] }
 
-  tasks.each(edit groups, (_, group) => merge(edit group))
-  groups
-    .flat_map(group => group.map(feed => feed.outcome))
-    .sorted_by(outcome => names.find(outcome.name) else panic("every feed's name was listed"))
+pub fn Feeds.new() -> Feeds { Feeds {} }
+
+// Adds a file or a pipe, or standard input if there's no path.
+pub fn Feeds.open(edit self, name: Str, path: Path?) {
+  position = @groups.sum(group => group.size)
+  feed = Feed { position, reader: io.reader_or_stdin(path), outcome: Outcome { name } }
+  if feed.is_file() { @groups[0].push(feed) } else { @groups.push([feed]) }
+}
+
+// Reads every feed to its end, and returns their outcomes in the order that they were opened.
+pub fn Feeds.read_all(edit self) -> List<Outcome> {
+  tasks.each(edit @groups, (_, group) => merge(edit group))
+  @groups
+    .flat_map(group => group.map(feed => (feed.position, feed.outcome)))
+    .sorted_by(entry => entry.0)
+    .map(entry => entry.1)
 }

@@ -1,4 +1,5 @@
 // Each vessel's latest track and her table of roles, shared by the feeds and the display.
+import tasks
 import ./approach { Miles }
 import ./encounter { Ruling }
 import ./report { Report, Track }
@@ -8,14 +9,20 @@ pub type Ledger {
   distance: Miles,
   pub readonly tracks: Map<Text, Track> = Map(),
   pub readonly tables: Tables = Tables.new(),
+  unshown: Set<Text> = Set(),  // the vessels whose tables have changed since they were last shown
 }
 
-pub shared port Board = Ledger { accept, changes, set_pair, snapshot }
+pub shared port Board = Ledger { accept, changes, set_pair, has_update, take_update, snapshot }
+
+const update_ready = tasks.Notify.new()
+const update_taken = tasks.Notify.new()
 
 pub fn Ledger.new(distance: Miles) -> Ledger { Ledger { distance } }
 
 // A pair's new roles, as the vessel that has just reported sees them. None ends the pair.
 pub data Change { other: Text, ruling: Ruling? }
+
+pub data VesselTable { vessel: Text, last_report: Moment, rows: List<(Text, Ruling)> }
 
 // Makes the report the vessel's latest, or returns false if it's older than that.
 fn Ledger.accept(edit self, report: Report) -> Bool {
@@ -33,6 +40,7 @@ fn Ledger.accept(edit self, report: Report) -> Bool {
   }
 
   if @tracks.get(report.vessel) is some(latest) and report.track.time < latest.time { return false }
+  if not @tracks.has(report.vessel) { @unshown.add(report.vessel) }
   @tracks[report.vessel] = report.track
   true
 }
@@ -52,7 +60,25 @@ fn Ledger.changes(self, vessel: Str) -> List<Change> {
 }
 
 fn Ledger.set_pair(edit self, own: Str, other: Str, ruling: Ruling?) {
+  claim @unshown.has(own) and @unshown.has(other)
+
   @tables.set_pair(own, other, ruling)
+  @unshown.add(own)
+  @unshown.add(other)
+}
+
+// These vessels' tables, in order of id.
+pub fn Ledger.tables_of(self, vessels: [Text]) -> List<VesselTable> {
+  vessels.sorted().map(vessel => {
+    VesselTable { vessel, last_report: @tracks[vessel].time, rows: @tables.rows(vessel) }
+  })
+}
+
+fn Ledger.has_update(self) -> Bool { not @unshown.is_empty() }
+
+fn Ledger.take_update(edit self) -> List<VesselTable> {
+  vessels = replace(edit @unshown, Set())
+  @tables_of(vessels.keys())
 }
 
 fn Ledger.snapshot(self) -> Ledger { self }
@@ -70,5 +96,21 @@ pub fn record(report: Report) -> Bool {
     }
   }
 
+  if Board.has_update() { update_ready.wake_all() }
   true
+}
+
+// Waits until some tables have changed, and returns all that have, so both sides of a pair always
+// come together. Returns none once the task is canceled and nothing is left to show.
+pub fn next_update() -> List<VesselTable>? {
+  _ = update_ready.wait_until(forever, () => Board.has_update())
+  if not Board.has_update() { return none }
+  tables = Board.take_update()
+  update_taken.wake_all()
+  tables
+}
+
+// Waits until `next_update` has taken the changes so far, if there are any.
+pub fn wait_until_shown() {
+  if Board.has_update() { _ = update_taken.wait(forever) }
 }

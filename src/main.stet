@@ -1,9 +1,10 @@
 import cli
 import error
 import io
+import tasks
 import ./approach { Miles }
 import ./display
-import ./feeds { Feed }
+import ./feeds { Feeds, Outcome }
 import ./ledger { Board, Ledger }
 
 type FeedNames = List<cli.FileOrDash> where it.size > 0
@@ -26,22 +27,33 @@ fn is_same_feed(first: cli.FileOrDash, second: cli.FileOrDash) -> Bool {
   }
 }
 
-fn open_feeds(names: [cli.FileOrDash]) -> List<Feed> {
-  var opened = List<Feed>()
+fn open_feeds(names: [cli.FileOrDash]) -> Feeds {
+  var opened = Feeds.new()
   for at, name in names {
     // Two readers of one pipe would each get parts of its lines.
     if names[..at].any(earlier => is_same_feed(earlier, name)) {
       fail error.other("the feed {name} is named twice")
     }
 
-    opened.push(feeds.open(name.text(), name.path()))
+    opened.open(name.text(), name.path())
   }
 
   opened
 }
 
-fn watch(take opened: List<Feed>) -> u8 {
-  outcomes = feeds.read_all(opened)
+// Reads the feeds to their end, and shows the tables meanwhile.
+fn follow(edit opened: Feeds) -> List<Outcome> {
+  (outcomes, _) = tasks.all(() => {
+    ended = opened.read_all()
+    tasks.cancel_siblings()
+    ended
+  }, display.show_updates)
+
+  outcomes
+}
+
+fn watch(take opened: Feeds) -> u8 {
+  outcomes = follow(edit opened)
   io.write_stdout(display.summary(Board.snapshot(), outcomes))
   if outcomes.any(outcome => outcome.failure is not none) { 1 } else { 0 }
 }

@@ -1,5 +1,5 @@
 // These tests run the real main on a simulated machine.
-import server/scenarios { CommandResult, run_command, start_command }
+import server/scenarios { CommandResult, becomes_true, run_command, start_command }
 
 const north = """
   2027-01-07T09:00:00Z ALDER 0 0 0.0 10.0
@@ -11,6 +11,33 @@ const south = """
   2027-01-07T09:00:00Z BIRCH 0.1 0.1 270.0 10.0
   2027-01-07T09:00:00Z CEDAR -0.05 0 0.0 14.0
   2027-01-07T08:59:00Z ALDER 0 0 180.0 10.0
+  """
+
+const both_updates = """
+  == Update
+  ALDER, last report 2027-01-07T09:00:00.000Z
+    clear
+
+  == Update
+  DAMSON, last report 2027-01-07T09:00:00.000Z
+    clear
+
+  == Update
+  ALDER, last report 2027-01-07T09:00:00.000Z
+    gives way to: BIRCH (crossing)
+  BIRCH, last report 2027-01-07T09:00:00.000Z
+    owed way by:  ALDER (crossing)
+
+  == Update
+  ALDER, last report 2027-01-07T09:00:00.000Z
+    gives way to: BIRCH (crossing)
+    owed way by:  CEDAR (overtaking)
+  BIRCH, last report 2027-01-07T09:00:00.000Z
+    owed way by:  ALDER (crossing), CEDAR (crossing)
+  CEDAR, last report 2027-01-07T09:00:00.000Z
+    gives way to: ALDER (overtaking), BIRCH (crossing)
+
+
   """
 
 const both_summary = """
@@ -44,9 +71,9 @@ fn with_tool(scene: fn()) {
   scenarios.run(main, autostart: false, files: files, scene)
 }
 
-test "the summary has every vessel's table and every feed's counts" with scenarios {
+test "a replay shows each change, and then every table and every feed's counts" with scenarios {
   with_tool(() => {
-    expect run_command("north south") == CommandResult { stdout: both_summary }
+    expect run_command("north south") == CommandResult { stdout: both_updates + both_summary }
   })
 }
 
@@ -99,9 +126,35 @@ test "a pipe is read beside the files, until it ends" with scenarios {
   })
 }
 
+test "tables are shown as they change, while a feed is still open" with scenarios {
+  with_tool(() => {
+    process = start_command("- north")
+    expect becomes_true(1s, () => process.stdout().contains("DAMSON"))
+    process.type_text("2027-01-07T09:00:00Z BIRCH 0.1 0.1 270.0 10.0\n")
+    expect becomes_true(1s, () => process.stdout().ends_with("owed way by:  ALDER (crossing)\n\n"))
+
+    // A report that changes no role prints nothing.
+    shown = process.stdout()
+    process.type_text("2027-01-07T09:00:01Z BIRCH 0.1 0.1 270.0 10.0\n")
+    expect process.wait_for_exit(1m) is none and process.stdout() == shown
+
+    process.type_text("2027-01-07T09:00:02Z BIRCH 0.1 0.1 90.0 10.0\n")
+    cleared = """
+      == Update
+      ALDER, last report 2027-01-07T09:00:00.000Z
+        clear
+      BIRCH, last report 2027-01-07T09:00:02.000Z
+        clear
+
+
+      """
+    expect becomes_true(1s, () => process.stdout() == shown + cleared)
+  })
+}
+
 test "output that can't be written is reported" with scenarios {
   with_tool(() => {
-    process = start_command("north")
+    process = start_command(each("north", "north -"))
     process.close_output()
     expect process.wait_for_exit(1m) == 3
   })
