@@ -39,9 +39,10 @@ fn Feed.read_line(edit self) {
   claim never uses ledger.Board
 
   next_line = @reader.read_line() catch e {
+    @state = :ended
+    if e.reason is :canceled { return }
     @outcome.failure = "{e}"
     io.print_error("role-ledger: {e}")
-    @state = :ended
     return
   }
 

@@ -1,11 +1,14 @@
 import cli
 import error
 import io
+import sockets
 import tasks
 import ./approach { Miles }
 import ./display
 import ./feeds { Feeds, Outcome }
 import ./ledger { Board, Ledger }
+
+const summary_grace = 5s  // how long a signal waits for the summary to be written
 
 type FeedNames = List<cli.FileOrDash> where it.size > 0
 
@@ -52,17 +55,23 @@ fn follow(edit opened: Feeds) -> List<Outcome> {
   outcomes
 }
 
-fn watch(take opened: Feeds) -> u8 {
+fn watch(edit opened: Feeds) -> u8 {
   outcomes = follow(edit opened)
-  io.write_stdout(display.summary(Board.snapshot(), outcomes))
+  tasks.uncanceled(forever, () => io.write_stdout(display.summary(Board.snapshot(), outcomes)))
   if outcomes.any(outcome => outcome.failure is not none) { 1 } else { 0 }
 }
 
 fn main() -> u8 {
   options = cli.read<Options>("role-ledger") catch e { return cli.report(e) }
-  opened = open_feeds(options.feeds) catch e { return io.report(2, "role-ledger: {e}") }
+  var opened = open_feeds(options.feeds) catch e { return io.report(2, "role-ledger: {e}") }
 
   with Board = Ledger.new(options.distance) {
-    watch(opened) catch e { io.report(3, "role-ledger: output was lost: {e}") }
+    // A live feed may never end, so a signal ends them all, and the summary is still written.
+    (exit_code, received) = sockets.until_signal([:int, :term], summary_grace, () => {
+      watch(edit opened) catch e { io.report(3, "role-ledger: output was lost: {e}") }
+    })
+
+    if received is some(signal) { Signals.exit_with_signal(signal) }
+    exit_code
   }
 }

@@ -152,6 +152,17 @@ test "tables are shown as they change, while a feed is still open" with scenario
   })
 }
 
+test "Ctrl-C ends the feeds, drops half a line and still writes the summary" with scenarios {
+  with_tool(() => {
+    process = start_command("-")
+    process.type_text("2027-01-07T09:00:00Z A 0 0 0.0 0.0\n2027-01-07T09:00:00Z B 0 0")
+    expect becomes_true(1s, () => process.stdout().contains("clear"))
+    process.signal(:int)
+    expect process.wait_for_exit(1s) == 130 and process.stderr() == ""
+    expect process.stdout().ends_with("All feeds: 1 applied, 0 out of date, 0 malformed\n")
+  })
+}
+
 test "output that can't be written is reported" with scenarios {
   with_tool(() => {
     process = start_command(each("north", "north -"))

@@ -13,3 +13,15 @@ timeout 30 sh -c 'echo "2027-01-07T09:00:00Z BIRCH 50.1 -1.0 180.0 10.0" > silen
 wait "$ledger"
 grep -qx '== Summary: 2 vessels, 1 pair' out
 grep -qx 'All feeds: 20001 applied, 0 out of date, 0 malformed' out
+
+# A signal ends a feed that's still open, and the summary is written.
+timeout 60 "$PROGRAM" silent busy > out &
+ledger=$!
+timeout 30 sh -c 'echo "2027-01-07T09:00:00Z ALDER 50.0 -1.0 000.0 10.0" > busy'
+timeout 30 sh -c 'until grep -q ALDER out; do sleep 0.05; done'
+kill "$ledger"
+code=0
+wait "$ledger" || code=$?
+test "$code" = 143
+grep -qx 'All feeds: 1 applied, 0 out of date, 0 malformed' out
+if grep failed out; then exit 1; fi
