@@ -8,8 +8,8 @@ pub type Miles = F64 where it > 0.0 and it.is_finite(), "must be above 0"  // na
 
 const miles_per_degree = 60.0
 
-// The relative bearing on which each vessel sees the other.
-pub data Approach { own_bearing: Angle, other_bearing: Angle }
+// The relative bearing on which each vessel sees the other, and whether the range is falling.
+pub data Approach { own_bearing: Angle, other_bearing: Angle, is_closing: Bool }
 
 data Vector { east: F64, north: F64 }
 
@@ -67,11 +67,13 @@ pub fn assess(own: Track, other: Track, distance: Miles) -> Approach? {
   other_run = other_velocity.times(hours_since(other, now))
   offset = reported_offset(own, other).plus(other_run.minus(own_run))
 
-  closest = closest_offset(offset, other_velocity.minus(own_velocity))
+  drift = other_velocity.minus(own_velocity)
+  closest = closest_offset(offset, drift)
   if closest.dot(closest) > distance * distance { return none }
 
   Approach {
     own_bearing: relative_bearing(offset, own.course),
     other_bearing: relative_bearing(offset.times(-1.0), other.course),
+    is_closing: offset.dot(drift) < 0.0,
   }
 }

@@ -17,7 +17,11 @@ pub table Situation | label: Str {
 pub type KeepsClear = own | other | both
 
 // A pair's roles, as one of its vessels sees them.
-pub data Ruling { situation: Situation, keeps_clear: KeepsClear }
+pub data Ruling {
+  situation: Situation,
+  keeps_clear: KeepsClear,
+  is_held: Bool = false,  // An overtaking has begun, so these roles outlast a change of bearing.
+}
 
 pub fn Ruling.gives_way(self) -> Bool { @keeps_clear != :other }
 
@@ -25,7 +29,7 @@ pub fn Ruling.is_owed_way(self) -> Bool { @keeps_clear != :own }
 
 // The same ruling, as the other vessel sees it.
 pub fn Ruling.mirrored(self) -> Ruling {
-  claim result.situation == @situation
+  claim result.situation == @situation and result.is_held == @is_held
   claim result.gives_way() == @is_owed_way() and result.is_owed_way() == @gives_way()
 
   keeps_clear: KeepsClear = match @keeps_clear {
@@ -95,6 +99,33 @@ pub fn classify(own: Angle, other: Angle) -> Ruling {
   }
 }
 
-pub proof fn swapping_vessels_swaps_roles(own: Angle, other: Angle) {
+// The roles of a pair that had `previous`, now that its bearings give `fresh`.
+//
+// Under rule 13(d), a vessel that has begun to overtake keeps clear until she is past and clear,
+// however the bearings change. Head-on ends that, as the other vessel then has to act too.
+pub fn settle(previous: Ruling?, fresh: Ruling, is_closing: Bool) -> Ruling {
+  claim if previous is some(before) and before.is_held and fresh.situation != :head_on {
+    result == before
+  } else {
+    result.situation == fresh.situation
+      and result.keeps_clear == fresh.keeps_clear
+      and result.is_held == (is_closing and fresh.situation == :overtaking)
+  }
+
+  // The harm: nobody stands on into a head-on meeting, whatever came before.
+  claim if fresh.situation == :head_on and fresh.gives_way() { result.gives_way() }
+
+  if previous is some(before) and before.is_held and fresh.situation != :head_on { return before }
+  Ruling { ..fresh, is_held: is_closing and fresh.situation == :overtaking }
+}
+
+pub proof fn swapping_vessels_swaps_roles(
+  own: Angle,
+  other: Angle,
+  previous: Ruling?,
+  is_closing: Bool,
+) {
   claim classify(other, own) == classify(own, other).mirrored()
+  claim settle(previous.map(ruling => ruling.mirrored()), classify(other, own), is_closing)
+    == settle(previous, classify(own, other), is_closing).mirrored()
 }

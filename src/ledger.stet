@@ -51,9 +51,13 @@ fn Ledger.changes(self, vessel: Str) -> List<Change> {
   var changes = List<Change>()
   for other, other_track in @tracks {
     if other == vessel { continue }
-    ruling = approach.assess(own_track, other_track, @distance)
-      .map(near => encounter.classify(near.own_bearing, near.other_bearing))
-    if ruling != @tables.ruling(vessel, other) { changes.push(Change { other, ruling }) }
+    previous = @tables.ruling(vessel, other)
+    ruling = approach.assess(own_track, other_track, @distance).map(near => {
+      fresh = encounter.classify(near.own_bearing, near.other_bearing)
+      encounter.settle(previous, fresh, near.is_closing)
+    })
+
+    if ruling != previous { changes.push(Change { other, ruling }) }
   }
 
   changes

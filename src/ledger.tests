@@ -46,3 +46,36 @@ test "a report is only compared in age with its own vessel's" {
   expect hear("04:59| B 0.1 0.1 270.0 10.0")
   expect rows("A") == [("B", giving_way)]
 }
+
+const overtaking = Ruling { situation: :overtaking, keeps_clear: :own, is_held: true }
+
+// A comes up from astern of B.
+fn hear_overtaking() {
+  expect hear("05:00| B 0 0 0.0 5.0")
+  expect hear("05:00| A -0.01 0.005 0.0 15.0")
+  expect rows("A") == [("B", overtaking)]
+}
+
+test "an overtaking vessel keeps clear until she is past and clear" {
+  hear_overtaking()
+  expect hear("05:01| A 0 0.005 350.0 15.0")  // She's on B's starboard beam.
+  expect rows("A") == [("B", overtaking)]
+  expect hear("05:02| A 0.01 0 0.0 15.0")  // She's ahead of B.
+  expect rows("A") == [("B", overtaking)]
+  expect hear("05:03| A 0.02 0 0.0 15.0")
+  expect rows("A").is_empty()
+}
+
+test "an overtaking that turns head-on has both keep clear" {
+  hear_overtaking()
+  expect hear("05:00| B 0 0.005 180.0 5.0")
+  expect rows("B") == [("A", Ruling { situation: :head_on, keeps_clear: :both })]
+}
+
+test "a vessel that's astern but dropping back isn't held to overtaking" {
+  expect hear("05:00| B 0 0 0.0 15.0")
+  expect hear("05:00| A -0.01 0 0.0 5.0")
+  expect rows("A") == [("B", Ruling { ..overtaking, is_held: false })]
+  expect hear("05:00| A 0.005 0.005 270.0 15.0")
+  expect rows("A") == [("B", standing_on)]
+}
