@@ -1,0 +1,27 @@
+#!/bin/sh
+# Runs the built program, $PROGRAM, on a busy coast: 1,000 vessels on a file and two pipes.
+set -eu
+
+# Prints ten rounds of reports for every third vessel, beginning with vessel $1.
+reports() {
+  awk -v first="$1" 'BEGIN {
+    for (minute = 0; minute < 10; minute++) for (v = first; v < 1000; v += 3)
+      printf "2027-01-07T09:%02d:00Z V%d %.4f %.4f %d.0 %d.5\n", minute, v,
+        50 + v % 32 / 32, -2 + v / 500, (v * 37 + minute) % 360, v % 20
+  }'
+}
+
+reports 0 > file
+reports 1 > one.lines
+reports 2 > two.lines
+mkfifo one two
+
+# Nobody reads the output until both pipes are written, so a stalled display mustn't block them.
+{ timeout 100 "$PROGRAM" file one two; echo $? > code; } | {
+  timeout 60 sh -c 'cat one.lines > one & cat two.lines > two; wait'
+  cat > out
+}
+
+test "$(cat code)" = 0
+grep -q '^== Summary: 1,000 vessels' out
+grep -qx 'All feeds: 10000 applied, 0 out of date, 0 malformed' out
