@@ -6,7 +6,8 @@
 - **Should a silent vessel be dropped, or a distant meeting be left out?** SPEC.md gives no limit
   for either, so there is none. A silent vessel is taken to hold her course and speed.
 - **Should a report dated far in the future be refused?** By SPEC.md it becomes the vessel's
-  latest, so her true reports are ignored from then on. We follow SPEC.md.
+  latest, so her true reports are ignored from then on. We follow SPEC.md. In a file, such a line
+  also keeps the rest of that file back until the other files have ended.
 - **Who keeps clear when the rules name nobody,** as when each has the other to port? We tell both.
 
 ## What must always hold
@@ -19,3 +20,29 @@
 4. A report that is older than a vessel's latest changes nothing.
 5. A malformed line is counted, and changes nothing else.
 6. A silent or broken receiver doesn't hold up the others.
+
+## Other rules
+- A report with the same time as a vessel's latest replaces it.
+- Any line that isn't a report is malformed, even a blank one. So is one that was cut off, which is
+  why a speed needs its decimal place. The summary gives each feed's first, and the reason.
+- Files are merged in order of time, with a tie going to the one named first. A pipe's lines are
+  applied as they arrive.
+- A file is read up to the size that it had at the start. To follow one that grows, pipe it from
+  `tail -f`. A named pipe ends when its last writer closes it.
+- A feed can't be named twice.
+- A feed that fails is reported at once on standard error, and again in the summary.
+- Files wait for the display, so a replay shows every change. Pipes don't, so when they outrun it,
+  one update covers several changes.
+- A vessel's table is printed when she's first heard and when her roles change, and not for every
+  report.
+- A pair is judged at the later of its two reports, with the other vessel run on to that time. The
+  chart is flat, so it's less exact for vessels far apart or near a pole.
+- A pair keeps having roles while it's within the distance, even if it's drawing apart.
+- Roles follow the latest bearings, except that an overtaking which has begun is held until the
+  pair ends (rule 13(d)) or turns head-on. It begins once the range is falling.
+- In a crossing, a vessel that has the other dead ahead gives way if she's on that vessel's port
+  side, and stands on if she's on its starboard side.
+- Both vessels keep clear, as a crossing, if each has the other on the same side or each is abaft
+  the other's beam. Two at the very same spot count as head-on.
+- Every vessel counts as power-driven and under way on her reported course, even at no speed.
+- After a signal, the summary gets 5 seconds to be written.
