@@ -27,6 +27,12 @@ pub fn Ruling.gives_way(self) -> Bool { @keeps_clear != :other }
 
 pub fn Ruling.is_owed_way(self) -> Bool { @keeps_clear != :own }
 
+// What a table shows of a pair. Whether the roles are held isn't part of that.
+pub fn shown_roles(ruling: Ruling?) -> (Situation, KeepsClear)? {
+  roles = try ruling
+  (roles.situation, roles.keeps_clear)
+}
+
 // The same ruling, as the other vessel sees it.
 pub fn Ruling.mirrored(self) -> Ruling {
   claim result.situation == @situation and result.is_held == @is_held

@@ -1,7 +1,7 @@
 // Each vessel's latest track and her table of roles, shared by the feeds and the display.
 import tasks
 import ./approach { Miles }
-import ./encounter { Ruling }
+import ./encounter { Ruling, shown_roles }
 import ./report { Report, Track }
 import ./tables { Tables }
 
@@ -64,11 +64,18 @@ fn Ledger.changes(self, vessel: Str) -> List<Change> {
 }
 
 fn Ledger.set_pair(edit self, own: Str, other: Str, ruling: Ruling?) {
-  claim @unshown.has(own) and @unshown.has(other)
+  claim if shown_roles(ruling) == shown_roles((old @tables).ruling(own, other)) {
+    identical(@unshown, old @unshown)
+  } else {
+    @unshown.has(own) and @unshown.has(other)
+  }
+
+  if shown_roles(ruling) != shown_roles(@tables.ruling(own, other)) {
+    @unshown.add(own)
+    @unshown.add(other)
+  }
 
   @tables.set_pair(own, other, ruling)
-  @unshown.add(own)
-  @unshown.add(other)
 }
 
 // These vessels' tables, in order of id.

@@ -152,6 +152,24 @@ test "tables are shown as they change, while a feed is still open" with scenario
   })
 }
 
+test "an overtaking that begins with no change of roles prints nothing" with scenarios {
+  with_tool(() => {
+    process = start_command("-")
+    process.type_text(
+      "2027-01-07T09:00:00Z B 0 0 0.0 15.0\n2027-01-07T09:00:00Z A -0.01 0 0.0 5.0\n"
+    )
+    expect becomes_true(1s, () => process.stdout().ends_with("owed way by:  A (overtaking)\n\n"))
+
+    shown = process.stdout()
+    process.type_text("2027-01-07T09:00:01Z A -0.01 0 0.0 20.0\n")
+    expect process.wait_for_exit(1m) is none and process.stdout() == shown
+
+    // It has begun all the same, so A doesn't stand on when she comes from B's starboard side.
+    process.type_text("2027-01-07T09:00:02Z A 0.005 0.005 270.0 20.0\n")
+    expect process.wait_for_exit(1m) is none and process.stdout() == shown
+  })
+}
+
 test "Ctrl-C ends the feeds, drops half a line and still writes the summary" with scenarios {
   with_tool(() => {
     process = start_command("-")
