@@ -29,7 +29,7 @@
   applied as they arrive.
 - A file is read up to the size that it had at the start. To follow one that grows, pipe it from
   `tail -f`. A named pipe ends when its last writer closes it.
-- A feed can't be named twice.
+- A feed can't be named twice, even by two names such as `-` and `/dev/stdin`.
 - A feed that fails is reported at once on standard error, and again in the summary.
 - Files wait for the display, so a replay shows every change. Pipes don't, so when they outrun it,
   one update covers several changes.

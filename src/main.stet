@@ -10,6 +10,8 @@ import ./ledger { Board, Ledger }
 
 const summary_grace = 5s  // how long a signal waits for the summary to be written
 
+const standard_input: Path = "/dev/stdin"  // leads to the pipe or file that `-` reads
+
 type FeedNames = List<cli.FileOrDash> where it.size > 0
 
 // Keeps give-way and stand-on roles for every pair of vessels that will come close.
@@ -23,11 +25,8 @@ data Options {
 Options is cli.Cli { feeds as "FEED", distance as "-d --distance MILES" }
 
 fn is_same_feed(first: cli.FileOrDash, second: cli.FileOrDash) -> Bool {
-  if first.path() is some(one) and second.path() is some(two) {
-    io.is_same_file(one, two)
-  } else {
-    first.text() == second.text()
-  }
+  first.text() == second.text()
+    or io.is_same_file(first.path() else standard_input, second.path() else standard_input)
 }
 
 fn open_feeds(names: [cli.FileOrDash]) -> Feeds {
