@@ -3,6 +3,8 @@
 ## Open questions
 - **What is the watch's own line format?** SPEC.md names the fields but not their layout. We chose
   `TIME VESSEL LATITUDE LONGITUDE COURSE SPEED`.
+- **How long may a line be?** SPEC.md sets no limit, but a receiver that never ends its line would
+  use up the memory that the others need. A line of more than 64 KiB, with its ending, is malformed.
 - **Should a silent vessel be dropped, or a distant meeting be left out?** SPEC.md gives no limit
   for either, so there is none. A silent vessel is taken to hold her course and speed.
 - **Should a report dated far in the future be refused?** By SPEC.md it becomes the vessel's

@@ -2,6 +2,7 @@
 import io
 import tasks
 import ./ledger
+import ./raw_lines { RawLine }
 import ./report { Malformed, Report }
 
 pub data Counts { applied: Int = 0, out_of_date: Int = 0, malformed: Int = 0 }
@@ -21,13 +22,18 @@ type State = reading | holding(Report) | ended
 
 type Feed { position: Int, reader: io.Reader, outcome: Outcome, state: State = :reading }
 
+fn parse_line(line: RawLine) -> Report {
+  :whole(text) = line else fail Malformed.too_long
+  report.parse(text)
+}
+
 // Returns the line's report, or else counts the line as malformed.
-fn Outcome.parse_or_count(edit self, line: [u8]) -> Report? {
+fn Outcome.parse_or_count(edit self, line: RawLine) -> Report? {
   claim @counts.malformed == old @counts.malformed + if result is none { 1 } else { 0 }
   claim @counts.applied == old @counts.applied and @counts.out_of_date == old @counts.out_of_date
-  claim if result is none { report.parse failed _ } else { report.parse returned _ }
+  claim if result is none { parse_line failed _ } else { report.parse returned _ }
 
-  report.parse(line) catch reason {
+  parse_line(line) catch reason {
     @counts.malformed += 1
     number = @counts.applied + @counts.out_of_date + @counts.malformed
     if @first_bad_line is none { @first_bad_line = BadLine { number, reason } }
@@ -38,7 +44,7 @@ fn Outcome.parse_or_count(edit self, line: [u8]) -> Report? {
 fn Feed.read_line(edit self) {
   claim never uses ledger.Board
 
-  next_line = @reader.read_line() catch e {
+  next_line = raw_lines.next(edit @reader) catch e {
     @state = :ended
     if e.reason is :canceled { return }
     @outcome.failure = "{e}"

@@ -126,6 +126,24 @@ test "a pipe is read beside the files, until it ends" with scenarios {
   })
 }
 
+// A report with spaces after it, so that it has this many bytes with its newline.
+fn padded_line(vessel: Str, size: Size) -> Text {
+  "2027-01-07T09:00:00Z {vessel} 0 0 0.0 0.0".pad_end(size - 1) + "\n"
+}
+
+test "a line that's too long counts once as malformed, and the next is read" with scenarios {
+  with_tool(() => {
+    too_long = padded_line("B", each(65_537, 200_000))
+    input = padded_line("A", 65_536) + too_long + padded_line("C", 40) + "x".repeat(70_000)
+    scenarios.write_file("long", input)
+    feed = each("long", "-")
+    output = run_command(feed, input: input).stdout
+    expect output.contains("Feed {feed}: 2 applied, 0 out of date, 2 malformed\n")
+    expect output.contains("  first malformed: line 2: the line is longer than 64 KiB\n")
+    expect output.contains("\nC, last report") and not output.contains("\nB, last report")
+  })
+}
+
 test "tables are shown as they change, while a feed is still open" with scenarios {
   with_tool(() => {
     process = start_command("- north")

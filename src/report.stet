@@ -20,6 +20,7 @@ pub data Track {
 pub data Report { vessel: Text, track: Track }
 
 pub table Malformed | message: Str {
+  too_long          | "the line is longer than 64 KiB"
   fields            | "expected TIME VESSEL LATITUDE LONGITUDE COURSE SPEED"
   time              | "the time isn't like 2027-01-07T09:00:00Z"
   vessel            | "a vessel id has only letters, digits, - and _"

@@ -25,3 +25,14 @@ wait "$ledger" || code=$?
 test "$code" = 143
 grep -qx 'All feeds: 1 applied, 0 out of date, 0 malformed' out
 if grep failed out; then exit 1; fi
+
+# A receiver that never ends its line holds up neither another feed nor a signal.
+timeout 60 "$PROGRAM" /dev/zero busy > endless &
+ledger=$!
+timeout 30 sh -c 'echo "2027-01-07T09:00:00Z ALDER 50.0 -1.0 000.0 10.0" > busy'
+timeout 30 sh -c 'until grep -q ALDER endless; do sleep 0.05; done'
+kill "$ledger"
+code=0
+wait "$ledger" || code=$?
+test "$code" = 143
+grep -qx 'All feeds: 1 applied, 0 out of date, 0 malformed' endless
