@@ -54,6 +54,7 @@ test "vessels at one spot see each other dead ahead" {
 
 test "it doesn't matter which vessel is ours" (one: Track, two: Track, distance: Miles) {
   expect bearings(one, two, distance) == bearings(two, one, distance).map(((a, b)) => (b, a))
+  expect assess(one, two, distance)?.is_closing == assess(two, one, distance)?.is_closing
 }
 
 // The model steps both vessels along, and keeps the least distance that it sees.

@@ -1,6 +1,6 @@
 // Each vessel's latest track and her table of roles, shared by the feeds and the display.
 import tasks
-import ./approach { Miles }
+import ./approach { Approach, Miles }
 import ./encounter { Ruling, shown_roles }
 import ./report { Report, Track }
 import ./tables { Tables }
@@ -11,20 +11,65 @@ pub type Ledger {
   pub readonly tables: Tables = Tables.new(),
   unshown: Set<Text> = Set(),  // the vessels whose tables have changed since they were last shown
 }
+  // Just the pairs that will come within the distance have roles, and those fit the latest tracks.
+  // A pair is plotted from one of its two vessels. That both give the same plot is only tested.
+  claim every a: Text, b: Text {
+    fits(@tables.ruling(a, b), latest_approach(@tracks, @distance, a, b))
+      or fits(@tables.ruling(b, a), latest_approach(@tracks, @distance, b, a))
+  }
 
-pub shared port Board = Ledger { accept, changes, set_pair, has_update, take_update, snapshot }
+  claim every method { identical(@distance, old @distance) }
+
+// A change is one method, so that no reader can come between a track and the roles that follow.
+pub shared port Board = Ledger { accept, has_update, take_update, snapshot }
 
 const update_ready = tasks.Notify.new()
 const update_taken = tasks.Notify.new()
 
-pub fn Ledger.new(distance: Miles) -> Ledger { Ledger { distance } }
+pub fn Ledger.new(distance: Miles) -> Ledger {
+  claim result.distance == distance and result.tracks.is_empty()
 
-// A pair's new roles, as the vessel that has just reported sees them. None ends the pair.
-pub data Change { other: Text, ruling: Ruling? }
+  Ledger { distance }
+}
 
 pub data VesselTable { vessel: Text, last_report: Moment, rows: List<(Text, Ruling)> }
 
-// Makes the report the vessel's latest, or returns false if it's older than that.
+// How two vessels approach by their latest tracks, if both are known and will come close.
+spec fn latest_approach(
+  tracks: Map<Text, Track>,
+  distance: Miles,
+  own: Str,
+  other: Str,
+) -> Approach? {
+  if own == other { return none }
+  approach.assess(try tracks.get(own), try tracks.get(other), distance)
+}
+
+// Roles are those of the bearings, unless an overtaking has begun and hasn't turned head-on.
+spec fn fits(ruling: Ruling?, assessed: Approach?) -> Bool {
+  near = assessed else return ruling is none
+  roles = ruling else return false
+  fresh = encounter.classify(near.own_bearing, near.other_bearing)
+  if roles.is_held {
+    roles.situation == :overtaking and roles.keeps_clear != :both and fresh.situation != :head_on
+  } else {
+    roles == fresh and not (fresh.situation == :overtaking and near.is_closing)
+  }
+}
+
+spec fn roles_differ(before: Tables, after: Tables, own: Str, other: Str) -> Bool {
+  shown_roles(before.ruling(own, other)) != shown_roles(after.ruling(own, other))
+}
+
+// The roles of a pair that had `previous`, now that it has been assessed again.
+fn next_ruling(previous: Ruling?, assessed: Approach?) -> Ruling? {
+  near = try assessed
+  fresh = encounter.classify(near.own_bearing, near.other_bearing)
+  encounter.settle(previous, fresh, near.is_closing)
+}
+
+// Makes the report the vessel's latest and judges all of her pairs again, or returns false if it's
+// older than her latest.
 fn Ledger.accept(edit self, report: Report) -> Bool {
   claim result
     == not ((old @tracks).get(report.vessel) is some(latest) and report.track.time < latest.time)
@@ -34,48 +79,79 @@ fn Ledger.accept(edit self, report: Report) -> Bool {
     identical(self, old self)
   }
 
+  // Her pairs go on from the roles that they had.
+  claim if result {
+    every other: Text {
+      @tables.ruling(report.vessel, other) == next_ruling(
+        (old @tables).ruling(report.vessel, other),
+        latest_approach(@tracks, @distance, report.vessel, other),
+      )
+    }
+  }
+
+  // No other vessel's track changes, and no pair that she isn't in.
+  claim every other: Text {
+    other == report.vessel or identical(@tracks.get(other), (old @tracks).get(other))
+  }
+
+  claim every a: Text, b: Text {
+    a == report.vessel or b == report.vessel or @tables.ruling(a, b) == (old @tables).ruling(a, b)
+  }
+
+  // A table becomes due to be shown just when its vessel is first heard, or its roles change.
+  claim every vessel: Text {
+    @unshown.has(vessel)
+      == ((old @unshown).has(vessel)
+        or @tracks.has(vessel) != (old @tracks).has(vessel)
+        or any other: Text { roles_differ(old @tables, @tables, vessel, other) })
+  }
+
   // The harm: no vessel is ever forgotten, or moved back to an earlier time.
   claim every vessel, before in old @tracks {
     @tracks.get(vessel) is some(after) and after.time >= before.time
   }
 
-  if @tracks.get(report.vessel) is some(latest) and report.track.time < latest.time { return false }
-  if not @tracks.has(report.vessel) { @unshown.add(report.vessel) }
-  @tracks[report.vessel] = report.track
-  true
-}
+  own = report.vessel
+  if @tracks.get(own) is some(latest) and report.track.time < latest.time { return false }
+  if not @tracks.has(own) { @unshown.add(own) }
+  @tracks[own] = report.track
 
-// The vessel's pairs whose roles no longer fit the latest tracks.
-fn Ledger.changes(self, vessel: Str) -> List<Change> {
-  own_track = @tracks.get(vessel) else panic("the vessel's report was accepted")
-  var changes = List<Change>()
   for other, other_track in @tracks {
-    if other == vessel { continue }
-    previous = @tables.ruling(vessel, other)
-    ruling = approach.assess(own_track, other_track, @distance).map(near => {
-      fresh = encounter.classify(near.own_bearing, near.other_bearing)
-      encounter.settle(previous, fresh, near.is_closing)
-    })
+    invariant every b: Text {
+      @tables.ruling(own, b)
+        == if _rest.has(b) or not @tracks.has(b) or b == own {
+          (old @tables).ruling(own, b)
+        } else {
+          next_ruling((old @tables).ruling(own, b), latest_approach(@tracks, @distance, own, b))
+        }
+    }
 
-    if ruling != previous { changes.push(Change { other, ruling }) }
+    invariant every a: Text, b: Text {
+      a == own or b == own or @tables.ruling(a, b) == (old @tables).ruling(a, b)
+    }
+
+    invariant every a: Text {
+      a == own
+        or @unshown.has(a) == ((old @unshown).has(a) or roles_differ(old @tables, @tables, a, own))
+    }
+
+    invariant @unshown.has(own)
+      == ((old @unshown).has(own)
+        or not (old @tracks).has(own)
+        or any b: Text { roles_differ(old @tables, @tables, own, b) })
+
+    if other == own { continue }
+    previous = @tables.ruling(own, other)
+    ruling = next_ruling(previous, approach.assess(report.track, other_track, @distance))
+    if ruling == previous { continue }
+    @tables.set_pair(own, other, ruling)
+    if shown_roles(ruling) != shown_roles(previous) {
+      @unshown.add(own)
+      @unshown.add(other)
+    }
   }
 
-  changes
-}
-
-fn Ledger.set_pair(edit self, own: Str, other: Str, ruling: Ruling?) {
-  claim if shown_roles(ruling) == shown_roles((old @tables).ruling(own, other)) {
-    identical(@unshown, old @unshown)
-  } else {
-    @unshown.has(own) and @unshown.has(other)
-  }
-
-  if shown_roles(ruling) != shown_roles(@tables.ruling(own, other)) {
-    @unshown.add(own)
-    @unshown.add(other)
-  }
-
-  @tables.set_pair(own, other, ruling)
+  true
 }
 
 // These vessels' tables, in order of id.
@@ -94,19 +170,13 @@ fn Ledger.take_update(edit self) -> List<VesselTable> {
 
 fn Ledger.snapshot(self) -> Ledger { self }
 
-// Applies a report, or returns false if it's out of date. The track and all of the vessel's pairs
-// change in one step, so no reader or other feed finds roles that don't fit the tracks.
+// Applies a report, or returns false if it's out of date.
 pub fn record(report: Report) -> Bool {
   claim result == (Board.accept returned true)
-  claim before Board.set_pair(_, _, _) { Board.accept returned true }
+  claim Board.accept.calls.size == 1
+  claim before Board.accept(accepted) { identical(accepted, report) }
 
-  atomic Board {
-    if not Board.accept(report) { return false }
-    for change in Board.changes(report.vessel) {
-      Board.set_pair(report.vessel, change.other, change.ruling)
-    }
-  }
-
+  if not Board.accept(report) { return false }
   if Board.has_update() { update_ready.wake_all() }
   true
 }
