@@ -26,6 +26,13 @@ fn block(heading: Str, tables: [VesselTable]) -> Text {
 
 // Prints the tables as they change, until it's canceled.
 pub fn show_updates() {
+  // Each update is written whole, by one call, before the next is taken.
+  claim before io.write_stdout(text) {
+    last ledger.next_update returned some(tables) and text == block("Update", tables).bytes
+  }
+
+  claim before ledger.next_update() { io.write_stdout.calls.size == ledger.next_update.calls.size }
+
   while ledger.next_update() is some(tables) {
     // A write that was cut short could show just one side of a pair.
     tasks.uncanceled(forever, () => io.write_stdout(block("Update", tables)))

@@ -3,7 +3,7 @@ import tasks
 import ./approach { Approach, Miles }
 import ./encounter { Ruling, shown_roles }
 import ./report { Report, Track }
-import ./tables { Tables }
+import ./tables { Tables, are_rows_of }
 
 pub type Ledger {
   distance: Miles,
@@ -19,6 +19,17 @@ pub type Ledger {
   }
 
   claim every method { identical(@distance, old @distance) }
+
+  // A table that changes is due to be shown, and stays so until an update takes it.
+  claim every method {
+    every a: Text, b: Text {
+      if roles_differ(old @tables, @tables, a, b) { @unshown.has(a) and @unshown.has(b) }
+    }
+  }
+
+  claim every method except [take_update] {
+    every vessel in old @unshown { @unshown.has(vessel) }
+  }
 
 // A change is one method, so that no reader can come between a track and the roles that follow.
 pub shared port Board = Ledger { accept, has_update, take_update, snapshot }
@@ -154,16 +165,42 @@ fn Ledger.accept(edit self, report: Report) -> Bool {
   true
 }
 
+// The table has its vessel's rows and the time of her latest report, as they are now.
+pub spec fn Ledger.agrees_with(self, table: VesselTable) -> Bool {
+  @tracks.get(table.vessel)?.time == table.last_report
+    and are_rows_of(table.rows, @tables, table.vessel)
+}
+
 // These vessels' tables, in order of id.
 pub fn Ledger.tables_of(self, vessels: [Text]) -> List<VesselTable> {
+  claim result.size == vessels.size
+  claim every vessel: Text {
+    vessels.has(vessel) == result.any(table => table.vessel == vessel)
+  }
+
+  claim every table in result { @agrees_with(table) }
+
   vessels.sorted().map(vessel => {
     VesselTable { vessel, last_report: @tracks[vessel].time, rows: @tables.rows(vessel) }
   })
 }
 
-fn Ledger.has_update(self) -> Bool { not @unshown.is_empty() }
+fn Ledger.has_update(self) -> Bool {
+  claim result == (@unshown.size > 0)
+
+  not @unshown.is_empty()
+}
 
 fn Ledger.take_update(edit self) -> List<VesselTable> {
+  // It has each table that's due, once, and no other.
+  claim result.size == (old @unshown).size and @unshown.is_empty()
+  claim every vessel: Text {
+    (old @unshown).has(vessel) == result.any(table => table.vessel == vessel)
+  }
+
+  claim every table in result { @agrees_with(table) }
+  claim identical(@tracks, old @tracks) and identical(@tables, old @tables)
+
   vessels = replace(edit @unshown, Set())
   @tables_of(vessels.keys())
 }
@@ -184,6 +221,12 @@ pub fn record(report: Report) -> Bool {
 // Waits until some tables have changed, and returns all that have, so both sides of a pair always
 // come together. Returns none once the task is canceled and nothing is left to show.
 pub fn next_update() -> List<VesselTable>? {
+  claim Board.take_update.calls.size == if result is none { 0 } else { 1 }
+  claim if result is none { last Board.has_update returned false }
+  claim if result is some(tables) {
+    last Board.take_update returned taken and identical(taken, tables)
+  }
+
   _ = update_ready.wait_until(forever, () => Board.has_update())
   if not Board.has_update() { return none }
   tables = Board.take_update()

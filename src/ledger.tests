@@ -79,3 +79,19 @@ test "a vessel that's astern but dropping back isn't held to overtaking" {
   expect hear("05:00| A 0.005 0.005 270.0 15.0")
   expect rows("A") == [("B", standing_on)]
 }
+
+fn updated_vessels() -> List<Text> { Board.take_update().map(table => table.vessel) }
+
+test "an update has the vessels that are new or whose roles changed, and no others" {
+  hear_crossing()
+  expect updated_vessels() == ["A", "B"]
+
+  expect hear("05:00| C 10 10 0.0 10.0")
+  expect hear("05:01| B 0.1 0.1 270.0 10.0")
+  expect updated_vessels() == ["C"]
+
+  // A has the same duty as before, but the situation is new.
+  expect hear("05:01| B 0.05 0 0.0 5.0")
+  expect updated_vessels() == ["A", "B"]
+  expect rows("A") == [("B", overtaking)] and not Board.has_update()
+}

@@ -12,6 +12,9 @@ const summary_grace = 5s  // how long a signal waits for the summary to be writt
 
 const standard_input: Path = "/dev/stdin"  // leads to the pipe or file that `-` reads
 
+// Only the display takes updates, so none goes astray.
+claim never uses Board.take_update except [display.show_updates]
+
 type FeedNames = List<cli.FileOrDash> where it.size > 0
 
 // Keeps give-way and stand-on roles for every pair of vessels that will come close.

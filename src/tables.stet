@@ -15,8 +15,21 @@ pub fn Tables.ruling(self, own: Str, other: Str) -> Ruling? {
   rows.get(other)
 }
 
+// The rows have all that the vessel's table has and nothing else, with no pair twice.
+pub spec fn are_rows_of(rows: [(Text, Ruling)], tables: Tables, vessel: Str) -> Bool {
+  (every row in rows { tables.ruling(vessel, row.0) == row.1 })
+    and (every other: Text {
+      tables.ruling(vessel, other) is none or any row in rows { row.0 == other }
+    })
+    and every j in 0..rows.size {
+      every i in 0..j { rows[i].0 != rows[j].0 }
+    }
+}
+
 // The vessel's table, in order of the other vessels' ids.
 pub fn Tables.rows(self, vessel: Str) -> List<(Text, Ruling)> {
+  claim are_rows_of(result, self, vessel)
+
   rows = @by_vessel.get(vessel) else return []
   rows.map((other, ruling) => (copy other, ruling)).sorted_by(row => row.0[..])
 }
