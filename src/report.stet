@@ -35,9 +35,19 @@ fn parse_vessel(field: [u8]) -> Str? {
   field.utf8()
 }
 
+// The field is some digits, a point and one more digit, and without the point it reads `tenths`.
+spec fn spells_tenths(field: [u8], tenths: Int) -> Bool {
+  point = field.size - 2
+  point >= 1
+    and field[point] == '.'
+    and (field[..point] + field[point + 1..]).parse_digits(10) == tenths
+}
+
 // The decimal place is required, so that a line that's cut off in its last field is malformed, and
 // 12.5 knots is never taken for 1 or 12.
 fn parse_tenths(field: [u8]) -> Int? {
+  claim every tenths: Int { (result == tenths) == spells_tenths(field, tenths) }
+
   (whole, some(fraction)) = field.cut('.') else return none
   if whole.is_empty() or fraction.size != 1 { return none }
   Int.of(try concat([whole, fraction]).parse_digits(10))
@@ -51,7 +61,25 @@ fn parse_course(field: [u8]) -> Angle? { Angle.of(try parse_tenths(field)) }
 
 fn parse_speed(field: [u8]) -> Speed? { Speed.of(try parse_tenths(field)) }
 
+// The line has six words, and each is its field of the report.
+pub spec fn spells(line: [u8], report: Report) -> Bool {
+  words = line.word_list()
+  words.size == 6
+    and time.parse(words[0]) == report.track.time
+    and words[1] == report.vessel.bytes
+    and words[1].all(c => c is 'a'..='z' | 'A'..='Z' | '0'..='9' | '-' | '_')
+    and words[2].to_float() == report.track.latitude
+    and words[3].to_float() == report.track.longitude
+    and spells_tenths(words[4], report.track.course)
+    and spells_tenths(words[5], report.track.speed)
+}
+
 pub fn parse(line: [u8]) -> Report {
+  claim if succeeds { spells(line, result) }
+  claim every report: Report {
+    if spells(line, report) { succeeds }
+  }
+
   [timestamp, vessel, latitude, longitude, course, speed] =
     line.words().list() else fail Malformed.fields
   reported = time.parse(timestamp) else fail Malformed.time
