@@ -20,7 +20,30 @@ pub data Outcome {
 // A feed holds a report until no other has an earlier one.
 type State = reading | holding(Report) | ended
 
-type Feed { position: Int, reader: io.Reader, outcome: Outcome, state: State = :reading }
+type Feed {
+  position: Int,
+  reader: io.Reader,
+  outcome: Outcome,
+  state: State = :reading,
+  lines_read: ProofOnly<List<RawLine>> = proof_only([]),
+}
+  // Each line that has been read is counted exactly once, unless its report is still held.
+  claim @outcome.counts.malformed == @lines_read.count(line => not is_report(line))
+  claim @outcome.counts.applied
+      + @outcome.counts.out_of_date
+      + (if @state is :holding(_) { 1 } else { 0 })
+    == @lines_read.count(line => is_report(line))
+
+  // The report that's held is the one that the latest line gave.
+  claim if @state is :holding(held) { @lines_read.last() is some(line) and gives(line, held) }
+
+spec fn gives(line: RawLine, given: Report) -> Bool {
+  line is :whole(text) and report.spells(text, given)
+}
+
+spec fn is_report(line: RawLine) -> Bool {
+  any given: Report { gives(line, given) }
+}
 
 fn parse_line(line: RawLine) -> Report {
   :whole(text) = line else fail Malformed.too_long
@@ -31,7 +54,7 @@ fn parse_line(line: RawLine) -> Report {
 fn Outcome.parse_or_count(edit self, line: RawLine) -> Report? {
   claim @counts.malformed == old @counts.malformed + if result is none { 1 } else { 0 }
   claim @counts.applied == old @counts.applied and @counts.out_of_date == old @counts.out_of_date
-  claim if result is none { parse_line failed _ } else { report.parse returned _ }
+  claim if result is some(parsed) { gives(line, parsed) } else { not is_report(line) }
 
   parse_line(line) catch reason {
     @counts.malformed += 1
@@ -42,7 +65,17 @@ fn Outcome.parse_or_count(edit self, line: RawLine) -> Report? {
 }
 
 fn Feed.read_line(edit self) {
+  proved require @state is :reading
+
   claim never uses ledger.Board
+
+  // It reads one line, and the feed ends just if there's none.
+  claim raw_lines.next.calls.size == 1
+  claim if last raw_lines.next returned some(line) {
+    @lines_read == old @lines_read + [line] and @state is not :ended
+  } else {
+    @lines_read == old @lines_read and @state is :ended
+  }
 
   next_line = raw_lines.next(edit @reader) catch e {
     @state = :ended
@@ -53,6 +86,7 @@ fn Feed.read_line(edit self) {
   }
 
   if next_line is some(line) {
+    @lines_read = proof_only(@lines_read + [line])
     if @outcome.parse_or_count(line) is some(parsed) { @state = :holding(parsed) }
   } else {
     @state = :ended
@@ -64,13 +98,29 @@ fn Feed.held_time(self) -> Moment? {
 }
 
 fn Feed.record_held(edit self) {
+  // The held report is recorded once, and counted as the ledger answers.
+  claim before ledger.record(recorded) {
+    old @state is :holding(held) and identical(recorded, held)
+  }
+
+  claim ledger.record.calls.size == 1
+  claim @outcome.counts.applied
+    == old @outcome.counts.applied + if ledger.record returned true { 1 } else { 0 }
+  claim @state is :reading and @lines_read == old @lines_read
+
   :holding(held) = replace(edit @state, :reading) else panic("the feed holds a report")
   if ledger.record(held) { @outcome.counts.applied += 1 } else { @outcome.counts.out_of_date += 1 }
 }
 
+// Reading a file never waits, so the other tasks need these turns. Returns false once canceled.
+fn share_core() -> Bool { tasks.yield_now() }
+
 // Records the feeds' reports in order of time, with a tie going to the feed that was named first.
 fn merge(edit feeds: [Feed]) {
-  while tasks.yield_now() {  // Reading a file never waits, so the other tasks need these turns.
+  // Unless it's canceled, no line is left unread and no report is left held.
+  claim share_core returned false or every feed in feeds { feed.state is :ended }
+
+  while share_core() {
     if edit feeds.first_where(feed => feed.state is :reading) is some(feed) {
       feed.read_line()
     } else {

@@ -7,12 +7,15 @@ import ./approach { Miles }
 import ./display
 import ./feeds { Feeds, Outcome }
 import ./ledger { Board, Ledger }
+import ./raw_lines
 
 const summary_grace = 5s  // how long a signal waits for the summary to be written
 
 const standard_input: Path = "/dev/stdin"  // leads to the pipe or file that `-` reads
 
-// Only the display takes updates, so none goes astray.
+// Lines, reports and updates each have one route, so none gets past the claims on it.
+claim never uses raw_lines.next except [feeds.Feed.read_line]
+claim never uses Board.accept except [feeds.Feed.record_held]
 claim never uses Board.take_update except [display.show_updates]
 
 type FeedNames = List<cli.FileOrDash> where it.size > 0
