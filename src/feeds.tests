@@ -1,70 +1,69 @@
 // Simulated runs of several feeds at once, beside the display.
 import sim
 import system { FakeDisk, FakeStdin, FakeStdout }
-import ./approach
+import ./approach { Miles }
 import ./display
-import ./encounter
 import ./ledger { Board, Ledger }
+import ./model { Distance, Line, Lines, Model, Step, Vessel, feed_text }
 
-with Board = Ledger.new(1.0), Fs, Disk, FileInfo, FileControl = FakeDisk.new()
+with Fs, Disk, FileInfo, FileControl = FakeDisk.new()
 with Stdin = FakeStdin.new([]), Stdout, Console = FakeStdout.new()
 
-// With so few vessels, spots and times, the feeds often report the same vessel, and pairs often
-// begin, change and end.
-type Vessel = a | b | c
-type Step = Int where 0 <= it <= 3
-data Line { vessel: Vessel, second: Step, north: Step, east: Step, heading: Step, is_cut: Bool }
-type Lines = List<Line> where it.size <= 6
+// A line of a vessel's table names another vessel, and their situation.
+data Role { vessel: Text, label: Text, other: Text, situation: Text }
 
-fn Line.time(self) -> Moment { Moment.from_seconds(@second) }
-
-fn Line.text(self) -> Text {
-  speed = if @is_cut { "1" } else { "{10 + Int(@vessel)}.0" }
-  "{@time()} {@vessel.name} 0.0{@north} 0.0{@east} {@heading * 90}.0 {speed}\n"
-}
-
-fn feed_text(lines: [Line]) -> List<u8> { lines.map(line => line.text()).join("").into_bytes() }
-
-// Every pair is mirrored, and has the roles that the latest tracks call for.
-fn is_consistent() -> Bool {
+fn roles_in_ledger() -> Set<Role> {
   board = Board.snapshot()
-  for own, own_track in board.tracks {
-    for other, other_track in board.tracks {
-      if own == other { continue }
-      match (
-        board.tables.ruling(own, other),
-        board.tables.ruling(other, own),
-        approach.assess(own_track, other_track, 1.0),
-      ) {
-        (none, none, none) => {}
-        (some(ours), some(theirs), some(near)) => {
-          fresh = encounter.classify(near.own_bearing, near.other_bearing)
-          if ours.situation != theirs.situation { return false }
-          if ours.gives_way() != theirs.is_owed_way() { return false }
-          if not ours.is_held and ours != fresh { return false }
-        }
-        else => return false
-      }
+  var roles = Set<Role>()
+  for vessel, _ in board.tracks {
+    for (other, ruling) in board.tables.rows(vessel) {
+      role = Role { vessel, label: "gives way to", other, situation: ruling.situation.label }
+      if ruling.gives_way() { roles.add(role) }
+      if ruling.is_owed_way() { roles.add(Role { ..role, label: "owed way by" }) }
     }
   }
 
-  true
+  roles
 }
 
-// Reads the output as an officer would, keeping the newest table of each vessel. Returns them as
-// (vessel, label, other) after checking, at the end of each update, that they're mirrored.
-fn read_display(output: Str) -> Set<(Text, Text, Text)> {
-  var seen = Set<(Text, Text, Text)>(), vessel = ""
+// The ledger has just the tracks and the mirrored roles that the model has, after the same reports
+// in the same order.
+fn is_consistent(distance: Miles) -> Bool {
+  var expected = Model.new(distance), roles = Set<Role>()
+  for call in Board.accept.calls { _ = expected.hear(call.args.report) }
+  for own, _ in expected.tracks {
+    for other, _ in expected.tracks {
+      situation = expected.duty(own, other)?.label else continue
+      roles.add(Role { vessel: own, label: "gives way to", other, situation })
+      roles.add(Role { vessel: other, label: "owed way by", other: own, situation })
+    }
+  }
+
+  Board.snapshot().tracks == expected.tracks and roles_in_ledger() == roles
+}
+
+// Reads the output as an officer would, keeping the newest table of each vessel. Returns their
+// roles after checking, at the end of each update, that they're mirrored.
+fn read_display(output: Str) -> Set<Role> {
+  var seen = Set<Role>(), vessel = ""
   for line in output.lines() {
-    if line.trim().cut(':') is (label, some(others)) and line.starts_with("  ") {
-      for other in others.split(',') { seen.add((vessel, label, other.trim().cut(' ').0)) }
+    if line.trim().cut(':') is (label, some(entries)) and line.starts_with("  ") {
+      for entry in entries.split(',') {
+        (other, some(bracketed)) = entry.trim().cut(' ') else panic("no situation in {line}")
+        seen.add(Role {
+          vessel,
+          label,
+          other,
+          situation: bracketed.trim_prefix("(").trim_suffix(")"),
+        })
+      }
     } else if line.cut(',') is (name, some(_)) {
       vessel = name
-      seen.retain(row => row.0 != vessel)
+      seen.retain(role => role.vessel != vessel)
     } else if line.is_empty() {
-      for (own, label, other) in seen {
-        opposite = if label == "gives way to" { "owed way by" } else { "gives way to" }
-        expect seen.has((other, opposite, own))
+      for role in seen {
+        opposite = if role.label == "gives way to" { "owed way by" } else { "gives way to" }
+        expect seen.has(Role { ..role, vessel: role.other, label: opposite, other: role.vessel })
       }
     }
   }
@@ -72,21 +71,8 @@ fn read_display(output: Str) -> Set<(Text, Text, Text)> {
   seen
 }
 
-fn roles_in_ledger() -> Set<(Text, Text, Text)> {
-  board = Board.snapshot()
-  var roles = Set<(Text, Text, Text)>()
-  for vessel, _ in board.tracks {
-    for (other, ruling) in board.tables.rows(vessel) {
-      if ruling.gives_way() { roles.add((vessel, "gives way to", other)) }
-      if ruling.is_owed_way() { roles.add((vessel, "owed way by", other)) }
-    }
-  }
-
-  roles
-}
-
 // Runs two files and a pipe in many orders, checking the ledger at every step.
-fn check_run(first: [Line], second: [Line], piped: [Line]) {
+fn check_run(first: [Line], second: [Line], piped: [Line], distance: Miles) {
   Fs.files["first"] = feed_text(first)
   Fs.files["second"] = feed_text(second)
   for at, line in piped { Stdin.after(1ms * at, line.text()) }
@@ -96,7 +82,7 @@ fn check_run(first: [Line], second: [Line], piped: [Line]) {
   feeds.open("second", "second")
 
   (outcomes, _) = sim.always(
-    is_consistent,
+    () => is_consistent(distance),
     () => simulate(
       only: [],
       () => tasks.all(() => {
@@ -122,8 +108,13 @@ fn check_run(first: [Line], second: [Line], piped: [Line]) {
   expect read_display(Stdout.out.utf8_lossy()) == roles_in_ledger()
 }
 
-test "roles are mirrored at every step of any run" (first: Lines, second: Lines, piped: Lines) {
-  check_run(first, second, piped)
+test "roles are mirrored at every step of any run" (
+  first: Lines,
+  second: Lines,
+  piped: Lines,
+  distance: Distance,
+) {
+  with Board = Ledger.new(distance.miles) { check_run(first, second, piped, distance.miles) }
 }
 
 // Reports of one vessel as she turns right round on the spot.
@@ -132,7 +123,17 @@ fn turning(vessel: Vessel, north: Step, east: Step) -> List<Line> {
   steps.map(step => Line { vessel, second: step, north, east, heading: step, is_cut: false })
 }
 
-test "roles are mirrored at every step while three close vessels turn" {
-  check_run(turning(:a, 0, 0), turning(:b, 1, 0), turning(:c, 0, 1) + turning(:a, 1, 1))
+test "roles are mirrored at every step while three close vessels turn"
+    with Board = Ledger.new(1.0) {
+  check_run(turning(:a, 0, 0), turning(:b, 1, 0), turning(:c, 0, 1) + turning(:a, 1, 1), 1.0)
   expect not roles_in_ledger().is_empty()
+}
+
+test "an overtaking is held at every step while another feed reports" with Board = Ledger.new(1.0) {
+  slow = Line { vessel: :a, second: 0, north: 1, east: 0, heading: 0, is_cut: false }
+  astern = Line { ..slow, vessel: :c, north: 0 }
+  to_starboard = Line { ..astern, second: 1, north: 1, east: 1, heading: 3 }
+  check_run([slow], [astern, to_starboard], [Line { ..slow, vessel: :b, north: 3, east: 3 }], 1.0)
+  expect roles_in_ledger()
+    .has(Role { vessel: "c", label: "gives way to", other: "a", situation: "overtaking" })
 }

@@ -1,0 +1,71 @@
+// Generated feeds, and a slow, plain model of the roles that they call for.
+import ./approach { Miles }
+import ./encounter { Situation }
+import ./report { Report, Track }
+
+// With so few vessels, spots and times, the feeds often report the same vessel, and pairs often
+// begin, change and end.
+pub type Vessel = a | b | c
+pub type Step = Int where 0 <= it <= 3
+pub data Line { vessel: Vessel, second: Step, north: Step, east: Step, heading: Step, is_cut: Bool }
+pub type Lines = List<Line> where it.size <= 6
+
+// The spots are 0.6 miles apart.
+pub table Distance | miles: Miles {
+  usual            | 1.0
+  short            | 0.25
+  long             | 2.0
+}
+
+pub fn Line.time(self) -> Moment { Moment.from_seconds(@second) }
+
+pub fn Line.text(self) -> Text {
+  speed = if @is_cut { "1" } else { "{10 + Int(@vessel)}.0" }
+  "{@time()} {@vessel.name} 0.0{@north} 0.0{@east} {@heading * 90}.0 {speed}\n"
+}
+
+pub fn feed_text(lines: [Line]) -> List<u8> { lines.map(line => line.text()).join("").into_bytes() }
+
+// It shares the geometry and `classify` with the program, as those have checks of their own. It
+// keeps no tables, and works out each vessel's duty from her own side when it's asked.
+pub type Model {
+  distance: Miles,
+  pub readonly tracks: Map<Text, Track> = Map(),
+  overtakings: Set<(Text, Text)> = Set(),  // The first has begun to overtake the second.
+}
+
+pub fn Model.new(distance: Miles) -> Model { Model { distance } }
+
+pub fn Model.hear(edit self, heard: Report) -> Bool {
+  if @tracks.get(heard.vessel) is some(latest) and latest.time > heard.track.time { return false }
+  @tracks[heard.vessel] = heard.track
+
+  for own, own_track in @tracks {
+    for other, other_track in @tracks {
+      if own == other { continue }
+      near = approach.assess(own_track, other_track, @distance) else {
+        _ = @overtakings.swap_remove((own, other))
+        continue
+      }
+
+      fresh = encounter.classify(near.own_bearing, near.other_bearing)
+      is_astern = fresh.situation == :overtaking and fresh.gives_way()
+      if fresh.situation == :head_on {
+        _ = @overtakings.swap_remove((own, other))
+      } else if is_astern and near.is_closing and not @overtakings.has((other, own)) {
+        @overtakings.add((own, other))
+      }
+    }
+  }
+
+  true
+}
+
+// Why `own` has to give way to `other`, if she does.
+pub fn Model.duty(self, own: Text, other: Text) -> Situation? {
+  if own == other or @overtakings.has((other, own)) { return none }
+  if @overtakings.has((own, other)) { return :overtaking }
+  near = try approach.assess(@tracks[own], @tracks[other], @distance)
+  fresh = encounter.classify(near.own_bearing, near.other_bearing)
+  if fresh.gives_way() { fresh.situation } else { none }
+}
