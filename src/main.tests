@@ -1,5 +1,7 @@
 // These tests run the real main on a simulated machine.
 import server/scenarios { CommandResult, becomes_true, run_command, start_command }
+import ./model { Distance, Line, Lines, Model, feed_text }
+import ./report
 
 const north = """
   2027-01-07T09:00:00Z ALDER 0 0 0.0 10.0
@@ -74,6 +76,57 @@ fn with_tool(scene: fn()) {
 test "a replay shows each change, and then every table and every feed's counts" with scenarios {
   with_tool(() => {
     expect run_command("north south") == CommandResult { stdout: both_updates + both_summary }
+  })
+}
+
+// The whole lines of two files as they're merged, each with the number of its file.
+fn merged(first: [Line], second: [Line]) -> List<(Int, Line)> {
+  var left = [first, second].map(lines => lines.filter(line => not line.is_cut))
+  var order = List<(Int, Line)>()
+  while left.any(lines => not lines.is_empty()) {
+    is_first =
+      left[1].is_empty() or (left[0].first() is some(line) and line.second <= left[1][0].second)
+    file = if is_first { 0 } else { 1 }
+    order.push((file, left[file].remove(0)))
+  }
+
+  order
+}
+
+// All that a replay of the files feed0 and feed1 has to print.
+fn replay(first: [Line], second: [Line], distance: Miles) -> Text {
+  var now = Model.new(distance), text = "", applied = [0, 0], ignored = [0, 0]
+  for (file, line) in merged(first, second) {
+    before = now
+    if now.hear(report.parse(line.text())) { applied[file] += 1 } else { ignored[file] += 1 }
+    changed = now.tables_since(before)
+    if not changed.is_empty() { text.add("== Update\n{changed}\n") }
+  }
+
+  vessels = now.tracks.size.with_noun("vessel", "vessels")
+  text.add("== Summary: {vessels}, {now.pair_count().with_noun("pair", "pairs")}\n")
+  text.add("{now.tables_since(Model.new(distance))}\n")
+  for file, lines in [first, second] {
+    cut = lines.count(line => line.is_cut)
+    text.add(
+      "Feed feed{file}: {applied[file]} applied, {ignored[file]} out of date, {cut} malformed\n"
+    )
+    if lines.find_where(line => line.is_cut) is some(at) {
+      text.add("  first malformed: line {at + 1}: {report.Malformed.speed.message}\n")
+    }
+  }
+
+  all_cut = (first + second).count(line => line.is_cut)
+  text + "All feeds: {applied.sum()} applied, {ignored.sum()} out of date, {all_cut} malformed\n"
+}
+
+test "a replay prints just what the model does" (first: Lines, second: Lines, distance: Distance)
+    with scenarios {
+  with_tool(() => {
+    scenarios.write_file("feed0", feed_text(first))
+    scenarios.write_file("feed1", feed_text(second))
+    expect run_command("-d {distance.miles} feed0 feed1")
+      == CommandResult { stdout: replay(first, second, distance.miles) }
   })
 }
 

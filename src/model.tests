@@ -69,3 +69,31 @@ pub fn Model.duty(self, own: Text, other: Text) -> Situation? {
   fresh = encounter.classify(near.own_bearing, near.other_bearing)
   if fresh.gives_way() { fresh.situation } else { none }
 }
+
+fn Model.roles_text(self, vessel: Text) -> Text {
+  var given = List<Text>(), owed = List<Text>(), text = ""
+  for other in @tracks.keys().sorted() {
+    if @duty(vessel, other) is some(why) { given.push("{other} ({why.label})") }
+    if @duty(other, vessel) is some(why) { owed.push("{other} ({why.label})") }
+  }
+
+  if not given.is_empty() { text.add("  gives way to: {given.join(", ")}\n") }
+  if not owed.is_empty() { text.add("  owed way by:  {owed.join(", ")}\n") }
+  if text.is_empty() { "  clear\n" } else { text }
+}
+
+// The tables of the vessels that `before` doesn't know, or has other roles for.
+pub fn Model.tables_since(self, before: Model) -> Text {
+  var text = ""
+  for vessel in @tracks.keys().sorted() {
+    if before.tracks.has(vessel) and before.roles_text(vessel) == @roles_text(vessel) { continue }
+    text.add("{vessel}, last report {@tracks[vessel].time}\n{@roles_text(vessel)}")
+  }
+
+  text
+}
+
+pub fn Model.pair_count(self) -> Int {
+  vessels = @tracks.keys()
+  vessels.sum(a => vessels.count(b => a < b and (@duty(a, b) else @duty(b, a)) is not none))
+}
