@@ -78,3 +78,46 @@ test "the closest approach agrees with sailing it out" (
   expect assess(own, other, least + 0.001) is not none
   if least > 0.013 { expect assess(own, other, least - 0.013) is none }
 }
+
+// Whole degrees, so that the date line comes up often.
+data Spot { north: Int, east: Int } where -70 <= north <= 70 and -180 <= east <= 180
+
+// A stopped vessel so many miles from the spot. This follows a great circle, and not a flat chart.
+fn placed(from: Spot, true_bearing: Int, miles: F64) -> Track {
+  (start, arc) = (F64(from.north).to_radians(), (miles / 60.0).to_radians())
+  heading = (F64(true_bearing) / 10.0).to_radians()
+  latitude = (start.sin() * arc.cos() + start.cos() * arc.sin() * heading.cos()).asin()
+  turn = (heading.sin() * arc.sin() * start.cos()).atan2(arc.cos() - start.sin() * latitude.sin())
+  east = F64(from.east) + turn.to_degrees()
+  longitude = if east.abs() > 180.0 { east - 360.0 * F64(from.east.sign()) } else { east }
+  Track { time: Moment.epoch(), latitude: latitude.to_degrees(), longitude, course: 0, speed: 0 }
+}
+
+test "bearings agree with the globe" (spot: Spot, bearing: Angle, courses: (Angle, Angle)) {
+  own = Track { ..placed(spot, 0, 0.0), course: courses.0, speed: 100 }
+  other = Track { ..placed(spot, courses.0 + bearing, 0.5), course: courses.1 }
+  expect bearings(own, other) == (bearing, (courses.0 + bearing + 1800 - courses.1).floor_mod(3600))
+
+  // The other is stopped, so the range falls while she's forward of the beam.
+  if bearing is not 900 | 2700 {
+    expect assess(own, other, 1.0)?.is_closing == (bearing < 900 or bearing > 2700)
+  }
+}
+
+data RunIn { course: Angle, speed: Int, minutes: Int }
+  where 0 <= speed <= 300 and 0 <= minutes <= 10
+
+// The report of a vessel that will reach the spot at the epoch.
+fn bound_for(spot: Spot, run: RunIn) -> Track {
+  start = placed(spot, run.course + 1800, F64(run.speed * run.minutes) / 600.0)
+  Track { ..start, time: start.time - 1m * run.minutes, course: run.course, speed: run.speed }
+}
+
+// Each has 5 miles to go at most, over which the chart is within 0.05 miles of the globe.
+test "two vessels that will collide are always found" (spot: Spot, own: RunIn, other: RunIn) {
+  expect assess(bound_for(spot, own), bound_for(spot, other), 0.05) is not none
+}
+
+test "vessels that keep station aren't closing" {
+  expect assess(at(0.0, 0.0, 0, 10), at(0.0, 0.5, 0, 10), 1.0)?.is_closing == false
+}
