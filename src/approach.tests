@@ -37,6 +37,9 @@ test "only the distance from now on counts" {
 
 test "the earlier report is run on to the later one's time" {
   expect bearings(at(0.0, -5.0, 0, 10), at(5.0, 5.0, 2700, 10, minute: 30)) == (450, 3150)
+
+  // These two met at the time of the earlier report, and are 10 miles apart by the later.
+  expect bearings(at(0.0, 0.0, 0, 10), at(0.0, -5.0, 1800, 10, minute: 30)) is none
 }
 
 test "a degree of longitude is shorter away from the equator" {

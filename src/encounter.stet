@@ -135,3 +135,12 @@ pub proof fn swapping_vessels_swaps_roles(
   claim settle(previous.map(ruling => ruling.mirrored()), classify(other, own), is_closing)
     == settle(previous, classify(own, other), is_closing).mirrored()
 }
+
+// The claims on updates compare `shown_roles`, so it has to tell apart just what an officer can.
+pub proof fn shown_roles_are_what_officers_see(one: Ruling, two: Ruling) {
+  claim shown_roles(one) != shown_roles(none)
+  claim (shown_roles(one) == shown_roles(two))
+    == (one.situation == two.situation
+      and one.gives_way() == two.gives_way()
+      and one.is_owed_way() == two.is_owed_way())
+}

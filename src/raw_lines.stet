@@ -24,7 +24,7 @@ fn skip_line(edit reader: io.Reader) -> RawLine? {
     }
 
     reader.skip(reader.buffered().size)
-    if not tasks.yield_now() { return none }  // Endless input never makes a read wait.
+    if not tasks.yield_now() { return none }  // Reading a file never waits.
   }
 
   :too_long
