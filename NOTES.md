@@ -17,10 +17,10 @@
    other.
 2. A pair is in exactly one of crossing, head-on and overtaking, and swapping the two vessels swaps
    their roles.
-3. Every pair that will come within the set distance has roles, and the two are never both told to
-   stand on.
+3. Every pair that will come within the set distance has the roles that its latest reports call
+   for, and the two are never both told to stand on.
 4. A report that is older than a vessel's latest changes nothing.
-5. A malformed line is counted, and changes nothing else.
+5. Each line is counted once. A malformed one changes nothing else.
 6. A silent or broken receiver doesn't hold up the others.
 
 ## Other rules
@@ -34,7 +34,7 @@
 - A feed can't be named twice, even by two names such as `-` and `/dev/stdin`.
 - A feed that fails is reported at once on standard error, and again in the summary.
 - Files wait for the display, so a replay shows every change. Pipes don't, so when they outrun it,
-  one update covers several changes.
+  one update covers several changes, even ones that cancel out.
 - A vessel's table is printed when she's first heard and when her roles change, and not for every
   report.
 - A pair is judged at the later of its two reports, with the other vessel run on to that time. The
@@ -47,4 +47,5 @@
 - Both vessels keep clear, as a crossing, if each has the other on the same side or each is abaft
   the other's beam. Two at the very same spot count as head-on.
 - Every vessel counts as power-driven and under way on her reported course, even at no speed.
-- After a signal, the summary gets 5 seconds to be written.
+- After a signal, the summary gets 5 seconds to be written. It leaves out a report that was still
+  waiting its turn.

@@ -56,28 +56,53 @@ signal. NOTES.md has the finer rules.
 
 ## What's proved
 
-- In the ledger, each pair is in both vessels' tables, mirrored, or in neither. Setting one pair's
-  roles changes no other pair's.
+**The rules**
 - Any two bearings give exactly one situation. It's head-on when each vessel sees the other within
   6° of her bow, overtaking when just one is more than 22.5° abaft the other's beam, and otherwise
   crossing. Swapping the two bearings swaps the roles.
 - From those bearings, both vessels keep clear when head-on, an overtaking vessel keeps clear, and
   so does any vessel with the other on her starboard bow or beam. Someone always does.
-- An overtaking that has begun keeps its roles whatever the bearings do, unless they turn head-on.
+
+**The ledger,** whenever it can be read
+- Each pair is in both vessels' tables, mirrored, or in neither.
+- A pair has roles exactly when the plot of its latest reports comes within the distance. They're
+  the roles of that plot's bearings, except that an overtaking which has begun keeps its roles until
+  the pair ends or turns head-on. The plot itself is only tested.
 - A report is refused exactly when it's older than its vessel's latest, and then changes nothing in
-  the ledger.
-- A line that the parser refuses is counted as malformed, and reading a line doesn't touch the
-  ledger.
+  the ledger. Any other becomes her latest, and changes no other vessel's time, position, course or
+  speed, and no pair that she isn't in.
+
+**The updates**
+- An update has the table of every vessel that's new or whose roles have changed since the last
+  one, and no other. So the two sides of a pair come together.
+- Each table that's handed to the display has just the ledger's rows for that vessel, each once.
+- Each update goes to the output in one call, before the next is taken. Its text is only tested.
+
+**The feeds**
+- A line that isn't too long is accepted exactly when it has the six fields, each in its range, and
+  the report has those fields' values. Reading a time or a number is left to Stet's library.
+- The report that's recorded is the one that its line gave, and it's recorded once.
+- Each line that's read is counted exactly once, as applied, out of date or malformed, apart from a
+  feed's last report if a signal comes before it's recorded. Reading a line doesn't touch the
+  ledger. Splitting the input into lines, and printing the counts, are only tested.
+
+The proofs are about calls that return, so they don't rule out a crash. That a plot's numbers are
+finite is checked at run time.
 
 ## What's only tested
 
-- Which lines the parser accepts, and the values that it reads.
-- Finding the pairs that will come close, their bearings, and when an overtaking begins and ends.
-- That the tables fit the latest reports at every step of a run with several feeds, and that the
-  printed tables are mirrored after every update. Both are simulated in many orders.
-- That files are merged in order of time, and that neither a silent pipe nor a stalled reader of
-  the output holds up another pipe.
-- The summary, signals and exit codes.
+- The plot: whether two vessels will come close, their bearings, whether the range is falling, and
+  that it's the same from either vessel. It's compared with sailing it out, and with the globe up
+  to 70° of latitude.
+- Who keeps clear in a crossing where neither has the other on her starboard bow or beam.
+- The printed text, the summary, and that the distance is the one on the command line. A replay's
+  whole output is compared with a plain model's, on generated files.
+- That updates are printed without delay, and are mirrored as an officer reads them. Runs of several
+  feeds are simulated in many orders, and the ledger is compared with the model at every step.
+- That files are merged in order of time, and that a feed isn't held up by a silent pipe, a failed
+  feed or an endless line, nor a pipe by a stalled reader of the output.
+- Splitting a feed into lines, and the limit on their length.
+- That a feed can't be named twice, signals and exit codes.
 
 Each report is compared with every known vessel. With 1,000 vessels, that was measured at about
 10,000 reports a second, in 7 MB.
