@@ -32,6 +32,7 @@ pub fn show_updates() {
   }
 
   claim before ledger.next_update() { io.write_stdout.calls.size == ledger.next_update.calls.size }
+  claim if succeeds { last ledger.next_update returned none }
 
   while ledger.next_update() is some(tables) {
     // A write that was cut short could show just one side of a pair.

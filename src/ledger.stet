@@ -74,6 +74,20 @@ spec fn roles_differ(before: Tables, after: Tables, own: Str, other: Str) -> Boo
 
 // The roles of a pair that had `previous`, now that it has been assessed again.
 fn next_ruling(previous: Ruling?, assessed: Approach?) -> Ruling? {
+  // The claims on `accept` call this too, so it says for itself when an overtaking is held.
+  claim (result is none) == (assessed is none)
+  claim if assessed is some(plot) and result is some(roles) {
+    by_bearings = encounter.classify(plot.own_bearing, plot.other_bearing)
+    if previous is some(before) and before.is_held and by_bearings.situation != :head_on {
+      roles == before
+    } else {
+      roles == Ruling {
+        ..by_bearings,
+        is_held: plot.is_closing and by_bearings.situation == :overtaking,
+      }
+    }
+  }
+
   near = try assessed
   fresh = encounter.classify(near.own_bearing, near.other_bearing)
   encounter.settle(previous, fresh, near.is_closing)
