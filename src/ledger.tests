@@ -72,6 +72,12 @@ test "an overtaking that turns head-on has both keep clear" {
   expect rows("B") == [("A", Ruling { situation: :head_on, keeps_clear: :both })]
 }
 
+test "a vessel that was overtaken keeps clear when she comes up astern in her turn" {
+  hear_overtaking()
+  expect hear("13:00| A 0.023 0 0.0 0.0")  // She has passed B, and stopped 0.7 miles ahead of her.
+  expect rows("B") == [("A", Ruling { ..overtaking, keeps_clear: :both })]
+}
+
 test "a vessel that's astern but dropping back isn't held to overtaking" {
   expect hear("05:00| B 0 0 0.0 15.0")
   expect hear("05:00| A -0.01 0 0.0 5.0")
