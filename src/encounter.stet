@@ -121,6 +121,11 @@ pub fn settle(previous: Ruling?, fresh: Ruling, is_closing: Bool) -> Ruling {
   // The harm: nobody stands on into a head-on meeting, whatever came before.
   claim if fresh.situation == :head_on and fresh.gives_way() { result.gives_way() }
 
+  // Nor into the stern of a vessel that she's coming up with.
+  claim if fresh.situation == :overtaking and fresh.gives_way() and is_closing {
+    result.gives_way()
+  }
+
   if previous is some(before) and before.is_held and fresh.situation != :head_on { return before }
   Ruling { ..fresh, is_held: is_closing and fresh.situation == :overtaking }
 }

@@ -60,12 +60,20 @@ spec fn latest_approach(
 spec fn fits(ruling: Ruling?, assessed: Approach?) -> Bool {
   near = assessed else return ruling is none
   roles = ruling else return false
+  if stands_on_from_astern(roles, near) { return false }
   fresh = encounter.classify(near.own_bearing, near.other_bearing)
   if roles.is_held {
     roles.situation == :overtaking and roles.keeps_clear != :both and fresh.situation != :head_on
   } else {
     roles == fresh and not (fresh.situation == :overtaking and near.is_closing)
   }
+}
+
+// The harm: one of the two is coming up from abaft the other's beam, and isn't told to keep clear.
+spec fn stands_on_from_astern(roles: Ruling, near: Approach) -> Bool {
+  near.is_closing
+    and ((1125 < near.other_bearing < 2475 and not roles.gives_way())
+      or (1125 < near.own_bearing < 2475 and not roles.is_owed_way()))
 }
 
 spec fn roles_differ(before: Tables, after: Tables, own: Str, other: Str) -> Bool {
