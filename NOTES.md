@@ -11,6 +11,8 @@
   latest, so her true reports are ignored from then on. We follow SPEC.md. In a file, such a line
   also keeps the rest of that file back until the other files have ended.
 - **Who keeps clear when the rules name nobody,** as when each has the other to port? We tell both.
+- **When is an overtaking vessel past and clear?** We say when the pair ends. So if the vessel that
+  she passed comes up on her stern before then, both keep clear. The alternative is to swap them.
 
 ## What must always hold
 1. If my table says that I give way to you, yours says that I do. No reader sees one without the
@@ -18,7 +20,8 @@
 2. A pair is in exactly one of crossing, head-on and overtaking, and swapping the two vessels swaps
    their roles.
 3. Every pair that will come within the set distance has the roles that its latest reports call
-   for, and the two are never both told to stand on.
+   for, and the two are never both told to stand on. Nor is a vessel that's coming up on the
+   other's stern.
 4. A report that is older than a vessel's latest changes nothing.
 5. Each line is counted once. A malformed one changes nothing else.
 6. A silent or broken receiver doesn't hold up the others.

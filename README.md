@@ -66,8 +66,10 @@ signal. NOTES.md has the finer rules.
 **The ledger,** whenever it can be read
 - Each pair is in both vessels' tables, mirrored, or in neither.
 - A pair has roles exactly when the plot of its latest reports comes within the distance. They're
-  the roles of that plot's bearings, except that an overtaking which has begun keeps its roles until
-  the pair ends or turns head-on. The plot itself is only tested.
+  the roles of that plot's bearings, except that a vessel which has begun to overtake keeps clear
+  until the pair ends or turns head-on. The plot itself is only tested.
+- A vessel that's overtaking by those bearings, with the range falling, is told to keep clear, even
+  of one that has just overtaken her. Then both are.
 - A report is refused exactly when it's older than its vessel's latest, and then changes nothing in
   the ledger. Any other becomes her latest, and changes no other vessel's time, position, course or
   speed, and no pair that she isn't in.

@@ -108,14 +108,19 @@ pub fn classify(own: Angle, other: Angle) -> Ruling {
 // The roles of a pair that had `previous`, now that its bearings give `fresh`.
 //
 // Under rule 13(d), a vessel that has begun to overtake keeps clear until she is past and clear,
-// however the bearings change. Head-on ends that, as the other vessel then has to act too.
+// however the bearings change. Head-on ends that, as the other vessel then has to act too. If the
+// other begins to overtake her meanwhile, each has that duty.
 pub fn settle(previous: Ruling?, fresh: Ruling, is_closing: Bool) -> Ruling {
+  spec is_overtaking = is_closing and fresh.situation == :overtaking
   claim if previous is some(before) and before.is_held and fresh.situation != :head_on {
-    result == before
+    result.situation == before.situation
+      and result.is_held
+      and result.gives_way() == (before.gives_way() or (is_overtaking and fresh.gives_way()))
+      and result.is_owed_way() == (before.is_owed_way() or (is_overtaking and fresh.is_owed_way()))
   } else {
     result.situation == fresh.situation
       and result.keeps_clear == fresh.keeps_clear
-      and result.is_held == (is_closing and fresh.situation == :overtaking)
+      and result.is_held == is_overtaking
   }
 
   // The harm: nobody stands on into a head-on meeting, whatever came before.
@@ -126,8 +131,13 @@ pub fn settle(previous: Ruling?, fresh: Ruling, is_closing: Bool) -> Ruling {
     result.gives_way()
   }
 
-  if previous is some(before) and before.is_held and fresh.situation != :head_on { return before }
-  Ruling { ..fresh, is_held: is_closing and fresh.situation == :overtaking }
+  has_begun = is_closing and fresh.situation == :overtaking
+  if previous is some(before) and before.is_held and fresh.situation != :head_on {
+    is_reversed = has_begun and fresh.keeps_clear != before.keeps_clear
+    return if is_reversed { Ruling { ..before, keeps_clear: :both } } else { before }
+  }
+
+  Ruling { ..fresh, is_held: has_begun }
 }
 
 pub proof fn swapping_vessels_swaps_roles(

@@ -63,7 +63,7 @@ spec fn fits(ruling: Ruling?, assessed: Approach?) -> Bool {
   if stands_on_from_astern(roles, near) { return false }
   fresh = encounter.classify(near.own_bearing, near.other_bearing)
   if roles.is_held {
-    roles.situation == :overtaking and roles.keeps_clear != :both and fresh.situation != :head_on
+    roles.situation == :overtaking and fresh.situation != :head_on
   } else {
     roles == fresh and not (fresh.situation == :overtaking and near.is_closing)
   }
@@ -71,9 +71,10 @@ spec fn fits(ruling: Ruling?, assessed: Approach?) -> Bool {
 
 // The harm: one of the two is coming up from abaft the other's beam, and isn't told to keep clear.
 spec fn stands_on_from_astern(roles: Ruling, near: Approach) -> Bool {
-  near.is_closing
-    and ((1125 < near.other_bearing < 2475 and not roles.gives_way())
-      or (1125 < near.own_bearing < 2475 and not roles.is_owed_way()))
+  is_own_astern = 1125 < near.other_bearing < 2475
+  is_other_astern = 1125 < near.own_bearing < 2475
+  if not near.is_closing or is_own_astern == is_other_astern { return false }
+  if is_own_astern { not roles.gives_way() } else { not roles.is_owed_way() }
 }
 
 spec fn roles_differ(before: Tables, after: Tables, own: Str, other: Str) -> Bool {
@@ -87,7 +88,11 @@ fn next_ruling(previous: Ruling?, assessed: Approach?) -> Ruling? {
   claim if assessed is some(plot) and result is some(roles) {
     by_bearings = encounter.classify(plot.own_bearing, plot.other_bearing)
     if previous is some(before) and before.is_held and by_bearings.situation != :head_on {
-      roles == before
+      if stands_on_from_astern(before, plot) {
+        roles == Ruling { ..before, keeps_clear: :both }
+      } else {
+        roles == before
+      }
     } else {
       roles == Ruling {
         ..by_bearings,

@@ -52,7 +52,7 @@ pub fn Model.hear(edit self, heard: Report) -> Bool {
       is_astern = fresh.situation == :overtaking and fresh.gives_way()
       if fresh.situation == :head_on {
         _ = @overtakings.swap_remove((own, other))
-      } else if is_astern and near.is_closing and not @overtakings.has((other, own)) {
+      } else if is_astern and near.is_closing {
         @overtakings.add((own, other))
       }
     }
@@ -63,8 +63,8 @@ pub fn Model.hear(edit self, heard: Report) -> Bool {
 
 // Why `own` has to give way to `other`, if she does.
 pub fn Model.duty(self, own: Text, other: Text) -> Situation? {
-  if own == other or @overtakings.has((other, own)) { return none }
   if @overtakings.has((own, other)) { return :overtaking }
+  if own == other or @overtakings.has((other, own)) { return none }
   near = try approach.assess(@tracks[own], @tracks[other], @distance)
   fresh = encounter.classify(near.own_bearing, near.other_bearing)
   if fresh.gives_way() { fresh.situation } else { none }
