@@ -72,6 +72,14 @@ test "an overtaking that turns head-on has both keep clear" {
   expect rows("B") == [("A", Ruling { situation: :head_on, keeps_clear: :both })]
 }
 
+test "an overtaking that ended while neither was heard doesn't decide their next meeting" {
+  hear_overtaking()
+
+  // A was past and clear within ten minutes. Now she's 7 miles off, on B's starboard bow.
+  expect hear("53:00| A 0.15 0.0833 270.0 5.0")
+  expect rows("B") == [("A", giving_way)]
+}
+
 test "a vessel that was overtaken keeps clear when she comes up astern in her turn" {
   hear_overtaking()
   expect hear("13:00| A 0.023 0 0.0 0.0")  // She has passed B, and stopped 0.7 miles ahead of her.
