@@ -109,3 +109,49 @@ test "an update has the vessels that are new or whose roles changed, and no othe
   expect updated_vessels() == ["A", "B"]
   expect rows("A") == [("B", overtaking)] and not Board.has_update()
 }
+
+// One vessel overtakes another, and neither is heard until she has long been past and clear. Then
+// one of them is heard again, more than the distance from where the other should be.
+data Reunion {
+  knots: Int,
+  minutes: Int,
+  is_overtaker_heard: Bool,
+  bearing: encounter.Angle,
+  course: encounter.Angle,
+} where 10 <= knots <= 30 and 20 <= minutes <= 600
+
+// A vessel that's on the prime meridian, so many miles north of the equator.
+fn northbound(vessel: Str, north: F64, knots: Int) -> Report {
+  track = Track {
+    time: Moment.epoch(),
+    latitude: north / 60.0,
+    longitude: 0.0,
+    course: 0,
+    speed: knots * 10,
+  }
+
+  Report { vessel, track }
+}
+
+test "once a pair has parted, it's judged as if the two had never met" (reunion: Reunion) {
+  (slow, fast) = (northbound("B", 0.0, 5), northbound("A", -0.5, reunion.knots))
+  (heard, silent) = if reunion.is_overtaker_heard { (fast, slow) } else { (slow, fast) }
+  run = F64(silent.track.speed * reunion.minutes) / 600.0
+  bearing = (F64(reunion.bearing) / 10.0).to_radians()
+  track = Track {
+    time: Moment.epoch() + 1m * reunion.minutes,
+    latitude: silent.track.latitude + (run + 1.1 * bearing.cos()) / 60.0,
+    longitude: 1.1 * bearing.sin() / 60.0,
+    course: reunion.course,
+    speed: 400,
+  }
+
+  again = Report { vessel: heard.vessel, track }
+  var strangers = Ledger.new(1.0)
+  expect strangers.accept(silent) and strangers.accept(again)
+
+  expect record(slow) and record(fast)
+  expect rows("A") == [("B", overtaking)]
+  expect record(again)
+  expect rows("A") == strangers.tables.rows("A")
+}
