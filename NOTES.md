@@ -45,6 +45,8 @@
 - A pair keeps having roles while it's within the distance, even if it's drawing apart.
 - Roles follow the latest bearings, except that an overtaking which has begun is held until the
   pair ends (rule 13(d)) or turns head-on. It begins once the range is falling.
+- A pair also ends between reports, if the old tracks have taken the two past and clear by the next
+  one, and that doesn't put them within the distance. Their next meeting is judged afresh.
 - In a crossing, a vessel that has the other dead ahead gives way if she's on that vessel's port
   side, and stands on if she's on its starboard side.
 - Both vessels keep clear, as a crossing, if each has the other on the same side or each is abaft

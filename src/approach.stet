@@ -25,6 +25,8 @@ fn Vector.times(self, factor: F64) -> Vector {
 
 fn Vector.dot(self, other: Vector) -> F64 { @east * other.east + @north * other.north }
 
+fn Vector.is_beyond(self, distance: Miles) -> Bool { @dot(self) > distance * distance }
+
 // In knots.
 fn velocity(track: Track) -> Vector {
   course = (F64(track.course) / 10.0).to_radians()
@@ -44,10 +46,26 @@ fn reported_offset(from: Track, to: Track) -> Vector {
 
 fn hours_since(track: Track, now: Moment) -> F64 { (now - track.time).float_seconds() / 3600.0 }
 
-// The offset at its shortest from now on, if it keeps changing by `drift`.
-fn closest_offset(offset: Vector, drift: Vector) -> Vector {
-  if offset.dot(drift) >= 0.0 { return offset }
-  offset.plus(drift.times(-offset.dot(drift) / drift.dot(drift)))
+// Where the other vessel is from ours, and how that changes each hour.
+data Plot { offset: Vector, drift: Vector }
+
+// Runs both vessels on to `now`.
+fn plot_at(now: Moment, own: Track, other: Track) -> Plot {
+  (own_velocity, other_velocity) = (velocity(own), velocity(other))
+  own_run = own_velocity.times(hours_since(own, now))
+  other_run = other_velocity.times(hours_since(other, now))
+  Plot {
+    offset: reported_offset(own, other).plus(other_run.minus(own_run)),
+    drift: other_velocity.minus(own_velocity),
+  }
+}
+
+fn Plot.is_closing(self) -> Bool { @offset.dot(@drift) < 0.0 }
+
+// The offset at its shortest from now on.
+fn Plot.closest_offset(self) -> Vector {
+  if not @is_closing() { return @offset }
+  @offset.plus(@drift.times(-@offset.dot(@drift) / @drift.dot(@drift)))
 }
 
 fn relative_bearing(offset: Vector, course: Angle) -> Angle {
@@ -61,19 +79,20 @@ fn relative_bearing(offset: Vector, course: Angle) -> Angle {
 // Returns none unless the two are within `distance`, or will be if they hold course and speed. The
 // one with the earlier report is first run on to the time of the later.
 pub fn assess(own: Track, other: Track, distance: Miles) -> Approach? {
-  now = max(own.time, other.time)
-  (own_velocity, other_velocity) = (velocity(own), velocity(other))
-  own_run = own_velocity.times(hours_since(own, now))
-  other_run = other_velocity.times(hours_since(other, now))
-  offset = reported_offset(own, other).plus(other_run.minus(own_run))
-
-  drift = other_velocity.minus(own_velocity)
-  closest = closest_offset(offset, drift)
-  if closest.dot(closest) > distance * distance { return none }
+  plot = plot_at(max(own.time, other.time), own, other)
+  if plot.closest_offset().is_beyond(distance) { return none }
 
   Approach {
-    own_bearing: relative_bearing(offset, own.course),
-    other_bearing: relative_bearing(offset.times(-1.0), other.course),
-    is_closing: offset.dot(drift) < 0.0,
+    own_bearing: relative_bearing(plot.offset, own.course),
+    other_bearing: relative_bearing(plot.offset.times(-1.0), other.course),
+    is_closing: plot.is_closing(),
   }
+}
+
+// Whether a pair ended unseen, between one vessel's reports `before` and `after`. By then her old
+// track had taken her past and clear, and her new report doesn't put her within the distance.
+pub fn have_parted(before: Track, after: Track, other: Track, distance: Miles) -> Bool {
+  now = max(after.time, other.time)
+  plot_at(now, before, other).closest_offset().is_beyond(distance)
+    and plot_at(now, after, other).offset.is_beyond(distance)
 }

@@ -81,6 +81,18 @@ spec fn roles_differ(before: Tables, after: Tables, own: Str, other: Str) -> Boo
   shown_roles(before.ruling(own, other)) != shown_roles(after.ruling(own, other))
 }
 
+// A pair's roles from before `own`'s latest report, unless the two had parted by then.
+spec fn carried_over(before: Ledger, own: Str, track: Track, other: Str) -> Ruling? {
+  has_parted = approach.have_parted(
+    try before.tracks.get(own),
+    track,
+    try before.tracks.get(other),
+    before.distance,
+  )
+
+  if has_parted { none } else { before.tables.ruling(own, other) }
+}
+
 // The roles of a pair that had `previous`, now that it has been assessed again.
 fn next_ruling(previous: Ruling?, assessed: Approach?) -> Ruling? {
   // The claims on `accept` call this too, so it says for itself when an overtaking is held.
@@ -117,11 +129,11 @@ fn Ledger.accept(edit self, report: Report) -> Bool {
     identical(self, old self)
   }
 
-  // Her pairs go on from the roles that they had.
+  // Her pairs go on from the roles that they had, or begin afresh if they had parted.
   claim if result {
     every other: Text {
       @tables.ruling(report.vessel, other) == next_ruling(
-        (old @tables).ruling(report.vessel, other),
+        carried_over(old self, report.vessel, report.track, other),
         latest_approach(@tracks, @distance, report.vessel, other),
       )
     }
@@ -150,8 +162,9 @@ fn Ledger.accept(edit self, report: Report) -> Bool {
   }
 
   own = report.vessel
-  if @tracks.get(own) is some(latest) and report.track.time < latest.time { return false }
-  if not @tracks.has(own) { @unshown.add(own) }
+  last_track = @tracks.get(own)
+  if last_track is some(latest) and report.track.time < latest.time { return false }
+  if last_track is none { @unshown.add(own) }
   @tracks[own] = report.track
 
   for other, other_track in @tracks {
@@ -160,7 +173,10 @@ fn Ledger.accept(edit self, report: Report) -> Bool {
         == if _rest.has(b) or not @tracks.has(b) or b == own {
           (old @tables).ruling(own, b)
         } else {
-          next_ruling((old @tables).ruling(own, b), latest_approach(@tracks, @distance, own, b))
+          next_ruling(
+            carried_over(old self, own, report.track, b),
+            latest_approach(@tracks, @distance, own, b),
+          )
         }
     }
 
@@ -180,7 +196,11 @@ fn Ledger.accept(edit self, report: Report) -> Bool {
 
     if other == own { continue }
     previous = @tables.ruling(own, other)
-    ruling = next_ruling(previous, approach.assess(report.track, other_track, @distance))
+    has_parted = previous is not none
+      and last_track is some(before)
+      and approach.have_parted(before, report.track, other_track, @distance)
+    assessed = approach.assess(report.track, other_track, @distance)
+    ruling = next_ruling(if has_parted { none } else { previous }, assessed)
     if ruling == previous { continue }
     @tables.set_pair(own, other, ruling)
     if shown_roles(ruling) != shown_roles(previous) {

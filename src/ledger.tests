@@ -80,6 +80,18 @@ test "an overtaking that ended while neither was heard doesn't decide their next
   expect rows("B") == [("A", giving_way)]
 }
 
+test "an overtaking is held through a silence, unless the two have parted" {
+  hear_overtaking()
+
+  // She should be long past, but she has slowed down, and is just inside the distance.
+  expect hear("53:00| A 0.07 0.016 300.0 10.0")
+  expect rows("A") == [("B", overtaking)]
+
+  // She's outside it now, but her last track hadn't taken her past.
+  expect hear("54:00| A 0.075 0.02 300.0 10.0")
+  expect rows("A") == [("B", overtaking)]
+}
+
 test "a vessel that was overtaken keeps clear when she comes up astern in her turn" {
   hear_overtaking()
   expect hear("13:00| A 0.023 0 0.0 0.0")  // She has passed B, and stopped 0.7 miles ahead of her.

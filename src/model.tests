@@ -27,7 +27,8 @@ pub fn Line.text(self) -> Text {
 pub fn feed_text(lines: [Line]) -> List<u8> { lines.map(line => line.text()).join("").into_bytes() }
 
 // It shares the geometry and `classify` with the program, as those have checks of their own. It
-// keeps no tables, and works out each vessel's duty from her own side when it's asked.
+// keeps no tables, and works out each vessel's duty from her own side when it's asked. It
+// relies on the reports being seconds apart, so that no pair can part between two of them.
 pub type Model {
   distance: Miles,
   pub readonly tracks: Map<Text, Track> = Map(),
