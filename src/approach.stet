@@ -49,8 +49,8 @@ fn hours_since(track: Track, now: Moment) -> F64 { (now - track.time).float_seco
 // Where the other vessel is from ours, and how that changes each hour.
 data Plot { offset: Vector, drift: Vector }
 
-// Runs both vessels on to `now`.
-fn plot_at(now: Moment, own: Track, other: Track) -> Plot {
+// Runs both vessels on to `now`. A call here would make each report about a fifth slower.
+inline fn plot_at(now: Moment, own: Track, other: Track) -> Plot {
   (own_velocity, other_velocity) = (velocity(own), velocity(other))
   own_run = own_velocity.times(hours_since(own, now))
   other_run = other_velocity.times(hours_since(other, now))

@@ -196,7 +196,7 @@ fn Ledger.accept(edit self, report: Report) -> Bool {
 
     if other == own { continue }
     previous = @tables.ruling(own, other)
-    has_parted = previous is not none
+    has_parted = previous?.is_held == true
       and last_track is some(before)
       and approach.have_parted(before, report.track, other_track, @distance)
     assessed = approach.assess(report.track, other_track, @distance)
