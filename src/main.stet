@@ -61,6 +61,10 @@ fn follow(edit opened: Feeds) -> List<Outcome> {
 }
 
 fn watch(edit opened: Feeds) -> u8 {
+  // A plain print blocks every task while its reader is stalled, and so holds up every receiver.
+  claim never uses Console except [io.write_stdout]
+  claim never uses Log  // This covers standard error.
+
   outcomes = follow(edit opened)
   tasks.uncanceled(forever, () => io.write_stdout(display.summary(Board.snapshot(), outcomes)))
   if outcomes.any(outcome => outcome.failure is not none) { 1 } else { 0 }
