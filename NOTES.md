@@ -35,7 +35,9 @@
 - A file is read up to the size that it had at the start. To follow one that grows, pipe it from
   `tail -f`. A named pipe ends when its last writer closes it.
 - A feed can't be named twice, even by two names such as `-` and `/dev/stdin`.
-- A feed that fails is reported at once on standard error, and again in the summary.
+- A feed that fails is reported at once on standard error, and again in the summary. If nobody is
+  reading standard error, the summary waits for that or for a signal, and if the feed was a file,
+  so do the other files. Pipes carry on.
 - Files wait for the display, so a replay shows every change. Pipes don't, so when they outrun it,
   one update covers several changes, even ones that cancel out.
 - A vessel's table is printed when she's first heard and when her roles change, and not for every

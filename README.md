@@ -103,7 +103,7 @@ finite is checked at run time.
 - That updates are printed without delay, and are mirrored as an officer reads them. Runs of several
   feeds are simulated in many orders, and the ledger is compared with the model at every step.
 - That files are merged in order of time, and that a feed isn't held up by a silent pipe, a failed
-  feed or an endless line, nor a pipe by a stalled reader of the output.
+  feed or an endless line, nor a pipe by a stalled reader of the output or of standard error.
 - Splitting a feed into lines, and the limit on their length.
 - That a feed can't be named twice, signals and exit codes.
 

@@ -1,5 +1,7 @@
 // Reads the receivers' feeds into the ledger, and counts what became of each line.
+import exec { Exec }
 import io
+import net { Net }
 import tasks
 import ./ledger
 import ./raw_lines { RawLine }
@@ -64,6 +66,19 @@ fn Outcome.parse_or_count(edit self, line: RawLine) -> Report? {
   }
 }
 
+// If nobody is reading standard error, this holds up just its own task, where a print would hold up
+// all of them. It only prints if the stream can't be opened, as when descriptors have run out.
+fn report_failure(failure: io.Error) {
+  claim before io.print_error(_) { Exec.standard_stream returned :failed(_) }
+  claim never uses Log except [io.print_error]
+
+  message = "role-ledger: {failure}"
+  match Exec.standard_stream(:error) {
+    :ok(errors) => _ = Net.write(errors, "{message}\n")  // If it's lost, the summary still has it.
+    :failed(_) => io.print_error(message)
+  }
+}
+
 fn Feed.read_line(edit self) {
   proved require @state is :reading
 
@@ -81,7 +96,7 @@ fn Feed.read_line(edit self) {
     @state = :ended
     if e.reason is :canceled { return }
     @outcome.failure = "{e}"
-    io.print_error("role-ledger: {e}")
+    report_failure(e)
     return
   }
 

@@ -63,7 +63,7 @@ fn follow(edit opened: Feeds) -> List<Outcome> {
 fn watch(edit opened: Feeds) -> u8 {
   // A plain print blocks every task while its reader is stalled, and so holds up every receiver.
   claim never uses Console except [io.write_stdout]
-  claim never uses Log  // This covers standard error.
+  claim never uses Log except [feeds.report_failure]  // This covers standard error.
 
   outcomes = follow(edit opened)
   tasks.uncanceled(forever, () => io.write_stdout(display.summary(Board.snapshot(), outcomes)))

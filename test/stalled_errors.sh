@@ -9,7 +9,7 @@ timeout 1 cat /dev/zero > errors || true  # This fills the pipe.
 
 # Starts the program, and expects the other feed to be read and shown.
 start() {
-  timeout -k 1 60 "$PROGRAM" folder busy > "$1" 2> errors &
+  timeout -k 10 60 "$PROGRAM" folder busy > "$1" 2> errors &
   ledger=$!
   timeout 20 sh -c 'yes "2027-01-07T09:00:00Z ALDER 50.0 -1.0 000.0 10.0" | head -n 20000 > busy'
   timeout 20 sh -c "until grep -q ALDER $1; do sleep 0.05; done"
