@@ -4,7 +4,7 @@ import io
 import net { Net }
 import tasks
 import ./ledger
-import ./raw_lines { RawLine }
+import ./raw_lines { RawLine, share_core }
 import ./report { Malformed, Report }
 
 pub data Counts { applied: Int = 0, out_of_date: Int = 0, malformed: Int = 0 }
@@ -126,9 +126,6 @@ fn Feed.record_held(edit self) {
   :holding(held) = replace(edit @state, :reading) else panic("the feed holds a report")
   if ledger.record(held) { @outcome.counts.applied += 1 } else { @outcome.counts.out_of_date += 1 }
 }
-
-// Reading a file never waits, so the other tasks need these turns. Returns false once canceled.
-fn share_core() -> Bool { tasks.yield_now() }
 
 // Records the feeds' reports in order of time, with a tie going to the feed that was named first.
 fn merge(edit feeds: [Feed]) {

@@ -7,6 +7,9 @@ const max_line_bytes = 65_536  // with the line's ending
 
 pub type RawLine = whole(List<u8>) | too_long
 
+// Reading a file never waits, so the other tasks need these turns. Returns false once canceled.
+pub fn share_core() -> Bool { tasks.yield_now() }
+
 // Returns none at the end of the input, or if it's canceled in a line that's too long.
 pub fn next(edit reader: io.Reader) -> RawLine? {
   text = reader.read_line(max_line_bytes) catch io.Error { reason: :too_large, .. } {
@@ -17,6 +20,9 @@ pub fn next(edit reader: io.Reader) -> RawLine? {
 }
 
 fn skip_line(edit reader: io.Reader) -> RawLine? {
+  // The other tasks get a turn between reads, however long the line is.
+  claim before io.Reader.fill(_, _) { share_core.calls.size == io.Reader.fill.calls.size }
+
   while reader.fill(1) > 0 {
     if reader.buffered().find('\n') is some(end) {
       reader.skip(end + 1)
@@ -24,7 +30,7 @@ fn skip_line(edit reader: io.Reader) -> RawLine? {
     }
 
     reader.skip(reader.buffered().size)
-    if not tasks.yield_now() { return none }  // Reading a file never waits.
+    if not share_core() { return none }
   }
 
   :too_long
