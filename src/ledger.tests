@@ -90,6 +90,10 @@ test "an overtaking is held through a silence, unless the two have parted" {
   // She's outside it now, but her last track hadn't taken her past.
   expect hear("54:00| A 0.075 0.02 300.0 10.0")
   expect rows("A") == [("B", overtaking)]
+
+  // Her last track is outside it too, but is still bringing her in.
+  expect hear("55:00| A 0.078 0.022 300.0 10.0")
+  expect rows("A") == [("B", overtaking)]
 }
 
 test "a vessel that was overtaken keeps clear when she comes up astern in her turn" {

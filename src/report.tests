@@ -26,8 +26,10 @@ test problem {
   "2027-02-30T09:00:00Z A 0 0 0.0 0.0"       => :time
   "2027-01-07T09:00:00Z A,B 0 0 0.0 0.0"     => :vessel
   "2027-01-07T09:00:00Z A 90.1 0 0.0 0.0"    => :latitude
+  "2027-01-07T09:00:00Z A -90.1 0 0.0 0.0"   => :latitude
   "2027-01-07T09:00:00Z A nan 0 0.0 0.0"     => :latitude
   "2027-01-07T09:00:00Z A 0 -180.1 0.0 0.0"  => :longitude
+  "2027-01-07T09:00:00Z A 0 180.1 0.0 0.0"   => :longitude
   "2027-01-07T09:00:00Z A 0 0 360.0 0.0"     => :course
   "2027-01-07T09:00:00Z A 0 0 1.25 0.0"      => :course
   "2027-01-07T09:00:00Z A 0 0 0.0 -1.0"      => :speed
