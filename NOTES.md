@@ -6,10 +6,16 @@
 - **How long may a line be?** SPEC.md sets no limit, but a receiver that never ends its line would
   use up the memory that the others need. A line of more than 64 KiB, with its ending, is malformed.
 - **Should a silent vessel be dropped, or a distant meeting be left out?** SPEC.md gives no limit
-  for either, so there is none. A silent vessel is taken to hold her course and speed.
+  for either, so there is none. A silent vessel is taken to hold her course and speed. So if she
+  has in fact turned, an overtaking can begin on a position that she never had, and be held after
+  her next report shows a crossing. A limit on a report's age would bound that.
 - **Should a report dated far in the future be refused?** By SPEC.md it becomes the vessel's
-  latest, so her true reports are ignored from then on. We follow SPEC.md. In a file, such a line
-  also keeps the rest of that file back until the other files have ended.
+  latest, so her true reports are ignored from then on, and she's shown as clear of a vessel that
+  she's about to hit. We follow SPEC.md. In a file, such a line also keeps the rest of that file
+  back until the other files have ended. The alternative is a limit on how far a time may jump.
+- **Should moored vessels have roles?** They do, so in a harbour each has a role with every other,
+  and each new one prints all of their tables again. Hearing 400 within a mile prints 500 MB. The
+  alternative is to leave out a pair in which neither is moving.
 - **Who keeps clear when the rules name nobody,** as when each has the other to port? We tell both.
 - **When is an overtaking vessel past and clear?** We say when the pair ends. So if the vessel that
   she passed comes up on her stern before then, both keep clear. The alternative is to swap them.
@@ -20,14 +26,15 @@
 2. A pair is in exactly one of crossing, head-on and overtaking, and swapping the two vessels swaps
    their roles.
 3. Every pair that will come within the set distance has the roles that its latest reports call
-   for, and the two are never both told to stand on. Nor is a vessel that's coming up on the
-   other's stern.
+   for, and the two are never both told to stand on. A vessel that's coming up on the other's stern
+   is always told to keep clear.
 4. A report that is older than a vessel's latest changes nothing.
 5. Each line is counted once. A malformed one changes nothing else.
 6. A silent or broken receiver doesn't hold up the others.
 
 ## Other rules
-- A report with the same time as a vessel's latest replaces it.
+- A report with the same time as a vessel's latest replaces it. Times are read to the microsecond,
+  and a leap second counts as the second after it.
 - Any line that isn't a report is malformed, even a blank one. So is one that was cut off, which is
   why a speed needs its decimal place. The summary gives each feed's first, and the reason.
 - Files are merged in order of time, with a tie going to the one named first. A pipe's lines are

@@ -77,13 +77,14 @@ signal. NOTES.md has the finer rules.
 
 **The updates**
 - An update has the table of every vessel that's new or whose roles have changed since the last
-  one, and no other. So the two sides of a pair come together.
+  one, even if they have changed back, and no other. So the two sides of a pair come together.
 - Each table that's handed to the display has just the ledger's rows for that vessel, each once.
 - Each update goes to the output in one call, before the next is taken. Its text is only tested.
 
 **The feeds**
 - A line that isn't too long is accepted exactly when it has the six fields, each in its range, and
-  the report has those fields' values. Reading a time or a number is left to Stet's library.
+  the report has those fields' values. Reading a time or a number is left to Stet's library, and
+  where each range ends is only tested.
 - The report that's recorded is the one that its line gave, and it's recorded once.
 - Each line that's read is counted exactly once, as applied, out of date or malformed, apart from a
   feed's last report if a signal comes before it's recorded. Reading a line doesn't touch the
@@ -96,7 +97,8 @@ finite is checked at run time.
 
 - The plot: whether two vessels will come close, their bearings, whether the range is falling, and
   that it's the same from either vessel. It's compared with sailing it out, and with the globe up
-  to 70° of latitude.
+  to 70° of latitude, for vessels within 10 miles. A collision that's four hours off can be missed
+  until the two are nearer.
 - Who keeps clear in a crossing where neither has the other on her starboard bow or beam.
 - The printed text, the summary, and that the distance is the one on the command line. A replay's
   whole output is compared with a plain model's, on generated files.
@@ -107,5 +109,5 @@ finite is checked at run time.
 - Splitting a feed into lines, and the limit on their length.
 - That a feed can't be named twice, signals and exit codes.
 
-Each report is compared with every known vessel. With 1,000 vessels, that was measured at about
-10,000 reports a second, in 7 MB.
+Each report is compared with every known vessel. With 1,000 vessels spread along a coast, that was
+measured at about 8,000 reports a second, in 8 MB. A crowded harbour is much slower (NOTES.md).
