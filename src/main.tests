@@ -271,3 +271,83 @@ test "output that can't be written is reported" with scenarios {
     expect process.wait_for_exit(1m) == 3
   })
 }
+
+// Runs the tool on these files, by name and contents, and expects just this output.
+fn expect_replay(files: [(Str, [u8])], printed: Str) {
+  scenarios.run(main, autostart: false, files: files, () => {
+    expect run_command(files.map(file => file.0).join(" ")) == CommandResult { stdout: printed }
+  })
+}
+
+test "a line that's dated in the future doesn't hide its vessel" with scenarios {
+  north_lines = """
+    2025-03-01T09:00:00Z ALDER 50.00 -1.00 180.0 10.0
+    2205-03-01T09:00:10Z ALDER 50.00 -1.00 180.0 10.0
+    2025-03-01T09:01:00Z BIRCH 50.05 -0.92 270.0 10.0
+    2025-03-01T09:02:00Z ALDER 50.00 -1.00 000.0 10.0
+    """
+  printed = """
+    == Update
+    ALDER, last report 2025-03-01T09:00:00.000Z
+      clear
+
+    == Update
+    BIRCH, last report 2025-03-01T09:01:00.000Z
+      clear
+
+    == Update
+    ALDER, last report 2025-03-01T09:02:00.000Z
+      gives way to: BIRCH (crossing)
+    BIRCH, last report 2025-03-01T09:01:00.000Z
+      owed way by:  ALDER (crossing)
+
+    == Summary: 2 vessels, 1 pair
+    ALDER, last report 2025-03-01T09:02:00.000Z
+      gives way to: BIRCH (crossing)
+    BIRCH, last report 2025-03-01T09:01:00.000Z
+      owed way by:  ALDER (crossing)
+
+    Feed north.txt: 3 applied, 0 out of date, 1 malformed
+      first malformed: line 2: the time is in the future
+    All feeds: 3 applied, 0 out of date, 1 malformed
+
+    """
+  expect_replay([("north.txt", north_lines)], printed)
+}
+
+test "a future date keeps no file back, and isn't the reason if there's another" with scenarios {
+  north_lines = """
+    2205-03-01T09:00:00Z GHOST 50.02 -1.00 180.0 10.0
+    2025-03-01T09:00:00Z ALDER 50.00 -1.00 000.0 10.0
+    """
+  south_lines = """
+    2205-03-01T09:00:00Z BIRCH 50.05 -0.92 360.0 10.0
+    2025-03-01T09:00:05Z BIRCH 50.05 -0.92 270.0 10.0
+    2025-03-01T09:00:30Z ALDER 50.0014 -1.00 000.0 10.0
+    """
+  printed = """
+    == Update
+    ALDER, last report 2025-03-01T09:00:00.000Z
+      clear
+
+    == Update
+    ALDER, last report 2025-03-01T09:00:00.000Z
+      gives way to: BIRCH (crossing)
+    BIRCH, last report 2025-03-01T09:00:05.000Z
+      owed way by:  ALDER (crossing)
+
+    == Summary: 2 vessels, 1 pair
+    ALDER, last report 2025-03-01T09:00:30.000Z
+      gives way to: BIRCH (crossing)
+    BIRCH, last report 2025-03-01T09:00:05.000Z
+      owed way by:  ALDER (crossing)
+
+    Feed north.txt: 1 applied, 0 out of date, 1 malformed
+      first malformed: line 1: the time is in the future
+    Feed south.txt: 2 applied, 0 out of date, 1 malformed
+      first malformed: line 1: the course isn't from 0.0 to 359.9, with one decimal place
+    All feeds: 3 applied, 0 out of date, 2 malformed
+
+    """
+  expect_replay([("north.txt", north_lines), ("south.txt", south_lines)], printed)
+}
