@@ -92,6 +92,12 @@ fn Feed.read_line(edit self) {
     @lines_read == old @lines_read and @state is :ended
   }
 
+  // The harm: a report from the future would outrank all of its vessel's true ones.
+  claim if @state is :holding(held) { last Clock.now returned now and held.track.time - now <= 5m }
+
+  // A pipe may be silent for hours, so the clock isn't read until the line has come.
+  claim before Clock.now() { raw_lines.next returned some(_) }
+
   next_line = raw_lines.next(edit @reader) catch e {
     @state = :ended
     if e.reason is :canceled { return }

@@ -1,4 +1,5 @@
 // Simulated runs of several feeds at once, beside the display.
+import clock { FakeClock }
 import sim
 import system { FakeDisk, FakeStdin, FakeStdout }
 import ./approach { Miles }
@@ -136,4 +137,46 @@ test "an overtaking is held at every step while another feed reports" with Board
   check_run([slow], [astern, to_starboard], [Line { ..slow, vessel: :b, north: 3, east: 3 }], 1.0)
   expect roles_in_ledger()
     .has(Role { vessel: "c", label: "gives way to", other: "a", situation: "overtaking" })
+}
+
+// How far a line's time is ahead of the clock.
+table Lead     | time: Duration | is_believed: Bool {
+  long_past    | -24h * 20_000  | true
+  just_now     | 0s             | true
+  at_limit     | 5m             | true
+  beyond_limit | 5m + 1us       | false
+  centuries    | 24h * 70_000   | false
+}
+
+type Dated = List<(Vessel, Lead)> where it.size <= 6
+
+// Reads the lines from a file or from a pipe, into a ledger of their own.
+fn read_dated(lines: [(Vessel, Lead)], is_piped: Bool) -> (Ledger, Counts) {
+  text =
+    lines.map(((vessel, lead)) => "{Clock.now() + lead.time} {vessel.name} 0 0 0.0 10.0\n").join("")
+  if is_piped { Stdin.input = text.into_bytes() } else { Fs.files["dated"] = text.into_bytes() }
+  var feeds = Feeds.new()
+  if is_piped { feeds.open("-", none) } else { feeds.open("dated", "dated") }
+
+  with Board = Ledger.new(1.0) {
+    (outcomes, _) = tasks.all(() => {
+      ended = feeds.read_all()
+      tasks.cancel_siblings()
+      ended
+    }, display.show_updates)
+
+    (Board.snapshot(), outcomes[0].counts)
+  }
+}
+
+test "lines over 5 minutes ahead of the clock are counted, and change nothing else" (
+  lines: Dated,
+  is_piped: Bool,
+) with Clock = FakeClock { frozen: true } {
+  believed = lines.filter(line => line.1.is_believed)
+  (board, counts) = read_dated(lines, is_piped)
+  (expected_board, expected_counts) = read_dated(believed, is_piped: false)
+  expect board == expected_board
+  expect counts == Counts { ..expected_counts, malformed: lines.size - believed.size }
+  expect expected_counts.malformed == 0
 }
