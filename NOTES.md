@@ -9,10 +9,6 @@
   for either, so there is none. A silent vessel is taken to hold her course and speed. So if she
   has in fact turned, an overtaking can begin on a position that she never had, and be held after
   her next report shows a crossing. A limit on a report's age would bound that.
-- **Should a report dated far in the future be refused?** By SPEC.md it becomes the vessel's
-  latest, so her true reports are ignored from then on, and she's shown as clear of a vessel that
-  she's about to hit. We follow SPEC.md. In a file, such a line also keeps the rest of that file
-  back until the other files have ended. The alternative is a limit on how far a time may jump.
 - **Should moored vessels have roles?** They do, so in a harbour each has a role with every other,
   and each new one prints all of their tables again. Hearing 400 within a mile prints 500 MB. The
   alternative is to leave out a pair in which neither is moving.
@@ -31,12 +27,14 @@
 4. A report that is older than a vessel's latest changes nothing.
 5. Each line is counted once. A malformed one changes nothing else.
 6. A silent or broken receiver doesn't hold up the others.
+7. A line dated more than 5 minutes after this machine's clock, when it's read, is malformed.
 
 ## Other rules
 - A report with the same time as a vessel's latest replaces it. Times are read to the microsecond,
   and a leap second counts as the second after it.
 - Any line that isn't a report is malformed, even a blank one. So is one that was cut off, which is
   why a speed needs its decimal place. The summary gives each feed's first, and the reason.
+  That's `the time is in the future` only if the line has no other fault.
 - Files are merged in order of time, with a tie going to the one named first. A pipe's lines are
   applied as they arrive.
 - A file is read up to the size that it had at the start. To follow one that grows, pipe it from

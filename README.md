@@ -22,6 +22,10 @@ unless you set it. Each line of a feed has six fields, with spaces or tabs betwe
 | Course | `045.0` | degrees true, 0.0 to 359.9, with exactly one decimal place |
 | Speed | `12.5` | knots, with exactly one decimal place |
 
+A line dated more than 5 minutes after this machine's clock, when it's read, is malformed. So the
+clock must be right: if it's slow, true reports are refused. A wrong date that has already passed
+is still believed.
+
 For example:
 
     echo '2027-01-07T09:00:00Z ALDER 50.00 -1.00 000.0 10.0' > north.txt
@@ -83,8 +87,9 @@ signal. NOTES.md has the finer rules.
 
 **The feeds**
 - A line that isn't too long is accepted exactly when it has the six fields, each in its range, and
-  the report has those fields' values. Reading a time or a number is left to Stet's library, and
-  where each range ends is only tested.
+  is dated at most 5 minutes after the clock, which is read once the line has come. The report has
+  those fields' values. Reading a time or a number is left to Stet's library. Where each field's
+  range ends, and the reason that's given for a malformed line, are only tested.
 - The report that's recorded is the one that its line gave, and it's recorded once.
 - Each line that's read is counted exactly once, as applied, out of date or malformed, apart from a
   feed's last report if a signal comes before it's recorded. Reading a line doesn't touch the

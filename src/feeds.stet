@@ -7,6 +7,8 @@ import ./ledger
 import ./raw_lines { RawLine, share_core }
 import ./report { Malformed, Report }
 
+const max_lead = 5m  // how far a line's time may be ahead of this machine's clock
+
 pub data Counts { applied: Int = 0, out_of_date: Int = 0, malformed: Int = 0 }
 
 pub data BadLine { number: Int, reason: Malformed }
@@ -19,6 +21,8 @@ pub data Outcome {
   failure: Text? = none,
 }
 
+data ReadLine { raw: RawLine, read_at: Moment }
+
 // A feed holds a report until no other has an earlier one.
 type State = reading | holding(Report) | ended
 
@@ -27,7 +31,7 @@ type Feed {
   reader: io.Reader,
   outcome: Outcome,
   state: State = :reading,
-  lines_read: ProofOnly<List<RawLine>> = proof_only([]),
+  lines_read: ProofOnly<List<ReadLine>> = proof_only([]),
 }
   // Each line that has been read is counted exactly once, unless its report is still held.
   claim @outcome.counts.malformed == @lines_read.count(line => not is_report(line))
@@ -39,21 +43,23 @@ type Feed {
   // The report that's held is the one that the latest line gave.
   claim if @state is :holding(held) { @lines_read.last() is some(line) and gives(line, held) }
 
-spec fn gives(line: RawLine, given: Report) -> Bool {
-  line is :whole(text) and report.spells(text, given)
+spec fn gives(line: ReadLine, given: Report) -> Bool {
+  line.raw is :whole(text) and report.spells(text, given) and given.track.time - line.read_at <= 5m
 }
 
-spec fn is_report(line: RawLine) -> Bool {
+spec fn is_report(line: ReadLine) -> Bool {
   any given: Report { gives(line, given) }
 }
 
-fn parse_line(line: RawLine) -> Report {
-  :whole(text) = line else fail Malformed.too_long
-  report.parse(text)
+fn parse_line(line: ReadLine) -> Report {
+  :whole(text) = line.raw else fail Malformed.too_long
+  parsed = report.parse(text)
+  if parsed.track.time - line.read_at > max_lead { fail Malformed.future }
+  parsed
 }
 
 // Returns the line's report, or else counts the line as malformed.
-fn Outcome.parse_or_count(edit self, line: RawLine) -> Report? {
+fn Outcome.parse_or_count(edit self, line: ReadLine) -> Report? {
   claim @counts.malformed == old @counts.malformed + if result is none { 1 } else { 0 }
   claim @counts.applied == old @counts.applied and @counts.out_of_date == old @counts.out_of_date
   claim if result is some(parsed) { gives(line, parsed) } else { not is_report(line) }
@@ -86,8 +92,11 @@ fn Feed.read_line(edit self) {
 
   // It reads one line, and the feed ends just if there's none.
   claim raw_lines.next.calls.size == 1
-  claim if last raw_lines.next returned some(line) {
-    @lines_read == old @lines_read + [line] and @state is not :ended
+  claim if last raw_lines.next returned some(raw) {
+    @lines_read.last() is some(line)
+      and line.raw == raw
+      and @lines_read == old @lines_read + [line]
+      and @state is not :ended
   } else {
     @lines_read == old @lines_read and @state is :ended
   }
@@ -97,6 +106,9 @@ fn Feed.read_line(edit self) {
 
   // A pipe may be silent for hours, so the clock isn't read until the line has come.
   claim before Clock.now() { raw_lines.next returned some(_) }
+  claim if @state is not :ended {
+    last Clock.now returned now and @lines_read.last()?.read_at == now
+  }
 
   next_line = raw_lines.next(edit @reader) catch e {
     @state = :ended
@@ -106,7 +118,8 @@ fn Feed.read_line(edit self) {
     return
   }
 
-  if next_line is some(line) {
+  if next_line is some(raw) {
+    line = ReadLine { raw, read_at: Clock.now() }
     @lines_read = proof_only(@lines_read + [line])
     if @outcome.parse_or_count(line) is some(parsed) { @state = :holding(parsed) }
   } else {

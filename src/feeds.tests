@@ -96,14 +96,14 @@ fn check_run(first: [Line], second: [Line], piped: [Line], distance: Miles) {
 
   for at, lines in [first, piped, second] {
     counts = outcomes[at].counts
-    expect counts.malformed == lines.count(line => line.is_cut)
-    expect counts.applied + counts.out_of_date == lines.count(line => not line.is_cut)
+    expect counts.malformed == lines.count(line => line.is_malformed)
+    expect counts.applied + counts.out_of_date == lines.count(line => not line.is_malformed)
   }
 
   tracks = Board.snapshot().tracks
   for vessel in Vessel.all {
-    whole = (first + second + piped).filter(line => line.vessel == vessel and not line.is_cut)
-    expect tracks.get(vessel.name)?.time == whole.map(line => line.time()).max()
+    sound = (first + second + piped).filter(line => line.vessel == vessel and not line.is_malformed)
+    expect tracks.get(vessel.name)?.time == sound.map(line => line.time()).max()
   }
 
   expect read_display(Stdout.out.utf8_lossy()) == roles_in_ledger()
@@ -121,7 +121,7 @@ test "roles are mirrored at every step of any run" (
 // Reports of one vessel as she turns right round on the spot.
 fn turning(vessel: Vessel, north: Step, east: Step) -> List<Line> {
   steps: List<Step> = [0, 1, 2, 3]
-  steps.map(step => Line { vessel, second: step, north, east, heading: step, is_cut: false })
+  steps.map(step => Line { vessel, second: step, north, east, heading: step })
 }
 
 test "roles are mirrored at every step while three close vessels turn"
@@ -131,7 +131,7 @@ test "roles are mirrored at every step while three close vessels turn"
 }
 
 test "an overtaking is held at every step while another feed reports" with Board = Ledger.new(1.0) {
-  slow = Line { vessel: :a, second: 0, north: 1, east: 0, heading: 0, is_cut: false }
+  slow = Line { vessel: :a, second: 0, north: 1, east: 0, heading: 0 }
   astern = Line { ..slow, vessel: :c, north: 0 }
   to_starboard = Line { ..astern, second: 1, north: 1, east: 1, heading: 3 }
   check_run([slow], [astern, to_starboard], [Line { ..slow, vessel: :b, north: 3, east: 3 }], 1.0)

@@ -79,9 +79,9 @@ test "a replay shows each change, and then every table and every feed's counts" 
   })
 }
 
-// The whole lines of two files as they're merged, each with the number of its file.
+// The well-formed lines of two files as they're merged, each with the number of its file.
 fn merged(first: [Line], second: [Line]) -> List<(Int, Line)> {
-  var left = [first, second].map(lines => lines.filter(line => not line.is_cut))
+  var left = [first, second].map(lines => lines.filter(line => not line.is_malformed))
   var order = List<(Int, Line)>()
   while left.any(lines => not lines.is_empty()) {
     is_first =
@@ -107,17 +107,17 @@ fn replay(first: [Line], second: [Line], distance: Miles) -> Text {
   text.add("== Summary: {vessels}, {now.pair_count().with_noun("pair", "pairs")}\n")
   text.add("{now.tables_since(Model.new(distance))}\n")
   for file, lines in [first, second] {
-    cut = lines.count(line => line.is_cut)
+    bad = lines.count(line => line.is_malformed)
     text.add(
-      "Feed feed{file}: {applied[file]} applied, {ignored[file]} out of date, {cut} malformed\n"
+      "Feed feed{file}: {applied[file]} applied, {ignored[file]} out of date, {bad} malformed\n"
     )
-    if lines.find_where(line => line.is_cut) is some(at) {
-      text.add("  first malformed: line {at + 1}: {report.Malformed.speed.message}\n")
+    if lines.find_where(line => line.is_malformed) is some(at) {
+      text.add("  first malformed: line {at + 1}: {lines[at].fault.reason.message}\n")
     }
   }
 
-  all_cut = (first + second).count(line => line.is_cut)
-  text + "All feeds: {applied.sum()} applied, {ignored.sum()} out of date, {all_cut} malformed\n"
+  all_bad = (first + second).count(line => line.is_malformed)
+  text + "All feeds: {applied.sum()} applied, {ignored.sum()} out of date, {all_bad} malformed\n"
 }
 
 test "a replay prints just what the model does" (first: Lines, second: Lines, distance: Distance)
@@ -350,4 +350,19 @@ test "a future date keeps no file back, and isn't the reason if there's another"
 
     """
   expect_replay([("north.txt", north_lines), ("south.txt", south_lines)], printed)
+}
+
+test "a pipe's line is judged by the clock when it comes, however long the wait" with scenarios {
+  with_tool(() => {
+    process = start_command("-")
+    due = Clock.now() + 1h
+    process.type_text("{due} EARLY 0 0 0.0 10.0\n")
+    expect process.wait_for_exit(1h) is none
+
+    process.type_text("{due} TIMELY 0 0 0.0 10.0\n")
+    process.close_input()
+    expect process.wait_for_exit(1m) == 0
+    expect process.stdout().contains("== Summary: 1 vessel, 0 pairs\nTIMELY, ")
+    expect process.stdout().contains("  first malformed: line 1: the time is in the future\n")
+  })
 }

@@ -1,14 +1,30 @@
 // Generated feeds, and a slow, plain model of the roles that they call for.
 import ./approach { Miles }
 import ./encounter { Situation }
-import ./report { Report, Track }
+import ./report { Malformed, Report, Track }
 
 // With so few vessels, spots and times, the feeds often report the same vessel, and pairs often
 // begin, change and end.
 pub type Vessel = a | b | c
 pub type Step = Int where 0 <= it <= 3
-pub data Line { vessel: Vessel, second: Step, north: Step, east: Step, heading: Step, is_cut: Bool }
+
+pub data Line {
+  vessel: Vessel,
+  second: Step,
+  north: Step,
+  east: Step,
+  heading: Step,
+  is_malformed: Bool = false,
+  fault: Fault = :cut,  // what's wrong with it, if it's malformed
+}
+
 pub type Lines = List<Line> where it.size <= 6
+
+pub table Fault | reason: Malformed {
+  cut           | :speed
+  future        | :future
+  both          | :speed
+}
 
 // The spots are 0.6 miles apart.
 pub table Distance | miles: Miles {
@@ -20,8 +36,9 @@ pub table Distance | miles: Miles {
 pub fn Line.time(self) -> Moment { Moment.from_seconds(@second) }
 
 pub fn Line.text(self) -> Text {
-  speed = if @is_cut { "1" } else { "{10 + Int(@vessel)}.0" }
-  "{@time()} {@vessel.name} 0.0{@north} 0.0{@east} {@heading * 90}.0 {speed}\n"
+  time = if @is_malformed and @fault != :cut { @time() + 24h * 100_000 } else { @time() }
+  speed = if @is_malformed and @fault != :future { "1" } else { "{10 + Int(@vessel)}.0" }
+  "{time} {@vessel.name} 0.0{@north} 0.0{@east} {@heading * 90}.0 {speed}\n"
 }
 
 pub fn feed_text(lines: [Line]) -> List<u8> { lines.map(line => line.text()).join("").into_bytes() }

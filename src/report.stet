@@ -28,6 +28,7 @@ pub table Malformed | message: Str {
   longitude         | "the longitude isn't from -180 to 180"
   course            | "the course isn't from 0.0 to 359.9, with one decimal place"
   speed             | "the speed isn't 0.0 or more, with one decimal place"
+  future            | "the time is in the future"
 }
 
 fn parse_vessel(field: [u8]) -> Str? {
