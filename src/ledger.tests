@@ -102,6 +102,13 @@ test "a vessel that was overtaken keeps clear when she comes up astern in her tu
   expect rows("B") == [("A", Ruling { ..overtaking, keeps_clear: :both })]
 }
 
+test "an overtaking in return that was only reckoned isn't held, though the first still is" {
+  hear_overtaking()
+  expect hear("13:00| A 0.023 0 0.0 0.0")        // B is reckoned to be coming up on her stern.
+  expect hear("13:10| B 0.025 -0.005 90.0 5.0")  // In fact she's crossing from A's port side.
+  expect rows("A") == [("B", overtaking)]
+}
+
 test "a vessel that's astern but dropping back isn't held to overtaking" {
   expect hear("05:00| B 0 0 0.0 15.0")
   expect hear("05:00| A -0.01 0 0.0 5.0")
