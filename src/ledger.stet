@@ -93,6 +93,11 @@ spec fn carried_over(before: Ledger, own: Str, track: Track, other: Str) -> Ruli
   if has_parted { none } else { before.tables.ruling(own, other) }
 }
 
+// One of the two is now held to keep clear, and wasn't before.
+spec fn begins_hold(previous: Ruling?, ruling: Ruling?) -> Bool {
+  ruling is some(roles) and roles.is_held and roles != previous
+}
+
 // The roles of a pair that had `previous`, now that it has been assessed again.
 fn next_ruling(previous: Ruling?, assessed: Approach?) -> Ruling? {
   // The claims on `accept` call this too, so it says for itself when an overtaking is held.
@@ -136,6 +141,14 @@ fn Ledger.accept(edit self, report: Report) -> Bool {
         carried_over(old self, report.vessel, report.track, other),
         latest_approach(@tracks, @distance, report.vessel, other),
       )
+    }
+  }
+
+  // The harm: nobody is held to keep clear on a position that was only guessed.
+  claim every other: Text {
+    previous = carried_over(old self, report.vessel, report.track, other)
+    if result and begins_hold(previous, @tables.ruling(report.vessel, other)) {
+      @tracks.get(other) is some(track) and -3m <= track.time - report.track.time <= 3m
     }
   }
 

@@ -85,7 +85,7 @@ fn merged(first: [Line], second: [Line]) -> List<(Int, Line)> {
   var order = List<(Int, Line)>()
   while left.any(lines => not lines.is_empty()) {
     is_first =
-      left[1].is_empty() or (left[0].first() is some(line) and line.second <= left[1][0].second)
+      left[1].is_empty() or (left[0].first() is some(line) and line.time() <= left[1][0].time())
     file = if is_first { 0 } else { 1 }
     order.push((file, left[file].remove(0)))
   }

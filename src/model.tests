@@ -11,6 +11,7 @@ pub type Step = Int where 0 <= it <= 3
 pub data Line {
   vessel: Vessel,
   second: Step,
+  is_late: Bool = false,  // It's 3 minutes later, so gaps fall on both sides of that limit.
   north: Step,
   east: Step,
   heading: Step,
@@ -33,7 +34,9 @@ pub table Distance | miles: Miles {
   long             | 2.0
 }
 
-pub fn Line.time(self) -> Moment { Moment.from_seconds(@second) }
+pub fn Line.time(self) -> Moment {
+  Moment.from_seconds(@second + if @is_late { 180 } else { 0 })
+}
 
 pub fn Line.text(self) -> Text {
   time = if @is_malformed and @fault != :cut { @time() + 24h * 100_000 } else { @time() }
@@ -44,8 +47,7 @@ pub fn Line.text(self) -> Text {
 pub fn feed_text(lines: [Line]) -> List<u8> { lines.map(line => line.text()).join("").into_bytes() }
 
 // It shares the geometry and `classify` with the program, as those have checks of their own. It
-// keeps no tables, and works out each vessel's duty from her own side when it's asked. It
-// relies on the reports being seconds apart, so that no pair can part between two of them.
+// keeps no tables, and works out each vessel's duty from her own side when it's asked.
 pub type Model {
   distance: Miles,
   pub readonly tracks: Map<Text, Track> = Map(),
@@ -56,6 +58,14 @@ pub fn Model.new(distance: Miles) -> Model { Model { distance } }
 
 pub fn Model.hear(edit self, heard: Report) -> Bool {
   if @tracks.get(heard.vessel) is some(latest) and latest.time > heard.track.time { return false }
+  if @tracks.get(heard.vessel) is some(latest) {
+    for other, other_track in @tracks {
+      if approach.have_parted(latest, heard.track, other_track, @distance) {
+        @overtakings.retain(pair => pair != (heard.vessel, other) and pair != (other, heard.vessel))
+      }
+    }
+  }
+
   @tracks[heard.vessel] = heard.track
 
   for own, own_track in @tracks {
@@ -68,9 +78,10 @@ pub fn Model.hear(edit self, heard: Report) -> Bool {
 
       fresh = encounter.classify(near.own_bearing, near.other_bearing)
       is_astern = fresh.situation == :overtaking and fresh.gives_way()
+      gap = max(own_track.time, other_track.time) - min(own_track.time, other_track.time)
       if fresh.situation == :head_on {
         _ = @overtakings.swap_remove((own, other))
-      } else if is_astern and near.is_closing {
+      } else if is_astern and near.is_closing and gap <= 3m {
         @overtakings.add((own, other))
       }
     }
@@ -82,9 +93,11 @@ pub fn Model.hear(edit self, heard: Report) -> Bool {
 // Why `own` has to give way to `other`, if she does.
 pub fn Model.duty(self, own: Text, other: Text) -> Situation? {
   if @overtakings.has((own, other)) { return :overtaking }
-  if own == other or @overtakings.has((other, own)) { return none }
+  if own == other { return none }
   near = try approach.assess(@tracks[own], @tracks[other], @distance)
   fresh = encounter.classify(near.own_bearing, near.other_bearing)
+  is_coming_up = fresh.situation == :overtaking and near.is_closing
+  if @overtakings.has((other, own)) and not is_coming_up { return none }
   if fresh.gives_way() { fresh.situation } else { none }
 }
 
