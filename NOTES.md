@@ -6,9 +6,11 @@
 - **How long may a line be?** SPEC.md sets no limit, but a receiver that never ends its line would
   use up the memory that the others need. A line of more than 64 KiB, with its ending, is malformed.
 - **Should a silent vessel be dropped, or a distant meeting be left out?** SPEC.md gives no limit
-  for either, so there is none. A silent vessel is taken to hold her course and speed. So if she
-  has in fact turned, an overtaking can begin on a position that she never had, and be held after
-  her next report shows a crossing. A limit on a report's age would bound that.
+  for either, so there is none. A silent vessel is taken to hold her course and speed.
+- **Is an overtaking in return held, if its reports are over 3 minutes apart?** A is held as
+  overtaking B, and B is then reckoned to be coming up on A's stern. Both keep clear, and A's hold
+  goes on. We count B's as a new overtaking, so rule 8 applies and it isn't held. The alternative is
+  to count it as part of A's hold, which would hold B on a guess.
 - **Should moored vessels have roles?** They do, so in a harbour each has a role with every other,
   and each new one prints all of their tables again. Hearing 400 within a mile prints 500 MB. The
   alternative is to leave out a pair in which neither is moving.
@@ -28,6 +30,7 @@
 5. Each line is counted once. A malformed one changes nothing else.
 6. A silent or broken receiver doesn't hold up the others.
 7. A line dated more than 5 minutes after this machine's clock, when it's read, is malformed.
+8. No overtaking is held unless it was seen on two reports at most 3 minutes apart.
 
 ## Other rules
 - A report with the same time as a vessel's latest replaces it. Times are read to the microsecond,
@@ -51,7 +54,9 @@
   chart is flat, so it's less exact for vessels far apart or near a pole.
 - A pair keeps having roles while it's within the distance, even if it's drawing apart.
 - Roles follow the latest bearings, except that an overtaking which has begun is held until the
-  pair ends (rule 13(d)) or turns head-on. It begins once the range is falling.
+  pair ends (rule 13(d)) or turns head-on. It begins once the range is falling, on two reports at
+  most 3 minutes apart, and then goes on however far apart they are. Before that, an overtaking by
+  the bearings has its roles, and isn't held.
 - A pair also ends between reports, if the old tracks have taken the two past and clear by the next
   one, and that doesn't put them within the distance. Their next meeting is judged afresh.
 - In a crossing, a vessel that has the other dead ahead gives way if she's on that vessel's port

@@ -73,6 +73,8 @@ signal. NOTES.md has the finer rules.
   the roles of that plot's bearings, except that a vessel which has begun to overtake keeps clear
   until the pair ends or turns head-on. The plot itself is only tested, and so is whether it finds
   that a pair ended between two reports.
+- Neither vessel begins to be held as overtaking unless the pair's two reports are at most 3 minutes
+  apart. Once she is, their gap doesn't matter.
 - A vessel that's overtaking by those bearings, with the range falling, is told to keep clear, even
   of one that has just overtaken her. Then both are.
 - A report is refused exactly when it's older than its vessel's latest, and then changes nothing in

@@ -8,8 +8,9 @@ pub type Miles = F64 where it > 0.0 and it.is_finite(), "must be above 0"  // na
 
 const miles_per_degree = 60.0
 
-// The relative bearing on which each vessel sees the other, and whether the range is falling.
-pub data Approach { own_bearing: Angle, other_bearing: Angle, is_closing: Bool }
+// The relative bearing on which each vessel sees the other, whether the range is falling, and the
+// time between their reports, for which one of them was only reckoned.
+pub data Approach { own_bearing: Angle, other_bearing: Angle, is_closing: Bool, gap: Duration }
 
 data Vector { east: F64, north: F64 }
 
@@ -79,13 +80,19 @@ fn relative_bearing(offset: Vector, course: Angle) -> Angle {
 // Returns none unless the two are within `distance`, or will be if they hold course and speed. The
 // one with the earlier report is first run on to the time of the later.
 pub fn assess(own: Track, other: Track, distance: Miles) -> Approach? {
-  plot = plot_at(max(own.time, other.time), own, other)
+  claim if result is some(near) {
+    near.gap == max(own.time - other.time, other.time - own.time)
+  }
+
+  now = max(own.time, other.time)
+  plot = plot_at(now, own, other)
   if plot.closest_offset().is_beyond(distance) { return none }
 
   Approach {
     own_bearing: relative_bearing(plot.offset, own.course),
     other_bearing: relative_bearing(plot.offset.times(-1.0), other.course),
     is_closing: plot.is_closing(),
+    gap: now - min(own.time, other.time),
   }
 }
 

@@ -7,6 +7,8 @@ const head_on_sector = 60  // This far to either side of the bow counts as nearl
 const abaft_from = 1125    // 22.5 degrees abaft the starboard beam
 const abaft_to = 2475      // 22.5 degrees abaft the port beam
 
+const max_gap_for_hold = 3m  // between the two reports on which an overtaking begins to be held
+
 pub table Situation | label: Str {
   crossing          | "crossing"
   head_on           | "head-on"
@@ -16,11 +18,17 @@ pub table Situation | label: Str {
 // There's no case for "neither", so two vessels can't both be told to stand on.
 pub type KeepsClear = own | other | both
 
+table swapped(vessels: KeepsClear) -> KeepsClear {
+  :own   => :other
+  :other => :own
+  :both  => :both
+}
+
 // A pair's roles, as one of its vessels sees them.
 pub data Ruling {
   situation: Situation,
   keeps_clear: KeepsClear,
-  is_held: Bool = false,  // An overtaking has begun, so these roles outlast a change of bearing.
+  held: KeepsClear? = none,  // who has begun to overtake, so that her duty outlasts the bearings
 }
 
 pub fn Ruling.gives_way(self) -> Bool { @keeps_clear != :other }
@@ -35,16 +43,11 @@ pub fn shown_roles(ruling: Ruling?) -> (Situation, KeepsClear)? {
 
 // The same ruling, as the other vessel sees it.
 pub fn Ruling.mirrored(self) -> Ruling {
-  claim result.situation == @situation and result.is_held == @is_held
+  claim result.situation == @situation and (result.held is none) == (@held is none)
+  claim (result.held == :own) == (@held == :other) and (result.held == :other) == (@held == :own)
   claim result.gives_way() == @is_owed_way() and result.is_owed_way() == @gives_way()
 
-  keeps_clear: KeepsClear = match @keeps_clear {
-    :own => :other
-    :other => :own
-    :both => :both
-  }
-
-  Ruling { ..self, keeps_clear }
+  Ruling { ..self, keeps_clear: swapped(@keeps_clear), held: @held.map(held => swapped(held)) }
 }
 
 type Side = starboard | dead_ahead | port_side
@@ -105,22 +108,25 @@ pub fn classify(own: Angle, other: Angle) -> Ruling {
   }
 }
 
-// The roles of a pair that had `previous`, now that its bearings give `fresh`.
+// The roles of a pair that had `previous`, now that its bearings give `fresh`, on two reports that
+// are `gap` apart.
 //
 // Under rule 13(d), a vessel that has begun to overtake keeps clear until she is past and clear,
 // however the bearings change. Head-on ends that, as the other vessel then has to act too. If the
-// other begins to overtake her meanwhile, each has that duty.
-pub fn settle(previous: Ruling?, fresh: Ruling, is_closing: Bool) -> Ruling {
-  spec is_overtaking = is_closing and fresh.situation == :overtaking
-  claim if previous is some(before) and before.is_held and fresh.situation != :head_on {
-    result.situation == before.situation
-      and result.is_held
-      and result.gives_way() == (before.gives_way() or (is_overtaking and fresh.gives_way()))
-      and result.is_owed_way() == (before.is_owed_way() or (is_overtaking and fresh.is_owed_way()))
+// other overtakes her meanwhile, each has that duty. Across a long gap an overtaking is only a
+// guess, so it gives its roles for now, and isn't held.
+pub fn settle(previous: Ruling?, fresh: Ruling, is_closing: Bool, gap: Duration) -> Ruling {
+  spec is_coming_up = is_closing and fresh.situation == :overtaking
+  spec is_seen = is_coming_up and gap <= 3m
+  claim if previous?.held is some(held) and fresh.situation != :head_on {
+    result.situation == :overtaking
+      and result.gives_way() == (held != :other or (is_coming_up and fresh.gives_way()))
+      and result.is_owed_way() == (held != :own or (is_coming_up and fresh.is_owed_way()))
+      and result.held == if is_seen { result.keeps_clear } else { held }
   } else {
     result.situation == fresh.situation
       and result.keeps_clear == fresh.keeps_clear
-      and result.is_held == is_overtaking
+      and result.held == if is_seen { fresh.keeps_clear } else { none }
   }
 
   // The harm: nobody stands on into a head-on meeting, whatever came before.
@@ -131,13 +137,18 @@ pub fn settle(previous: Ruling?, fresh: Ruling, is_closing: Bool) -> Ruling {
     result.gives_way()
   }
 
-  has_begun = is_closing and fresh.situation == :overtaking
-  if previous is some(before) and before.is_held and fresh.situation != :head_on {
-    is_reversed = has_begun and fresh.keeps_clear != before.keeps_clear
-    return if is_reversed { Ruling { ..before, keeps_clear: :both } } else { before }
+  is_overtaking = is_closing and fresh.situation == :overtaking
+  begins_hold = is_overtaking and gap <= max_gap_for_hold
+  if previous?.held is some(held) and fresh.situation != :head_on {
+    keeps_clear: KeepsClear = if is_overtaking and fresh.keeps_clear != held { :both } else { held }
+    return Ruling {
+      situation: :overtaking,
+      keeps_clear,
+      held: if begins_hold { keeps_clear } else { held },
+    }
   }
 
-  Ruling { ..fresh, is_held: has_begun }
+  Ruling { ..fresh, held: if begins_hold { fresh.keeps_clear } else { none } }
 }
 
 pub proof fn swapping_vessels_swaps_roles(
@@ -145,10 +156,11 @@ pub proof fn swapping_vessels_swaps_roles(
   other: Angle,
   previous: Ruling?,
   is_closing: Bool,
+  gap: Duration,
 ) {
   claim classify(other, own) == classify(own, other).mirrored()
-  claim settle(previous.map(ruling => ruling.mirrored()), classify(other, own), is_closing)
-    == settle(previous, classify(own, other), is_closing).mirrored()
+  claim settle(previous.map(ruling => ruling.mirrored()), classify(other, own), is_closing, gap)
+    == settle(previous, classify(own, other), is_closing, gap).mirrored()
 }
 
 // The claims on updates compare `shown_roles`, so it has to tell apart just what an officer can.

@@ -62,10 +62,12 @@ spec fn fits(ruling: Ruling?, assessed: Approach?) -> Bool {
   roles = ruling else return false
   if stands_on_from_astern(roles, near) { return false }
   fresh = encounter.classify(near.own_bearing, near.other_bearing)
-  if roles.is_held {
-    roles.situation == :overtaking and fresh.situation != :head_on
+  if roles.held is some(held) {
+    roles.situation == :overtaking
+      and fresh.situation != :head_on
+      and (roles.keeps_clear == held or roles.keeps_clear == :both)
   } else {
-    roles == fresh and not (fresh.situation == :overtaking and near.is_closing)
+    roles == fresh and not (fresh.situation == :overtaking and near.is_closing and near.gap <= 3m)
   }
 }
 
@@ -95,7 +97,7 @@ spec fn carried_over(before: Ledger, own: Str, track: Track, other: Str) -> Ruli
 
 // One of the two is now held to keep clear, and wasn't before.
 spec fn begins_hold(previous: Ruling?, ruling: Ruling?) -> Bool {
-  ruling is some(roles) and roles.is_held and roles != previous
+  ruling?.held is some(held) and previous?.held != held
 }
 
 // The roles of a pair that had `previous`, now that it has been assessed again.
@@ -104,23 +106,24 @@ fn next_ruling(previous: Ruling?, assessed: Approach?) -> Ruling? {
   claim (result is none) == (assessed is none)
   claim if assessed is some(plot) and result is some(roles) {
     by_bearings = encounter.classify(plot.own_bearing, plot.other_bearing)
-    if previous is some(before) and before.is_held and by_bearings.situation != :head_on {
-      if stands_on_from_astern(before, plot) {
-        roles == Ruling { ..before, keeps_clear: :both }
+    if previous?.held is some(held) and by_bearings.situation != :head_on {
+      kept = Ruling { situation: :overtaking, keeps_clear: held, held }
+      if stands_on_from_astern(kept, plot) {
+        roles
+          == Ruling { ..kept, keeps_clear: :both, held: if plot.gap <= 3m { :both } else { held } }
       } else {
-        roles == before
+        roles == kept
       }
+    } else if plot.is_closing and by_bearings.situation == :overtaking and plot.gap <= 3m {
+      roles == Ruling { ..by_bearings, held: by_bearings.keeps_clear }
     } else {
-      roles == Ruling {
-        ..by_bearings,
-        is_held: plot.is_closing and by_bearings.situation == :overtaking,
-      }
+      roles == by_bearings
     }
   }
 
   near = try assessed
   fresh = encounter.classify(near.own_bearing, near.other_bearing)
-  encounter.settle(previous, fresh, near.is_closing)
+  encounter.settle(previous, fresh, near.is_closing, near.gap)
 }
 
 // Makes the report the vessel's latest and judges all of her pairs again, or returns false if it's
@@ -209,7 +212,7 @@ fn Ledger.accept(edit self, report: Report) -> Bool {
 
     if other == own { continue }
     previous = @tables.ruling(own, other)
-    has_parted = previous?.is_held == true
+    has_parted = previous?.held is not none
       and last_track is some(before)
       and approach.have_parted(before, report.track, other_track, @distance)
     assessed = approach.assess(report.track, other_track, @distance)

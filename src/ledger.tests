@@ -47,7 +47,7 @@ test "a report is only compared in age with its own vessel's" {
   expect rows("A") == [("B", giving_way)]
 }
 
-const overtaking = Ruling { situation: :overtaking, keeps_clear: :own, is_held: true }
+const overtaking = Ruling { situation: :overtaking, keeps_clear: :own, held: :own }
 
 // A comes up from astern of B.
 fn hear_overtaking() {
@@ -99,7 +99,12 @@ test "an overtaking is held through a silence, unless the two have parted" {
 test "a vessel that was overtaken keeps clear when she comes up astern in her turn" {
   hear_overtaking()
   expect hear("13:00| A 0.023 0 0.0 0.0")  // She has passed B, and stopped 0.7 miles ahead of her.
-  expect rows("B") == [("A", Ruling { ..overtaking, keeps_clear: :both })]
+  expect rows("A") == [("B", Ruling { ..overtaking, keeps_clear: :both })]
+
+  // Once B is heard coming up, she's held to it too, even as she crosses from A's starboard side.
+  expect hear("13:10| B 0.0113 0 0.0 5.0")
+  expect hear("18:00| B 0.025 0.005 270.0 5.0")
+  expect rows("B") == [("A", Ruling { ..overtaking, keeps_clear: :both, held: :both })]
 }
 
 test "an overtaking in return that was only reckoned isn't held, though the first still is" {
@@ -109,10 +114,20 @@ test "an overtaking in return that was only reckoned isn't held, though the firs
   expect rows("A") == [("B", overtaking)]
 }
 
+test "a hold begins on reports up to 3 minutes apart, whichever is the older" {
+  (older, newer) = each(("A", "B"), ("B", "A"))
+  (time, is_held) = each(("08:00", true), ("08:00.000001", false))
+  places = Map.of_pairs([("A", "-0.05 0 0.0 15.0"), ("B", "0 0 0.0 5.0")])
+  lines: List<Text> = ["05:00| {older} {places[older]}", "{time}| {newer} {places[newer]}"]
+  for line in each(lines, lines.reversed()) { expect hear(line) }
+  expect rows("A")
+    == [("B", if is_held { overtaking } else { Ruling { ..overtaking, held: none } })]
+}
+
 test "a vessel that's astern but dropping back isn't held to overtaking" {
   expect hear("05:00| B 0 0 0.0 15.0")
   expect hear("05:00| A -0.01 0 0.0 5.0")
-  expect rows("A") == [("B", Ruling { ..overtaking, is_held: false })]
+  expect rows("A") == [("B", Ruling { ..overtaking, held: none })]
   expect hear("05:00| A 0.005 0.005 270.0 15.0")
   expect rows("A") == [("B", standing_on)]
 }
