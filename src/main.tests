@@ -499,3 +499,86 @@ test "a hold can begin at a later report" with scenarios {
     """
   expect_replay([("north.txt", north_lines)], printed)
 }
+
+test "two vessels under 0.5 knots have no roles, and one at 0.5 has" with scenarios {
+  harbour_lines = """
+    2025-03-01T09:00:00Z ALDER 50.000 -1.000 000.0 0.0
+    2025-03-01T09:00:01Z BIRCH 50.005 -0.990 270.0 0.4
+    2025-03-01T09:00:02Z CEDAR 50.005 -1.010 100.0 0.5
+    """
+  printed = """
+    == Update
+    ALDER, last report 2025-03-01T09:00:00.000Z
+      clear
+
+    == Update
+    BIRCH, last report 2025-03-01T09:00:01.000Z
+      clear
+
+    == Update
+    ALDER, last report 2025-03-01T09:00:00.000Z
+      owed way by:  CEDAR (crossing)
+    BIRCH, last report 2025-03-01T09:00:01.000Z
+      gives way to: CEDAR (crossing)
+    CEDAR, last report 2025-03-01T09:00:02.000Z
+      gives way to: ALDER (crossing)
+      owed way by:  BIRCH (crossing)
+
+    == Summary: 3 vessels, 2 pairs
+    ALDER, last report 2025-03-01T09:00:00.000Z
+      owed way by:  CEDAR (crossing)
+    BIRCH, last report 2025-03-01T09:00:01.000Z
+      gives way to: CEDAR (crossing)
+    CEDAR, last report 2025-03-01T09:00:02.000Z
+      gives way to: ALDER (crossing)
+      owed way by:  BIRCH (crossing)
+
+    Feed harbour.txt: 3 applied, 0 out of date, 0 malformed
+    All feeds: 3 applied, 0 out of date, 0 malformed
+
+    """
+  expect_replay([("harbour.txt", harbour_lines)], printed)
+}
+
+test "a hold ends when both vessels stop, and they're judged afresh when one moves" with scenarios {
+  harbour_lines = """
+    2025-03-01T09:00:00Z BIRCH 50.000 -1.000 000.0 0.0
+    2025-03-01T09:00:10Z ALDER 49.990 -0.995 000.0 6.0
+    2025-03-01T09:05:00Z ALDER 49.997 -0.995 000.0 0.3
+    2025-03-01T09:30:00Z ALDER 50.002 -0.995 270.0 3.0
+    """
+  printed = """
+    == Update
+    BIRCH, last report 2025-03-01T09:00:00.000Z
+      clear
+
+    == Update
+    ALDER, last report 2025-03-01T09:00:10.000Z
+      gives way to: BIRCH (overtaking)
+    BIRCH, last report 2025-03-01T09:00:00.000Z
+      owed way by:  ALDER (overtaking)
+
+    == Update
+    ALDER, last report 2025-03-01T09:05:00.000Z
+      clear
+    BIRCH, last report 2025-03-01T09:00:00.000Z
+      clear
+
+    == Update
+    ALDER, last report 2025-03-01T09:30:00.000Z
+      owed way by:  BIRCH (crossing)
+    BIRCH, last report 2025-03-01T09:00:00.000Z
+      gives way to: ALDER (crossing)
+
+    == Summary: 2 vessels, 1 pair
+    ALDER, last report 2025-03-01T09:30:00.000Z
+      owed way by:  BIRCH (crossing)
+    BIRCH, last report 2025-03-01T09:00:00.000Z
+      gives way to: ALDER (crossing)
+
+    Feed harbour.txt: 4 applied, 0 out of date, 0 malformed
+    All feeds: 4 applied, 0 out of date, 0 malformed
+
+    """
+  expect_replay([("harbour.txt", harbour_lines)], printed)
+}
