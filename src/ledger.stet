@@ -18,6 +18,13 @@ pub type Ledger {
       or fits(@tables.ruling(b, a), latest_approach(@tracks, @distance, b, a))
   }
 
+  // The harm: two vessels that are both under 0.5 knots fill each other's tables.
+  claim every a: Text, b: Text {
+    if @tracks.get(a) is some(one) and @tracks.get(b) is some(two) {
+      one.speed >= 5 or two.speed >= 5 or @tables.ruling(a, b) is none
+    }
+  }
+
   claim every method { identical(@distance, old @distance) }
 
   // A table that changes is due to be shown, and stays so until an update takes it.

@@ -1,5 +1,5 @@
 // Generated feeds, and a slow, plain model of the roles that they call for.
-import ./approach { Miles }
+import ./approach { Approach, Miles }
 import ./encounter { Situation }
 import ./report { Malformed, Report, Track }
 
@@ -15,6 +15,7 @@ pub data Line {
   north: Step,
   east: Step,
   heading: Step,
+  is_slow: Bool = false,  // Then a makes 0.3 knots, b makes 0.4 and c makes 0.5.
   is_malformed: Bool = false,
   fault: Fault = :cut,  // what's wrong with it, if it's malformed
 }
@@ -40,7 +41,8 @@ pub fn Line.time(self) -> Moment {
 
 pub fn Line.text(self) -> Text {
   time = if @is_malformed and @fault != :cut { @time() + 24h * 100_000 } else { @time() }
-  speed = if @is_malformed and @fault != :future { "1" } else { "{10 + Int(@vessel)}.0" }
+  knots = if @is_slow { "0.{3 + Int(@vessel)}" } else { "{10 + Int(@vessel)}.0" }
+  speed = if @is_malformed and @fault != :future { "1" } else { knots }
   "{time} {@vessel.name} 0.0{@north} 0.0{@east} {@heading * 90}.0 {speed}\n"
 }
 
@@ -55,6 +57,11 @@ pub type Model {
 }
 
 pub fn Model.new(distance: Miles) -> Model { Model { distance } }
+
+// How two vessels approach, if they're a pair that has roles.
+fn Model.meeting(self, own: Track, other: Track) -> Approach? {
+  if max(own.speed, other.speed) >= 5 { approach.assess(own, other, @distance) } else { none }
+}
 
 pub fn Model.hear(edit self, heard: Report) -> Bool {
   if @tracks.get(heard.vessel) is some(latest) and latest.time > heard.track.time { return false }
@@ -71,7 +78,7 @@ pub fn Model.hear(edit self, heard: Report) -> Bool {
   for own, own_track in @tracks {
     for other, other_track in @tracks {
       if own == other { continue }
-      near = approach.assess(own_track, other_track, @distance) else {
+      near = @meeting(own_track, other_track) else {
         _ = @overtakings.swap_remove((own, other))
         continue
       }
@@ -94,7 +101,7 @@ pub fn Model.hear(edit self, heard: Report) -> Bool {
 pub fn Model.duty(self, own: Text, other: Text) -> Situation? {
   if @overtakings.has((own, other)) { return :overtaking }
   if own == other { return none }
-  near = try approach.assess(@tracks[own], @tracks[other], @distance)
+  near = try @meeting(@tracks[own], @tracks[other])
   fresh = encounter.classify(near.own_bearing, near.other_bearing)
   is_coming_up = fresh.situation == :overtaking and near.is_closing
   if @overtakings.has((other, own)) and not is_coming_up { return none }
