@@ -11,9 +11,6 @@
   overtaking B, and B is then reckoned to be coming up on A's stern. Both keep clear, and A's hold
   goes on. We count B's as a new overtaking, so rule 8 applies and it isn't held. The alternative is
   to count it as part of A's hold, which would hold B on a guess.
-- **Should moored vessels have roles?** They do, so in a harbour each has a role with every other,
-  and each new one prints all of their tables again. Hearing 400 within a mile prints 500 MB. The
-  alternative is to leave out a pair in which neither is moving.
 - **Who keeps clear when the rules name nobody,** as when each has the other to port? We tell both.
 - **When is an overtaking vessel past and clear?** We say when the pair ends. So if the vessel that
   she passed comes up on her stern before then, both keep clear. The alternative is to swap them.
@@ -25,12 +22,13 @@
    their roles.
 3. Every pair that will come within the set distance has the roles that its latest reports call
    for, and the two are never both told to stand on. A vessel that's coming up on the other's stern
-   is always told to keep clear.
+   is always told to keep clear. Rule 9 is the one exception.
 4. A report that is older than a vessel's latest changes nothing.
 5. Each line is counted once. A malformed one changes nothing else.
 6. A silent or broken receiver doesn't hold up the others.
 7. A line dated more than 5 minutes after this machine's clock, when it's read, is malformed.
 8. No overtaking is held unless it was seen on two reports at most 3 minutes apart.
+9. Two vessels that are both under 0.5 knots are never in each other's tables.
 
 ## Other rules
 - A report with the same time as a vessel's latest replaces it. Times are read to the microsecond,
@@ -63,6 +61,9 @@
   side, and stands on if she's on its starboard side.
 - Both vessels keep clear, as a crossing, if each has the other on the same side or each is abaft
   the other's beam. Two at the very same spot count as head-on.
-- Every vessel counts as power-driven and under way on her reported course, even at no speed.
+- A pair ends, and any hold with it, when both vessels' latest speeds are under 0.5 knots. When
+  either moves again, it's judged afresh.
+- Every vessel counts as power-driven. To one that's moving, she's under way on her reported course,
+  even at no speed.
 - After a signal, the summary gets 5 seconds to be written. It leaves out a report that was still
   waiting its turn.

@@ -4,6 +4,10 @@ Merges position reports from several receivers, and keeps a table for each vesse
 way to and who gives way to her. A pair has roles while the two are within a set distance, or will
 be if they hold course and speed.
 
+Two vessels that are both under 0.5 knots have no roles, however close they lie. That's a deliberate
+exception to SPEC.md's "every pair", and to the rule that a vessel coming up astern always keeps
+clear.
+
 ## Running it
 
 `stet release -o out/role-ledger` builds it.
@@ -69,14 +73,15 @@ signal. NOTES.md has the finer rules.
 
 **The ledger,** whenever it can be read
 - Each pair is in both vessels' tables, mirrored, or in neither.
-- A pair has roles exactly when the plot of its latest reports comes within the distance. They're
-  the roles of that plot's bearings, except that a vessel which has begun to overtake keeps clear
-  until the pair ends or turns head-on. The plot itself is only tested, and so is whether it finds
-  that a pair ended between two reports.
+- Two vessels that are both under 0.5 knots are never in each other's tables.
+- Any other pair has roles exactly when the plot of its latest reports comes within the distance.
+  They're the roles of that plot's bearings, except that a vessel which is held as overtaking keeps
+  clear until the pair ends or turns head-on. The plot itself is only tested, and so is whether it
+  finds that a pair ended between two reports.
 - Neither vessel begins to be held as overtaking unless the pair's two reports are at most 3 minutes
   apart. Once she is, their gap doesn't matter.
-- A vessel that's overtaking by those bearings, with the range falling, is told to keep clear, even
-  of one that has just overtaken her. Then both are.
+- In a pair that has roles, a vessel that's overtaking by those bearings, with the range falling, is
+  told to keep clear, even of one that has just overtaken her. Then both are.
 - A report is refused exactly when it's older than its vessel's latest, and then changes nothing in
   the ledger. Any other becomes her latest, and changes no other vessel's time, position, course or
   speed, and no pair that she isn't in.

@@ -5,13 +5,16 @@ import ./encounter { Ruling, shown_roles }
 import ./report { Report, Track }
 import ./tables { Tables, are_rows_of }
 
+const least_moving_speed = 5  // tenths of a knot
+
 pub type Ledger {
   distance: Miles,
   pub readonly tracks: Map<Text, Track> = Map(),
   pub readonly tables: Tables = Tables.new(),
   unshown: Set<Text> = Set(),  // the vessels whose tables have changed since they were last shown
 }
-  // Just the pairs that will come within the distance have roles, and those fit the latest tracks.
+  // Just the pairs that will come within the distance, with one of the two moving, have roles, and
+  // those fit the latest tracks.
   // A pair is plotted from one of its two vessels. That both give the same plot is only tested.
   claim every a: Text, b: Text {
     fits(@tables.ruling(a, b), latest_approach(@tracks, @distance, a, b))
@@ -52,7 +55,7 @@ pub fn Ledger.new(distance: Miles) -> Ledger {
 
 pub data VesselTable { vessel: Text, last_report: Moment, rows: List<(Text, Ruling)> }
 
-// How two vessels approach by their latest tracks, if both are known and will come close.
+// How two vessels approach by their latest tracks, if one is moving and they'll come close.
 spec fn latest_approach(
   tracks: Map<Text, Track>,
   distance: Miles,
@@ -60,7 +63,9 @@ spec fn latest_approach(
   other: Str,
 ) -> Approach? {
   if own == other { return none }
-  approach.assess(try tracks.get(own), try tracks.get(other), distance)
+  (own_track, other_track) = (try tracks.get(own), try tracks.get(other))
+  if own_track.speed < 5 and other_track.speed < 5 { return none }
+  approach.assess(own_track, other_track, distance)
 }
 
 // Roles are those of the bearings, unless an overtaking has begun and hasn't turned head-on.
@@ -132,6 +137,8 @@ fn next_ruling(previous: Ruling?, assessed: Approach?) -> Ruling? {
   fresh = encounter.classify(near.own_bearing, near.other_bearing)
   encounter.settle(previous, fresh, near.is_closing, near.gap)
 }
+
+fn is_moving(track: Track) -> Bool { track.speed >= least_moving_speed }
 
 // Makes the report the vessel's latest and judges all of her pairs again, or returns false if it's
 // older than her latest.
@@ -222,7 +229,13 @@ fn Ledger.accept(edit self, report: Report) -> Bool {
     has_parted = previous?.held is not none
       and last_track is some(before)
       and approach.have_parted(before, report.track, other_track, @distance)
-    assessed = approach.assess(report.track, other_track, @distance)
+    is_either_moving = is_moving(report.track) or is_moving(other_track)
+    assessed = if is_either_moving {
+      approach.assess(report.track, other_track, @distance)
+    } else {
+      none
+    }
+
     ruling = next_ruling(if has_parted { none } else { previous }, assessed)
     if ruling == previous { continue }
     @tables.set_pair(own, other, ruling)

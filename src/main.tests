@@ -146,11 +146,11 @@ test "the distance decides which pairs have roles" with scenarios {
 
 test "the distance is 1 mile unless it's set" with scenarios {
   with_tool(() => {
-    // B is 0.996 miles north of A, and C is 1.002 miles south.
+    // B is 0.996 miles north of A, and C is 1.002 miles south. All three keep station.
     input = """
-      2027-01-07T09:00:00Z A 0 0 0.0 0.0
-      2027-01-07T09:00:00Z B 0.0166 0 0.0 0.0
-      2027-01-07T09:00:00Z C -0.0167 0 0.0 0.0
+      2027-01-07T09:00:00Z A 0 0 0.0 10.0
+      2027-01-07T09:00:00Z B 0.0166 0 0.0 10.0
+      2027-01-07T09:00:00Z C -0.0167 0 0.0 10.0
       """
     expect run_command("-", input: input).stdout.contains("== Summary: 3 vessels, 1 pair\n")
   })
