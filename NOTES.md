@@ -1,19 +1,12 @@
 # Notes
 
 ## Open questions
-- **What is the watch's own line format?** SPEC.md names the fields but not their layout. We chose
-  `TIME VESSEL LATITUDE LONGITUDE COURSE SPEED`.
-- **How long may a line be?** SPEC.md sets no limit, but a receiver that never ends its line would
-  use up the memory that the others need. A line of more than 64 KiB, with its ending, is malformed.
-- **Should a silent vessel be dropped, or a distant meeting be left out?** SPEC.md gives no limit
-  for either, so there is none. A silent vessel is taken to hold her course and speed.
 - **Is an overtaking in return held, if its reports are over 3 minutes apart?** A is held as
   overtaking B, and B is then reckoned to be coming up on A's stern. Both keep clear, and A's hold
   goes on. We count B's as a new overtaking, so rule 8 applies and it isn't held. The alternative is
   to count it as part of A's hold, which would hold B on a guess.
-- **Who keeps clear when the rules name nobody,** as when each has the other to port? We tell both.
-- **When is an overtaking vessel past and clear?** We say when the pair ends. So if the vessel that
-  she passed comes up on her stern before then, both keep clear. The alternative is to swap them.
+- **Should a silent vessel be dropped, or a distant meeting be left out?** For now, neither is. A
+  silent vessel is taken to hold her course and speed.
 
 ## What must always hold
 1. If my table says that I give way to you, yours says that I do. No reader sees one without the
@@ -31,6 +24,8 @@
 9. Two vessels that are both under 0.5 knots are never in each other's tables.
 
 ## Other rules
+- A line is `TIME VESSEL LATITUDE LONGITUDE COURSE SPEED`. One of more than 64 KiB, with its ending,
+  is malformed.
 - A report with the same time as a vessel's latest replaces it. Times are read to the microsecond,
   and a leap second counts as the second after it.
 - Any line that isn't a report is malformed, even a blank one. So is one that was cut off, which is
@@ -55,12 +50,15 @@
   pair ends (rule 13(d)) or turns head-on. It begins once the range is falling, on two reports at
   most 3 minutes apart, and then goes on however far apart they are. Before that, an overtaking by
   the bearings has its roles, and isn't held.
+- An overtaking vessel is past and clear when the pair ends. So if the vessel that she passed comes
+  up on her stern before then, both keep clear.
 - A pair also ends between reports, if the old tracks have taken the two past and clear by the next
   one, and that doesn't put them within the distance. Their next meeting is judged afresh.
 - In a crossing, a vessel that has the other dead ahead gives way if she's on that vessel's port
   side, and stands on if she's on its starboard side.
-- Both vessels keep clear, as a crossing, if each has the other on the same side or each is abaft
-  the other's beam. Two at the very same spot count as head-on.
+- Where the rules name nobody, both vessels keep clear, as a crossing. That's when each has the
+  other on the same side, or each is abaft the other's beam. Two at the very same spot count as
+  head-on.
 - A pair ends, and any hold with it, when both vessels' latest speeds are under 0.5 knots. When
   either moves again, it's judged afresh.
 - Every vessel counts as power-driven. To one that's moving, she's under way on her reported course,

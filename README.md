@@ -122,4 +122,6 @@ finite is checked at run time.
 - That a feed can't be named twice, signals and exit codes.
 
 Each report is compared with every known vessel. With 1,000 vessels spread along a coast, that was
-measured at about 8,000 reports a second, in 8 MB. A crowded harbour is much slower (NOTES.md).
+measured at about 8,000 reports a second, in 8 MB. A harbour of 20,000 moored vessels takes about a
+second. A crowd that's moving prints far more, as each newcomer changes every table: 400 within a
+mile, all at 0.5 knots, print 500 MB.
