@@ -1,12 +1,7 @@
 # Notes
 
 ## Open questions
-- **Is an overtaking in return held, if its reports are over 3 minutes apart?** A is held as
-  overtaking B, and B is then reckoned to be coming up on A's stern. Both keep clear, and A's hold
-  goes on. We count B's as a new overtaking, so rule 8 applies and it isn't held. The alternative is
-  to count it as part of A's hold, which would hold B on a guess.
-- **Should a silent vessel be dropped, or a distant meeting be left out?** For now, neither is. A
-  silent vessel is taken to hold her course and speed.
+None.
 
 ## What must always hold
 1. If my table says that I give way to you, yours says that I do. No reader sees one without the
@@ -15,13 +10,22 @@
    their roles.
 3. Every pair that will come within the set distance has the roles that its latest reports call
    for, and the two are never both told to stand on. A vessel that's coming up on the other's stern
-   is always told to keep clear. Rule 9 is the one exception.
+   is always told to keep clear. Rule 9 is an exception, and so are the pairs that `--watch` leaves
+   out.
 4. A report that is older than a vessel's latest changes nothing.
 5. Each line is counted once. A malformed one changes nothing else.
 6. A silent or broken receiver doesn't hold up the others.
 7. A line dated more than 5 minutes after this machine's clock, when it's read, is malformed.
 8. No overtaking is held unless it was seen on two reports at most 3 minutes apart.
 9. Two vessels that are both under 0.5 knots are never in each other's tables.
+
+With `--watch MINUTES`, where a pair's time is that of its later report:
+
+10. Two vessels, neither lost and at least one moving, have roles whenever their latest reports put
+    them within the distance in the MINUTES after the pair's time.
+11. A pair never ends just because one of its vessels is lost.
+12. Both tables always show a pair with the same figures, and neither is seen renewed without the
+    other.
 
 ## Other rules
 - A line is `TIME VESSEL LATITUDE LONGITUDE COURSE SPEED`. One of more than 64 KiB, with its ending,
@@ -42,7 +46,9 @@
 - Files wait for the display, so a replay shows every change. Pipes don't, so when they outrun it,
   one update covers several changes, even ones that cancel out.
 - A vessel's table is printed when she's first heard and when her roles change, and not for every
-  report.
+  report. `--watch` also prints it for new figures and for lost vessels.
+- Without `--watch`, a silent vessel is never dropped, and no meeting is too far ahead. She's taken
+  to hold her course and speed.
 - A pair is judged at the later of its two reports, with the other vessel run on to that time. The
   chart is flat, so it's less exact for vessels far apart or near a pole.
 - A pair keeps having roles while it's within the distance, even if it's drawing apart.
@@ -51,7 +57,8 @@
   most 3 minutes apart, and then goes on however far apart they are. Before that, an overtaking by
   the bearings has its roles, and isn't held.
 - An overtaking vessel is past and clear when the pair ends. So if the vessel that she passed comes
-  up on her stern before then, both keep clear.
+  up on her stern before then, both keep clear. That's a new overtaking, so it too is held
+  only once it's seen on reports at most 3 minutes apart.
 - A pair also ends between reports, if the old tracks have taken the two past and clear by the next
   one, and that doesn't put them within the distance. Their next meeting is judged afresh.
 - In a crossing, a vessel that has the other dead ahead gives way if she's on that vessel's port
@@ -65,3 +72,17 @@
   even at no speed.
 - After a signal, the summary gets 5 seconds to be written. It leaves out a report that was still
   waiting its turn.
+
+With `--watch MINUTES`:
+- A pair begins only if neither vessel is lost, and the two are within the distance or will be in
+  the MINUTES after the pair's time.
+- It then lasts as it would without `--watch` at a distance a quarter wider, or until both are lost.
+  If it ends between reports, it may begin again at the next one, with new figures and no hold.
+- Its figures are set when it begins. At either vessel's report, they're renewed just if the roles
+  that are shown change, or the least range is below the figure by more than a quarter of the
+  distance (before rounding), or the pair's time is at least 3 minutes later than when they were
+  set. Setting them prints both tables, even if they read the same.
+- A vessel is lost when another's report is applied that's dated more than 10 minutes after her
+  latest, before that report's pairs are judged. Any applied report of her own brings her back,
+  however old it is. Either prints her table, with those of the vessels that she's paired with.
+- If one report brings a vessel back and loses the one that she's paired with, their pair goes on.
