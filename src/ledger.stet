@@ -2,10 +2,9 @@
 import tasks
 import ./approach { Approach, Miles }
 import ./encounter { Ruling, shown_roles }
+import ./pairs { fits, next_ruling }
 import ./report { Report, Track }
 import ./tables { Tables, are_rows_of }
-
-const least_moving_speed = 5  // tenths of a knot
 
 pub type Ledger {
   distance: Miles,
@@ -68,29 +67,6 @@ spec fn latest_approach(
   approach.assess(own_track, other_track, distance)
 }
 
-// Roles are those of the bearings, unless an overtaking has begun and hasn't turned head-on.
-spec fn fits(ruling: Ruling?, assessed: Approach?) -> Bool {
-  near = assessed else return ruling is none
-  roles = ruling else return false
-  if stands_on_from_astern(roles, near) { return false }
-  fresh = encounter.classify(near.own_bearing, near.other_bearing)
-  if roles.held is some(held) {
-    roles.situation == :overtaking
-      and fresh.situation != :head_on
-      and (roles.keeps_clear == held or roles.keeps_clear == :both)
-  } else {
-    roles == fresh and not (fresh.situation == :overtaking and near.is_closing and near.gap <= 3m)
-  }
-}
-
-// The harm: one of the two is coming up from abaft the other's beam, and isn't told to keep clear.
-spec fn stands_on_from_astern(roles: Ruling, near: Approach) -> Bool {
-  is_own_astern = 1125 < near.other_bearing < 2475
-  is_other_astern = 1125 < near.own_bearing < 2475
-  if not near.is_closing or is_own_astern == is_other_astern { return false }
-  if is_own_astern { not roles.gives_way() } else { not roles.is_owed_way() }
-}
-
 spec fn roles_differ(before: Tables, after: Tables, own: Str, other: Str) -> Bool {
   shown_roles(before.ruling(own, other)) != shown_roles(after.ruling(own, other))
 }
@@ -111,34 +87,6 @@ spec fn carried_over(before: Ledger, own: Str, track: Track, other: Str) -> Ruli
 spec fn begins_hold(previous: Ruling?, ruling: Ruling?) -> Bool {
   ruling?.held is some(held) and previous?.held != held
 }
-
-// The roles of a pair that had `previous`, now that it has been assessed again.
-fn next_ruling(previous: Ruling?, assessed: Approach?) -> Ruling? {
-  // The claims on `accept` call this too, so it says for itself when an overtaking is held.
-  claim (result is none) == (assessed is none)
-  claim if assessed is some(plot) and result is some(roles) {
-    by_bearings = encounter.classify(plot.own_bearing, plot.other_bearing)
-    if previous?.held is some(held) and by_bearings.situation != :head_on {
-      kept = Ruling { situation: :overtaking, keeps_clear: held, held }
-      if stands_on_from_astern(kept, plot) {
-        roles
-          == Ruling { ..kept, keeps_clear: :both, held: if plot.gap <= 3m { :both } else { held } }
-      } else {
-        roles == kept
-      }
-    } else if plot.is_closing and by_bearings.situation == :overtaking and plot.gap <= 3m {
-      roles == Ruling { ..by_bearings, held: by_bearings.keeps_clear }
-    } else {
-      roles == by_bearings
-    }
-  }
-
-  near = try assessed
-  fresh = encounter.classify(near.own_bearing, near.other_bearing)
-  encounter.settle(previous, fresh, near.is_closing, near.gap)
-}
-
-fn is_moving(track: Track) -> Bool { track.speed >= least_moving_speed }
 
 // Makes the report the vessel's latest and judges all of her pairs again, or returns false if it's
 // older than her latest.
@@ -226,17 +174,7 @@ fn Ledger.accept(edit self, report: Report) -> Bool {
 
     if other == own { continue }
     previous = @tables.ruling(own, other)
-    has_parted = previous?.held is not none
-      and last_track is some(before)
-      and approach.have_parted(before, report.track, other_track, @distance)
-    is_either_moving = is_moving(report.track) or is_moving(other_track)
-    assessed = if is_either_moving {
-      approach.assess(report.track, other_track, @distance)
-    } else {
-      none
-    }
-
-    ruling = next_ruling(if has_parted { none } else { previous }, assessed)
+    ruling = pairs.judge(@distance, previous, last_track, report.track, other_track)
     if ruling == previous { continue }
     @tables.set_pair(own, other, ruling)
     if shown_roles(ruling) != shown_roles(previous) {
