@@ -26,7 +26,7 @@ fn Vector.times(self, factor: F64) -> Vector {
 
 fn Vector.dot(self, other: Vector) -> F64 { @east * other.east + @north * other.north }
 
-fn Vector.is_beyond(self, distance: Miles) -> Bool { @dot(self) > distance * distance }
+fn Vector.is_beyond(self, distance: F64) -> Bool { @dot(self) > distance * distance }
 
 // In knots.
 inline fn velocity(track: Track) -> Vector {
@@ -64,10 +64,15 @@ inline fn plot_at(now: Moment, own: Track, other: Track) -> Plot {
 
 fn Plot.is_closing(self) -> Bool { @offset.dot(@drift) < 0.0 }
 
-// The offset at its shortest from now on.
-fn Plot.closest_offset(self) -> Vector {
-  if not @is_closing() { return @offset }
-  @offset.plus(@drift.times(-@offset.dot(@drift) / @drift.dot(@drift)))
+// How soon the range is at its least, looking no further than `ahead`.
+fn Plot.hours_to_closest(self, ahead: Duration?) -> F64 {
+  if not @is_closing() { return 0.0 }
+  hours = -@offset.dot(@drift) / @drift.dot(@drift)
+  if ahead is some(limit) { min(hours, limit.float_seconds() / 3600.0) } else { hours }
+}
+
+fn Plot.closest_offset(self, ahead: Duration?) -> Vector {
+  @offset.plus(@drift.times(@hours_to_closest(ahead)))
 }
 
 fn relative_bearing(offset: Vector, course: Angle) -> Angle {
@@ -78,16 +83,22 @@ fn relative_bearing(offset: Vector, course: Angle) -> Angle {
   (true_bearing - course).floor_mod(3600)
 }
 
-// Returns none unless the two are within `distance`, or will be if they hold course and speed. The
-// one with the earlier report is first run on to the time of the later.
-pub inline fn assess(own: Track, other: Track, distance: Miles) -> Approach? {
+// Returns none unless the two are within `distance`, or will be if they hold course and speed,
+// looking no further than `ahead`. The one with the earlier report is first run on to the time of
+// the later.
+pub inline fn assess(
+  own: Track,
+  other: Track,
+  distance: F64,
+  ahead: Duration? = none,
+) -> Approach? {
   claim if result is some(near) {
     near.gap == max(own.time - other.time, other.time - own.time)
   }
 
   now = max(own.time, other.time)
   plot = plot_at(now, own, other)
-  if plot.closest_offset().is_beyond(distance) { return none }
+  if plot.closest_offset(ahead).is_beyond(distance) { return none }
 
   Approach {
     own_bearing: relative_bearing(plot.offset, own.course),
@@ -99,8 +110,8 @@ pub inline fn assess(own: Track, other: Track, distance: Miles) -> Approach? {
 
 // Whether a pair ended unseen, between one vessel's reports `before` and `after`. By then her old
 // track had taken her past and clear, and her new report doesn't put her within the distance.
-pub fn have_parted(before: Track, after: Track, other: Track, distance: Miles) -> Bool {
+pub fn have_parted(before: Track, after: Track, other: Track, distance: F64) -> Bool {
   now = max(after.time, other.time)
-  plot_at(now, before, other).closest_offset().is_beyond(distance)
+  plot_at(now, before, other).closest_offset(none).is_beyond(distance)
     and plot_at(now, after, other).offset.is_beyond(distance)
 }

@@ -35,6 +35,13 @@ test "only the distance from now on counts" {
   expect bearings(northbound, at(1.01, 0.0, 0, 10)) is none
 }
 
+test "a limit on the time ahead runs from the later report" {
+  // At the later report they're 7 miles apart, and close by a mile in 3 minutes.
+  (own, other) = (at(0.0, -5.0, 0, 10), at(0.0, 7.0, 1800, 10, minute: 30))
+  expect assess(own, other, 1.0, 18m - 1s) is none
+  expect assess(own, other, 1.0, each(18m + 1s, 12h)) is not none
+}
+
 test "the earlier report is run on to the later one's time" {
   expect bearings(at(0.0, -5.0, 0, 10), at(5.0, 5.0, 2700, 10, minute: 30)) == (450, 3150)
 
@@ -58,6 +65,16 @@ test "vessels at one spot see each other dead ahead" {
 test "it doesn't matter which vessel is ours" (one: Track, two: Track, distance: Miles) {
   expect bearings(one, two, distance) == bearings(two, one, distance).map(((a, b)) => (b, a))
   expect assess(one, two, distance)?.is_closing == assess(two, one, distance)?.is_closing
+}
+
+test "nor does it with a limit on the time ahead" (
+  one: Track,
+  two: Track,
+  distance: Miles,
+  minutes: u8,
+) {
+  ahead = 1m * Int(minutes)
+  expect (assess(one, two, distance, ahead) is none) == (assess(two, one, distance, ahead) is none)
 }
 
 // The model steps both vessels along, and keeps the least distance that it sees.

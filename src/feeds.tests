@@ -30,7 +30,7 @@ fn roles_in_ledger() -> Set<Role> {
 // The ledger has just the tracks and the mirrored roles that the model has, after the same reports
 // in the same order.
 fn is_consistent(distance: Miles) -> Bool {
-  var expected = Model.new(distance), roles = Set<Role>()
+  var expected = Model.new(distance, none), roles = Set<Role>()
   for call in Board.accept.calls { _ = expected.hear(call.args.report) }
   for own, _ in expected.tracks {
     for other, _ in expected.tracks {

@@ -1,23 +1,23 @@
 // Each vessel's latest track and her table of roles, shared by the feeds and the display.
 import tasks
-import ./approach { Approach, Miles }
+import ./approach { Miles }
 import ./encounter { Ruling, shown_roles }
-import ./pairs { fits, next_ruling }
+import ./pairs { Lookout, Minutes, fits, lasting_approach, opening_approach }
 import ./report { Report, Track }
 import ./tables { Tables, are_rows_of }
 
 pub type Ledger {
-  distance: Miles,
+  lookout: Lookout,
   pub readonly tracks: Map<Text, Track> = Map(),
   pub readonly tables: Tables = Tables.new(),
   unshown: Set<Text> = Set(),  // the vessels whose tables have changed since they were last shown
 }
-  // Just the pairs that will come within the distance, with one of the two moving, have roles, and
+  // Two vessels have roles if their pair could begin now, and only if it could begin or last, and
   // those fit the latest tracks.
   // A pair is plotted from one of its two vessels. That both give the same plot is only tested.
   claim every a: Text, b: Text {
-    fits(@tables.ruling(a, b), latest_approach(@tracks, @distance, a, b))
-      or fits(@tables.ruling(b, a), latest_approach(@tracks, @distance, b, a))
+    is_up_to_date(@lookout, @tracks, @tables, a, b)
+      or is_up_to_date(@lookout, @tracks, @tables, b, a)
   }
 
   // The harm: two vessels that are both under 0.5 knots fill each other's tables.
@@ -27,7 +27,7 @@ pub type Ledger {
     }
   }
 
-  claim every method { identical(@distance, old @distance) }
+  claim every method { identical(@lookout, old @lookout) }
 
   // A table that changes is due to be shown, and stays so until an update takes it.
   claim every method {
@@ -46,41 +46,54 @@ pub shared port Board = Ledger { accept, has_update, take_update, snapshot }
 const update_ready = tasks.Notify.new()
 const update_taken = tasks.Notify.new()
 
-pub fn Ledger.new(distance: Miles) -> Ledger {
-  claim result.distance == distance and result.tracks.is_empty()
+pub fn Ledger.new(distance: Miles, watch: Minutes? = none) -> Ledger {
+  claim result.lookout == Lookout { distance, watch } and result.tracks.is_empty()
 
-  Ledger { distance }
+  Ledger { lookout: Lookout { distance, watch } }
 }
 
 pub data VesselTable { vessel: Text, last_report: Moment, rows: List<(Text, Ruling)> }
 
-// How two vessels approach by their latest tracks, if one is moving and they'll come close.
-spec fn latest_approach(
+spec fn is_up_to_date(
+  lookout: Lookout,
   tracks: Map<Text, Track>,
-  distance: Miles,
+  tables: Tables,
   own: Str,
   other: Str,
-) -> Approach? {
-  if own == other { return none }
-  (own_track, other_track) = (try tracks.get(own), try tracks.get(other))
-  if own_track.speed < 5 and other_track.speed < 5 { return none }
-  approach.assess(own_track, other_track, distance)
+) -> Bool {
+  ruling = tables.ruling(own, other)
+  (some(own_track), some(other_track)) =
+    (tracks.get(own), tracks.get(other)) else return ruling is none
+  if own == other { return ruling is none }
+  fits(ruling, opening_approach(lookout, own_track, other_track))
+    or (ruling is not none and fits(ruling, lasting_approach(lookout, own_track, other_track)))
 }
 
 spec fn roles_differ(before: Tables, after: Tables, own: Str, other: Str) -> Bool {
   shown_roles(before.ruling(own, other)) != shown_roles(after.ruling(own, other))
 }
 
-// A pair's roles from before `own`'s latest report, unless the two had parted by then.
-spec fn carried_over(before: Ledger, own: Str, track: Track, other: Str) -> Ruling? {
-  has_parted = approach.have_parted(
-    try before.tracks.get(own),
-    track,
+// The reporting vessel's pair with `other` from before the report, unless it has ended by then.
+spec fn carried_over(before: Ledger, report: Report, other: Str) -> Ruling? {
+  pairs.carried_over(
+    before.lookout,
+    before.tables.ruling(report.vessel, other),
+    before.tracks.get(report.vessel),
+    report.track,
     try before.tracks.get(other),
-    before.distance,
   )
+}
 
-  if has_parted { none } else { before.tables.ruling(own, other) }
+// The same pair, once the report has been applied.
+spec fn judged(before: Ledger, report: Report, other: Str) -> Ruling? {
+  if other == report.vessel { return none }
+  pairs.judge(
+    before.lookout,
+    before.tables.ruling(report.vessel, other),
+    before.tracks.get(report.vessel),
+    report.track,
+    try before.tracks.get(other),
+  )
 }
 
 // One of the two is now held to keep clear, and wasn't before.
@@ -99,19 +112,16 @@ fn Ledger.accept(edit self, report: Report) -> Bool {
     identical(self, old self)
   }
 
-  // Her pairs go on from the roles that they had, or begin afresh if they had parted.
+  // Each of her pairs is judged again.
   claim if result {
     every other: Text {
-      @tables.ruling(report.vessel, other) == next_ruling(
-        carried_over(old self, report.vessel, report.track, other),
-        latest_approach(@tracks, @distance, report.vessel, other),
-      )
+      @tables.ruling(report.vessel, other) == judged(old self, report, other)
     }
   }
 
   // The harm: nobody is held to keep clear on a position that was only guessed.
   claim every other: Text {
-    previous = carried_over(old self, report.vessel, report.track, other)
+    previous = carried_over(old self, report, other)
     if result and begins_hold(previous, @tables.ruling(report.vessel, other)) {
       @tracks.get(other) is some(track) and -3m <= track.time - report.track.time <= 3m
     }
@@ -151,10 +161,7 @@ fn Ledger.accept(edit self, report: Report) -> Bool {
         == if _rest.has(b) or not @tracks.has(b) or b == own {
           (old @tables).ruling(own, b)
         } else {
-          next_ruling(
-            carried_over(old self, own, report.track, b),
-            latest_approach(@tracks, @distance, own, b),
-          )
+          judged(old self, report, b)
         }
     }
 
@@ -174,7 +181,7 @@ fn Ledger.accept(edit self, report: Report) -> Bool {
 
     if other == own { continue }
     previous = @tables.ruling(own, other)
-    ruling = pairs.judge(@distance, previous, last_track, report.track, other_track)
+    ruling = pairs.judge(@lookout, previous, last_track, report.track, other_track)
     if ruling == previous { continue }
     @tables.set_pair(own, other, ruling)
     if shown_roles(ruling) != shown_roles(previous) {

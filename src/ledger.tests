@@ -193,3 +193,37 @@ test "once a pair has parted, it's judged as if the two had never met" (reunion:
   expect record(again)
   expect rows("A") == strangers.tables.rows("A")
 }
+
+test "a watched pair begins only once the two will be within the distance in time"
+    with Board = Ledger.new(1.0, 20) {
+  // They close by a mile in 3 minutes, from 7.8 miles apart, so they're within one in 20:24.
+  expect hear("00:00| A 0 0 0.0 10.0") and hear("00:00| B 0.13 0 180.0 10.0")
+  expect rows("A").is_empty()
+  expect hear("00:30| B 0.1286 0 180.0 10.0")
+  expect rows("A") == [("B", Ruling { situation: :head_on, keeps_clear: :both })]
+
+  // It lasts, though the meeting is now two hours off.
+  expect hear("00:40| B 0.7 0 180.0 10.0")
+  expect rows("A").size == 1
+}
+
+test "a watched pair lasts at a distance a quarter wider" with Board = Ledger.new(1.0, 20) {
+  expect hear("00:00| A 0 0 0.0 10.0")
+
+  // B keeps station at 1.002, 0.996, 1.248, 1.254 and 1.002 miles.
+  steps = [("0.0167", 0), ("0.0166", 1), ("0.0208", 1), ("0.0209", 0), ("0.0167", 0)]
+  for (east, pair_count) in steps {
+    expect hear("00:00| B 0 {east} 0.0 10.0")
+    expect rows("A").size == pair_count
+  }
+}
+
+test "a watched pair that ends between reports has to begin again" with Board = Ledger.new(1.0, 5) {
+  expect hear("00:00| A 0 0 0.0 10.0") and hear("00:00| B 0.01 0 180.0 10.0")
+  expect rows("A").size == 1
+
+  // B's old track is 2.4 miles astern of A by now. She has turned, and is coming up slowly.
+  (north, pair_count) = each(("0", 0), ("0.0055", 1))  // 1.5 or 1.17 miles astern
+  expect hear("09:00| B {north} 0 0.0 11.0")
+  expect rows("A").size == pair_count
+}

@@ -7,6 +7,7 @@ import ./approach { Miles }
 import ./display
 import ./feeds { Feeds, Outcome }
 import ./ledger { Board, Ledger }
+import ./pairs { Minutes }
 import ./raw_lines
 
 const summary_grace = 5s  // how long a signal waits for the summary to be written
@@ -26,9 +27,12 @@ type FeedNames = List<cli.FileOrDash> where it.size > 0
 data Options {
   feeds: FeedNames,       // a receiver's file or pipe, or - for standard input
   distance: Miles = 1.0,  // give roles to pairs that will come within this many nautical miles
+  watch: Minutes?,        // show just the meetings that are due within this many minutes
 }
 
-Options is cli.Cli { feeds as "FEED", distance as "-d --distance MILES" }
+Options is cli.Cli {
+  feeds as "FEED", distance as "-d --distance MILES", watch as "--watch MINUTES"
+}
 
 fn is_same_feed(first: cli.FileOrDash, second: cli.FileOrDash) -> Bool {
   first.text() == second.text()
@@ -74,7 +78,7 @@ fn main() -> u8 {
   options = cli.read<Options>("role-ledger") catch e { return cli.report(e) }
   var opened = open_feeds(options.feeds) catch e { return io.report(2, "role-ledger: {e}") }
 
-  with Board = Ledger.new(options.distance) {
+  with Board = Ledger.new(options.distance, options.watch) {
     // A live feed may never end, so a signal ends them all, and the summary is still written.
     (exit_code, received) = sockets.until_signal([:int, :term], summary_grace, () => {
       watch(edit opened) catch e { io.report(3, "role-ledger: output was lost: {e}") }

@@ -1,6 +1,6 @@
 // These tests run the real main on a simulated machine.
 import server/scenarios { CommandResult, becomes_true, run_command, start_command }
-import ./model { Distance, Line, Lines, Model, feed_text }
+import ./model { Distance, Line, Lines, Model, Watch, feed_text }
 import ./report
 
 const north = """
@@ -94,8 +94,8 @@ fn merged(first: [Line], second: [Line]) -> List<(Int, Line)> {
 }
 
 // All that a replay of the files feed0 and feed1 has to print.
-fn replay(first: [Line], second: [Line], distance: Miles) -> Text {
-  var now = Model.new(distance), text = "", applied = [0, 0], ignored = [0, 0]
+fn replay(first: [Line], second: [Line], distance: Miles, minutes: Minutes? = none) -> Text {
+  var now = Model.new(distance, minutes), text = "", applied = [0, 0], ignored = [0, 0]
   for (file, line) in merged(first, second) {
     before = now
     if now.hear(report.parse(line.text())) { applied[file] += 1 } else { ignored[file] += 1 }
@@ -105,7 +105,7 @@ fn replay(first: [Line], second: [Line], distance: Miles) -> Text {
 
   vessels = now.tracks.size.with_noun("vessel", "vessels")
   text.add("== Summary: {vessels}, {now.pair_count().with_noun("pair", "pairs")}\n")
-  text.add("{now.tables_since(Model.new(distance))}\n")
+  text.add("{now.tables_since(Model.new(distance, minutes))}\n")
   for file, lines in [first, second] {
     bad = lines.count(line => line.is_malformed)
     text.add(
@@ -127,6 +127,20 @@ test "a replay prints just what the model does" (first: Lines, second: Lines, di
     scenarios.write_file("feed1", feed_text(second))
     expect run_command("-d {distance.miles} feed0 feed1")
       == CommandResult { stdout: replay(first, second, distance.miles) }
+  })
+}
+
+test "a replay with --watch prints just what the model does" (
+  first: Lines,
+  second: Lines,
+  distance: Distance,
+  mode: Watch,
+) with scenarios {
+  with_tool(() => {
+    scenarios.write_file("feed0", feed_text(first))
+    scenarios.write_file("feed1", feed_text(second))
+    expect run_command("-d {distance.miles} --watch {mode.minutes} feed0 feed1")
+      == CommandResult { stdout: replay(first, second, distance.miles, mode.minutes) }
   })
 }
 
@@ -169,6 +183,21 @@ test "a wrong command line is refused before anything is read" with scenarios {
     expect run_command("north x")
       == CommandResult { exit_code: 2, stderr: "role-ledger: \"x\": no such file or folder\n" }
     expect run_command(each("", "-d 0 north", "-d nan north", "-d inf north")).exit_code == 2
+  })
+}
+
+test "--watch takes a whole number of minutes from 1 to 720" with scenarios {
+  with_tool(() => {
+    expect run_command("north --watch {each(1, 720)}").exit_code == 0
+    refused = run_command("north --watch {each("0", "721", "-1", "1.5", "20.0", "20m", "x", "")}")
+    expect refused.exit_code == 2 and refused.stdout == "" and refused.stderr.contains("watch")
+  })
+}
+
+test "a quarter wider than the largest distance is no trouble" with scenarios {
+  with_tool(() => {
+    expect run_command("-d 1.7e308 --watch 1 north south").stdout
+      .contains("== Summary: 4 vessels, 6 pairs\n")
   })
 }
 

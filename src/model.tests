@@ -1,6 +1,7 @@
 // Generated feeds, and a slow, plain model of the roles that they call for.
 import ./approach { Approach, Miles }
 import ./encounter { Situation }
+import ./pairs { Minutes }
 import ./report { Malformed, Report, Track }
 
 // With so few vessels, spots and times, the feeds often report the same vessel, and pairs often
@@ -35,6 +36,13 @@ pub table Distance | miles: Miles {
   long             | 2.0
 }
 
+// In a minute, two vessels close by up to 0.4 miles.
+pub table Watch | minutes: Minutes {
+  short         | 2
+  shortest      | 1
+  longest       | 720
+}
+
 pub fn Line.time(self) -> Moment {
   Moment.from_seconds(@second + if @is_late { 180 } else { 0 })
 }
@@ -52,33 +60,58 @@ pub fn feed_text(lines: [Line]) -> List<u8> { lines.map(line => line.text()).joi
 // keeps no tables, and works out each vessel's duty from her own side when it's asked.
 pub type Model {
   distance: Miles,
+  watch: Minutes?,
   pub readonly tracks: Map<Text, Track> = Map(),
   overtakings: Set<(Text, Text)> = Set(),  // The first has begun to overtake the second.
+  begun: Set<(Text, Text)> = Set(),        // the pairs of --watch, by `pair_of`
 }
 
-pub fn Model.new(distance: Miles) -> Model { Model { distance } }
+pub fn Model.new(distance: Miles, watch: Minutes?) -> Model { Model { distance, watch } }
+
+fn pair_of(one: Text, two: Text) -> (Text, Text) {
+  if one < two { (one, two) } else { (two, one) }
+}
+
+fn Model.lasting_distance(self) -> F64 {
+  @distance + if @watch is none { 0.0 } else { @distance / 4.0 }
+}
 
 // How two vessels approach, if they're a pair that has roles.
-fn Model.meeting(self, own: Track, other: Track) -> Approach? {
-  if max(own.speed, other.speed) >= 5 { approach.assess(own, other, @distance) } else { none }
+fn Model.meeting(self, own: Text, other: Text) -> Approach? {
+  if @watch is not none and not @begun.has(pair_of(own, other)) { return none }
+  if max(@tracks[own].speed, @tracks[other].speed) < 5 { return none }
+  approach.assess(@tracks[own], @tracks[other], @lasting_distance())
+}
+
+fn Model.begin_and_end_pairs(edit self, heard: Report, minutes: Minutes) {
+  for other in @tracks.keys().filter(other => other != heard.vessel) {
+    pair = pair_of(heard.vessel, other)
+    if approach.assess(heard.track, @tracks[other], @distance, 1m * minutes) is not none {
+      @begun.add(pair)
+    }
+
+    if @meeting(heard.vessel, other) is none { _ = @begun.swap_remove(pair) }
+  }
 }
 
 pub fn Model.hear(edit self, heard: Report) -> Bool {
   if @tracks.get(heard.vessel) is some(latest) and latest.time > heard.track.time { return false }
   if @tracks.get(heard.vessel) is some(latest) {
     for other, other_track in @tracks {
-      if approach.have_parted(latest, heard.track, other_track, @distance) {
+      if approach.have_parted(latest, heard.track, other_track, @lasting_distance()) {
+        _ = @begun.swap_remove(pair_of(heard.vessel, other))
         @overtakings.retain(pair => pair != (heard.vessel, other) and pair != (other, heard.vessel))
       }
     }
   }
 
   @tracks[heard.vessel] = heard.track
+  if @watch is some(minutes) { @begin_and_end_pairs(heard, minutes) }
 
   for own, own_track in @tracks {
     for other, other_track in @tracks {
       if own == other { continue }
-      near = @meeting(own_track, other_track) else {
+      near = @meeting(own, other) else {
         _ = @overtakings.swap_remove((own, other))
         continue
       }
@@ -101,7 +134,7 @@ pub fn Model.hear(edit self, heard: Report) -> Bool {
 pub fn Model.duty(self, own: Text, other: Text) -> Situation? {
   if @overtakings.has((own, other)) { return :overtaking }
   if own == other { return none }
-  near = try @meeting(@tracks[own], @tracks[other])
+  near = try @meeting(own, other)
   fresh = encounter.classify(near.own_bearing, near.other_bearing)
   is_coming_up = fresh.situation == :overtaking and near.is_closing
   if @overtakings.has((other, own)) and not is_coming_up { return none }

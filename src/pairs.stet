@@ -5,6 +5,50 @@ import ./report { Track }
 
 const least_moving_speed = 5  // tenths of a knot
 
+// With --watch, a pair lasts at this multiple of the distance, so that noise doesn't end it.
+const lasting_margin = 1.25
+
+pub type Minutes = Int where 1 <= it <= 720, "must be from 1 to 720"
+
+// Which meetings the officers want to see.
+pub data Lookout { distance: Miles, watch: Minutes? }
+
+fn Lookout.lasting_distance(self) -> F64 {
+  if @watch is none { @distance } else { @distance * lasting_margin }
+}
+
+// How soon two vessels have to be within the distance for their pair to begin.
+fn Lookout.ahead(self) -> Duration? { @watch.map(minutes => 1m * minutes) }
+
+// How two vessels approach, if one is moving and they'll come close enough for a pair to begin.
+pub spec fn opening_approach(lookout: Lookout, own: Track, other: Track) -> Approach? {
+  if own.speed < 5 and other.speed < 5 { return none }
+  minutes = lookout.watch else return approach.assess(own, other, lookout.distance)
+  approach.assess(own, other, lookout.distance, 1m * minutes)
+}
+
+spec fn reach(lookout: Lookout) -> F64 {
+  if lookout.watch is none { lookout.distance } else { lookout.distance * 1.25 }
+}
+
+// The same, for a pair to last. Without --watch, there's no difference.
+pub spec fn lasting_approach(lookout: Lookout, own: Track, other: Track) -> Approach? {
+  if own.speed < 5 and other.speed < 5 { return none }
+  approach.assess(own, other, reach(lookout))
+}
+
+// A pair from before our vessel's track was `own` and not `last`, unless it has ended by then.
+pub spec fn carried_over(
+  lookout: Lookout,
+  previous: Ruling?,
+  last: Track?,
+  own: Track,
+  other: Track,
+) -> Ruling? {
+  has_parted = last is some(before) and approach.have_parted(before, own, other, reach(lookout))
+  if has_parted or lasting_approach(lookout, own, other) is none { none } else { previous }
+}
+
 // Roles are those of the bearings, unless an overtaking has begun and hasn't turned head-on.
 pub spec fn fits(ruling: Ruling?, assessed: Approach?) -> Bool {
   near = assessed else return ruling is none
@@ -29,8 +73,8 @@ spec fn stands_on_from_astern(roles: Ruling, near: Approach) -> Bool {
 }
 
 // The roles of a pair that had `previous`, now that it has been assessed again.
-pub fn next_ruling(previous: Ruling?, assessed: Approach?) -> Ruling? {
-  // The claims on `accept` call this too, so it says for itself when an overtaking is held.
+fn next_ruling(previous: Ruling?, assessed: Approach?) -> Ruling? {
+  // The claims on `judge` call this too, so it says for itself when an overtaking is held.
   claim (result is none) == (assessed is none)
   claim if assessed is some(plot) and result is some(roles) {
     by_bearings = encounter.classify(plot.own_bearing, plot.other_bearing)
@@ -57,8 +101,11 @@ pub fn next_ruling(previous: Ruling?, assessed: Approach?) -> Ruling? {
 fn is_moving(track: report.Track) -> Bool { track.speed >= least_moving_speed }
 
 // The pair's roles, unless it has ended since our vessel's `last` report.
-fn go_on(distance: Miles, previous: Ruling, last: Track?, own: Track, other: Track) -> Ruling? {
-  has_parted = previous.held is not none
+fn go_on(lookout: Lookout, previous: Ruling, last: Track?, own: Track, other: Track) -> Ruling? {
+  distance = lookout.lasting_distance()
+
+  // Without a hold or --watch, a pair that begins again is no different from one that goes on.
+  has_parted = (previous.held is not none or lookout.watch is not none)
     and last is some(before)
     and approach.have_parted(before, own, other, distance)
   if has_parted { return none }
@@ -68,16 +115,24 @@ fn go_on(distance: Miles, previous: Ruling, last: Track?, own: Track, other: Tra
 // The roles of two vessels that had `previous`, now that our vessel's track is `own` and not
 // `last`.
 pub fn judge(
-  distance: Miles,
+  lookout: Lookout,
   previous: Ruling?,
   last: Track?,
   own: Track,
   other: Track,
 ) -> Ruling? {
+  // A pair goes on from the roles that it had, or else has to begin afresh.
+  claim result
+    == if carried_over(lookout, previous, last, own, other) is some(kept) {
+      next_ruling(kept, lasting_approach(lookout, own, other))
+    } else {
+      next_ruling(none, opening_approach(lookout, own, other))
+    }
+
   if not is_moving(own) and not is_moving(other) { return none }
-  if previous is some(begun) and go_on(distance, begun, last, own, other) is some(lasting) {
+  if previous is some(begun) and go_on(lookout, begun, last, own, other) is some(lasting) {
     return lasting
   }
 
-  next_ruling(none, approach.assess(own, other, distance))
+  next_ruling(none, approach.assess(own, other, lookout.distance, lookout.ahead()))
 }
