@@ -5,12 +5,16 @@ import ./encounter { Angle }
 import ./report { Track }
 
 pub type Miles = F64 where it > 0.0 and it.is_finite(), "must be above 0"  // nautical miles
+pub type Range = F64 where it >= 0.0                                       // nautical miles
 
 const miles_per_degree = 60.0
 
 // The relative bearing on which each vessel sees the other, whether the range is falling, and the
 // time between their reports, for which one of them was only reckoned.
 pub data Approach { own_bearing: Angle, other_bearing: Angle, is_closing: Bool, gap: Duration }
+
+// The least range between two vessels, and when that is, as it was plotted at `as_of`.
+pub data Closest { range: Range, time: Moment, as_of: Moment }
 
 data Vector { east: F64, north: F64 }
 
@@ -106,6 +110,18 @@ pub inline fn assess(
     is_closing: plot.is_closing(),
     gap: now - min(own.time, other.time),
   }
+}
+
+// The closest approach from the later of the two reports on, looking no further than `ahead`.
+pub fn closest(own: Track, other: Track, ahead: Duration) -> Closest {
+  claim result.as_of == max(own.time, other.time)
+
+  now = max(own.time, other.time)
+  plot = plot_at(now, own, other)
+  offset = plot.closest_offset(ahead)
+  wait = Duration.from_float_seconds(plot.hours_to_closest(ahead) * 3600.0)
+    else panic("it's no further than `ahead`")
+  Closest { range: offset.dot(offset).sqrt(), time: now + wait, as_of: now }
 }
 
 // Whether a pair ended unseen, between one vessel's reports `before` and `after`. By then her old

@@ -42,6 +42,28 @@ test "a limit on the time ahead runs from the later report" {
   expect assess(own, other, 1.0, each(18m + 1s, 12h)) is not none
 }
 
+// The least range, and the time until then from the epoch.
+fn figures(own: Track, other: Track) -> (Text, Duration) {
+  found = closest(own, other, 12h)
+  expect found == closest(other, own, 12h)
+  (found.range.to_fixed(3), found.time - Moment.epoch())
+}
+
+test "the closest approach is from the later report on, and no further ahead than the limit" {
+  northbound = at(0.0, 0.0, 0, 10)
+  expect figures(northbound, at(0.3, 7.0, 1800, 10, minute: 30)) == ("0.300", 36m)
+  expect figures(northbound, at(0.0, 12.5, 0, 9)) == ("0.500", 12h)
+
+  // The range isn't falling, as one has passed and the other keeps station.
+  expect figures(northbound, at(0.3, 4.6, 1800, 10, minute: 30)) == ("0.500", 30m)
+  expect figures(northbound, at(0.3, 0.4, 0, 10)) == ("0.500", 0s)
+}
+
+test "any two tracks have a closest approach within the limit" (one: Track, two: Track) {
+  found = closest(one, two, 12h)
+  expect found.range.is_finite() and found.as_of <= found.time <= found.as_of + 12h
+}
+
 test "the earlier report is run on to the later one's time" {
   expect bearings(at(0.0, -5.0, 0, 10), at(5.0, 5.0, 2700, 10, minute: 30)) == (450, 3150)
 
@@ -97,6 +119,7 @@ test "the closest approach agrees with sailing it out" (
   // The model's steps can miss the least distance by half of their 0.025 miles.
   expect assess(own, other, least + 0.001) is not none
   if least > 0.013 { expect assess(own, other, least - 0.013) is none }
+  expect least - 0.013 <= closest(own, other, 12h).range <= least + 0.001
 }
 
 // Whole degrees, so that the date line comes up often.

@@ -1,22 +1,34 @@
 // The text that watch officers read.
 import io
 import tasks
-import ./encounter { Ruling }
+import time
+import ./approach { Closest }
 import ./feeds { Counts, Outcome }
 import ./ledger { Ledger, VesselTable }
+import ./tables { Row }
 
-fn role_line(label: Str, rows: [(Text, Ruling)]) -> Text {
+fn figures_text(figures: Closest) -> Text {
+  due = time.time_of_day(figures.time)
+  "{figures.range.to_fixed(1)} miles at {due.hour.zero_pad(2)}:{due.minute.zero_pad(2)}"
+}
+
+fn row_text(row: Row) -> Text {
+  situation = row.pair.ruling.situation.label
+  figures = row.pair.figures else return "{row.other} ({situation})"
+  "{row.other} ({situation}, {figures_text(figures)})"
+}
+
+fn role_line(label: Str, rows: [Row]) -> Text {
   if rows.is_empty() { return "" }
-  vessels = rows.map(((other, ruling)) => "{other} ({ruling.situation.label})")
-  "  {label} {vessels.join(", ")}\n"
+  "  {label} {rows.map(row => row_text(row)).join(", ")}\n"
 }
 
 fn table_text(table: VesselTable) -> Text {
   heading = "{table.vessel}, last report {table.last_report}\n"
   if table.rows.is_empty() { return heading + "  clear\n" }
   heading
-    + role_line("gives way to:", table.rows.filter(row => row.1.gives_way()))
-    + role_line("owed way by: ", table.rows.filter(row => row.1.is_owed_way()))
+    + role_line("gives way to:", table.rows.filter(row => row.pair.ruling.gives_way()))
+    + role_line("owed way by: ", table.rows.filter(row => row.pair.ruling.is_owed_way()))
 }
 
 // A heading and some tables, with a blank line to end them.

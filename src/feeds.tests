@@ -17,7 +17,8 @@ fn roles_in_ledger() -> Set<Role> {
   board = Board.snapshot()
   var roles = Set<Role>()
   for vessel, _ in board.tracks {
-    for (other, ruling) in board.tables.rows(vessel) {
+    for row in board.tables.rows(vessel) {
+      (other, ruling) = (row.other, row.pair.ruling)
       role = Role { vessel, label: "gives way to", other, situation: ruling.situation.label }
       if ruling.gives_way() { roles.add(role) }
       if ruling.is_owed_way() { roles.add(Role { ..role, label: "owed way by" }) }

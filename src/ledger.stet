@@ -1,10 +1,10 @@
 // Each vessel's latest track and her table of roles, shared by the feeds and the display.
 import tasks
 import ./approach { Miles }
-import ./encounter { Ruling, shown_roles }
-import ./pairs { Lookout, Minutes, fits, lasting_approach, opening_approach }
+import ./encounter { Ruling }
+import ./pairs { Lookout, Minutes, Pair, fits, lasting_approach, opening_approach, shown }
 import ./report { Report, Track }
-import ./tables { Tables, are_rows_of }
+import ./tables { Row, Tables, are_rows_of }
 
 pub type Ledger {
   lookout: Lookout,
@@ -27,12 +27,23 @@ pub type Ledger {
     }
   }
 
+  // A pair has figures just with --watch. The harm: they're 3 minutes older than its latest report.
+  claim every a: Text, b: Text {
+    if @tables.pair(a, b) is some(pair) and @tracks.get(a) is some(track) {
+      if pair.figures is some(figures) {
+        @lookout.watch is not none and track.time - figures.as_of < 3m
+      } else {
+        @lookout.watch is none
+      }
+    }
+  }
+
   claim every method { identical(@lookout, old @lookout) }
 
   // A table that changes is due to be shown, and stays so until an update takes it.
   claim every method {
     every a: Text, b: Text {
-      if roles_differ(old @tables, @tables, a, b) { @unshown.has(a) and @unshown.has(b) }
+      if pair_differs(old @tables, @tables, a, b) { @unshown.has(a) and @unshown.has(b) }
     }
   }
 
@@ -52,7 +63,7 @@ pub fn Ledger.new(distance: Miles, watch: Minutes? = none) -> Ledger {
   Ledger { lookout: Lookout { distance, watch } }
 }
 
-pub data VesselTable { vessel: Text, last_report: Moment, rows: List<(Text, Ruling)> }
+pub data VesselTable { vessel: Text, last_report: Moment, rows: List<Row> }
 
 spec fn is_up_to_date(
   lookout: Lookout,
@@ -69,15 +80,15 @@ spec fn is_up_to_date(
     or (ruling is not none and fits(ruling, lasting_approach(lookout, own_track, other_track)))
 }
 
-spec fn roles_differ(before: Tables, after: Tables, own: Str, other: Str) -> Bool {
-  shown_roles(before.ruling(own, other)) != shown_roles(after.ruling(own, other))
+spec fn pair_differs(before: Tables, after: Tables, own: Str, other: Str) -> Bool {
+  shown(before.pair(own, other)) != shown(after.pair(own, other))
 }
 
 // The reporting vessel's pair with `other` from before the report, unless it has ended by then.
-spec fn carried_over(before: Ledger, report: Report, other: Str) -> Ruling? {
+spec fn carried_over(before: Ledger, report: Report, other: Str) -> Pair? {
   pairs.carried_over(
     before.lookout,
-    before.tables.ruling(report.vessel, other),
+    before.tables.pair(report.vessel, other),
     before.tracks.get(report.vessel),
     report.track,
     try before.tracks.get(other),
@@ -85,11 +96,11 @@ spec fn carried_over(before: Ledger, report: Report, other: Str) -> Ruling? {
 }
 
 // The same pair, once the report has been applied.
-spec fn judged(before: Ledger, report: Report, other: Str) -> Ruling? {
+spec fn judged(before: Ledger, report: Report, other: Str) -> Pair? {
   if other == report.vessel { return none }
   pairs.judge(
     before.lookout,
-    before.tables.ruling(report.vessel, other),
+    before.tables.pair(report.vessel, other),
     before.tracks.get(report.vessel),
     report.track,
     try before.tracks.get(other),
@@ -115,14 +126,14 @@ fn Ledger.accept(edit self, report: Report) -> Bool {
   // Each of her pairs is judged again.
   claim if result {
     every other: Text {
-      @tables.ruling(report.vessel, other) == judged(old self, report, other)
+      @tables.pair(report.vessel, other) == judged(old self, report, other)
     }
   }
 
   // The harm: nobody is held to keep clear on a position that was only guessed.
   claim every other: Text {
     previous = carried_over(old self, report, other)
-    if result and begins_hold(previous, @tables.ruling(report.vessel, other)) {
+    if result and begins_hold(previous?.ruling, @tables.ruling(report.vessel, other)) {
       @tracks.get(other) is some(track) and -3m <= track.time - report.track.time <= 3m
     }
   }
@@ -133,15 +144,16 @@ fn Ledger.accept(edit self, report: Report) -> Bool {
   }
 
   claim every a: Text, b: Text {
-    a == report.vessel or b == report.vessel or @tables.ruling(a, b) == (old @tables).ruling(a, b)
+    a == report.vessel or b == report.vessel or @tables.pair(a, b) == (old @tables).pair(a, b)
   }
 
-  // A table becomes due to be shown just when its vessel is first heard, or its roles change.
+  // A table becomes due to be shown just when its vessel is first heard, or one of its pairs
+  // has new roles or new figures.
   claim every vessel: Text {
     @unshown.has(vessel)
       == ((old @unshown).has(vessel)
         or @tracks.has(vessel) != (old @tracks).has(vessel)
-        or any other: Text { roles_differ(old @tables, @tables, vessel, other) })
+        or any other: Text { pair_differs(old @tables, @tables, vessel, other) })
   }
 
   // The harm: no vessel is ever forgotten, or moved back to an earlier time.
@@ -157,34 +169,34 @@ fn Ledger.accept(edit self, report: Report) -> Bool {
 
   for other, other_track in @tracks {
     invariant every b: Text {
-      @tables.ruling(own, b)
+      @tables.pair(own, b)
         == if _rest.has(b) or not @tracks.has(b) or b == own {
-          (old @tables).ruling(own, b)
+          (old @tables).pair(own, b)
         } else {
           judged(old self, report, b)
         }
     }
 
     invariant every a: Text, b: Text {
-      a == own or b == own or @tables.ruling(a, b) == (old @tables).ruling(a, b)
+      a == own or b == own or @tables.pair(a, b) == (old @tables).pair(a, b)
     }
 
     invariant every a: Text {
       a == own
-        or @unshown.has(a) == ((old @unshown).has(a) or roles_differ(old @tables, @tables, a, own))
+        or @unshown.has(a) == ((old @unshown).has(a) or pair_differs(old @tables, @tables, a, own))
     }
 
     invariant @unshown.has(own)
       == ((old @unshown).has(own)
         or not (old @tracks).has(own)
-        or any b: Text { roles_differ(old @tables, @tables, own, b) })
+        or any b: Text { pair_differs(old @tables, @tables, own, b) })
 
     if other == own { continue }
-    previous = @tables.ruling(own, other)
-    ruling = pairs.judge(@lookout, previous, last_track, report.track, other_track)
-    if ruling == previous { continue }
-    @tables.set_pair(own, other, ruling)
-    if shown_roles(ruling) != shown_roles(previous) {
+    previous = @tables.pair(own, other)
+    pair = pairs.judge(@lookout, previous, last_track, report.track, other_track)
+    if pair == previous { continue }
+    @tables.set_pair(own, other, pair)
+    if shown(pair) != shown(previous) {
       @unshown.add(own)
       @unshown.add(other)
     }

@@ -10,7 +10,11 @@ fn hear(line: Str) -> Bool {
   record(report.parse("2027-01-07T09:{line.replace("| ", "Z ")}"))
 }
 
-fn rows(vessel: Str) -> List<(Text, Ruling)> { Board.snapshot().tables.rows(vessel) }
+fn Ledger.rulings(self, vessel: Str) -> List<(Text, Ruling)> {
+  @tables.rows(vessel).map(row => (row.other, row.pair.ruling))
+}
+
+fn rows(vessel: Str) -> List<(Text, Ruling)> { Board.snapshot().rulings(vessel) }
 
 // B comes from A's starboard side.
 fn hear_crossing() {
@@ -191,7 +195,7 @@ test "once a pair has parted, it's judged as if the two had never met" (reunion:
   expect record(slow) and record(fast)
   expect rows("A") == [("B", overtaking)]
   expect record(again)
-  expect rows("A") == strangers.tables.rows("A")
+  expect rows("A") == strangers.rulings("A")
 }
 
 test "a watched pair begins only once the two will be within the distance in time"
@@ -226,4 +230,52 @@ test "a watched pair that ends between reports has to begin again" with Board = 
   (north, pair_count) = each(("0", 0), ("0.0055", 1))  // 1.5 or 1.17 miles astern
   expect hear("09:00| B {north} 0 0.0 11.0")
   expect rows("A").size == pair_count
+}
+
+// The figures of A and B's pair, if the update that's due has their tables.
+fn renewed() -> approach.Closest? {
+  update = Board.take_update()
+  if update.is_empty() { return none }
+  expect update.map(table => table.vessel) == ["A", "B"]
+  expect update[0].rows[0].pair.figures == update[1].rows[0].pair.figures
+  update[0].rows[0].pair.figures
+}
+
+test "figures are renewed once the range is lower by over a quarter of the distance"
+    with Board = Ledger.new(2.0, 20) {
+  // B keeps station at 1.5 miles, and then at 2.1, 1.002 and 0.996.
+  expect hear("00:00| A 0 0 0.0 10.0") and hear("00:00| B 0 0.025 0.0 10.0")
+  expect renewed()?.range == 1.5
+  for east in ["0.035", "0.0167"] {
+    expect hear("00:00| B 0 {east} 0.0 10.0") and renewed() is none
+  }
+
+  expect hear("00:00| B 0 0.0166 0.0 10.0") and renewed()?.range == 0.996
+}
+
+test "figures are renewed after 3 minutes of the pair's time, by either vessel"
+    with Board = Ledger.new(1.0, 60) {
+  expect hear("00:00| A 0 0 0.0 10.0") and hear("01:00| B 0.1 0.1 270.0 10.0")
+  expect renewed() is not none
+  reporter = each("A 0.0111 0 0.0 10.0", "B 0.1 0.0917 270.0 10.0")
+  expect hear("03:59.999999| {reporter}") and renewed() is none
+  expect hear("04:00| {reporter}") and renewed() is not none
+}
+
+test "figures are renewed when the roles change, but not when a hold begins"
+    with Board = Ledger.new(1.0, 20) {
+  expect hear("00:00| B 0 0 0.0 10.0") and hear("00:00| A -0.002 0.002 0.0 5.0")
+  expect renewed() is not none
+  expect hear("00:01| A -0.002 0.002 0.0 15.0") and renewed() is none
+  expect rows("A") == [("B", overtaking)]
+  expect hear("00:02| B 0 0.002 180.0 10.0") and renewed() is not none
+}
+
+test "a pair that ends between reports and begins again has new figures"
+    with Board = Ledger.new(1.0, 20) {
+  expect hear("00:00| A 0 0 0.0 30.0") and hear("00:00| B 0.005 0 180.0 30.0")
+  expect renewed() is not none
+
+  // B's old track has taken her 1.7 miles astern, but she's heard 5 miles ahead.
+  expect hear("02:00| B 0.1 0 180.0 30.0") and renewed() is not none
 }

@@ -1,5 +1,5 @@
 // Generated feeds, and a slow, plain model of the roles that they call for.
-import ./approach { Approach, Miles }
+import ./approach { Approach, Closest, Miles }
 import ./encounter { Situation }
 import ./pairs { Minutes }
 import ./report { Malformed, Report, Track }
@@ -62,8 +62,10 @@ pub type Model {
   distance: Miles,
   watch: Minutes?,
   pub readonly tracks: Map<Text, Track> = Map(),
-  overtakings: Set<(Text, Text)> = Set(),  // The first has begun to overtake the second.
-  begun: Set<(Text, Text)> = Set(),        // the pairs of --watch, by `pair_of`
+  overtakings: Set<(Text, Text)> = Set(),       // The first has begun to overtake the second.
+  begun: Set<(Text, Text)> = Set(),             // the pairs of --watch, by `pair_of`
+  figures: Map<(Text, Text), Closest> = Map(),  // as they were last set
+  renewed: Set<Text> = Set(),                   // the vessels that the last report set figures for
 }
 
 pub fn Model.new(distance: Miles, watch: Minutes?) -> Model { Model { distance, watch } }
@@ -95,7 +97,9 @@ fn Model.begin_and_end_pairs(edit self, heard: Report, minutes: Minutes) {
 }
 
 pub fn Model.hear(edit self, heard: Report) -> Bool {
+  @renewed = Set()
   if @tracks.get(heard.vessel) is some(latest) and latest.time > heard.track.time { return false }
+  before = copy self
   if @tracks.get(heard.vessel) is some(latest) {
     for other, other_track in @tracks {
       if approach.have_parted(latest, heard.track, other_track, @lasting_distance()) {
@@ -105,6 +109,7 @@ pub fn Model.hear(edit self, heard: Report) -> Bool {
     }
   }
 
+  going_on = copy @begun
   @tracks[heard.vessel] = heard.track
   if @watch is some(minutes) { @begin_and_end_pairs(heard, minutes) }
 
@@ -127,6 +132,21 @@ pub fn Model.hear(edit self, heard: Report) -> Bool {
     }
   }
 
+  for (one, two) in copy @begun {
+    if heard.vessel != one and heard.vessel != two { continue }
+    fresh = approach.closest(@tracks[one], @tracks[two], 12h)
+    if going_on.has((one, two))
+        and before.duty(one, two) == @duty(one, two)
+        and before.duty(two, one) == @duty(two, one)
+        and @figures[(one, two)].range - fresh.range <= @distance / 4.0
+        and max(@tracks[one].time, @tracks[two].time) < @figures[(one, two)].as_of + 3m {
+      continue
+    }
+
+    @figures[(one, two)] = fresh
+    @renewed.extend([one, two])
+  }
+
   true
 }
 
@@ -141,11 +161,18 @@ pub fn Model.duty(self, own: Text, other: Text) -> Situation? {
   if fresh.gives_way() { fresh.situation } else { none }
 }
 
+pub fn Model.row_text(self, own: Text, other: Text, why: Situation) -> Text {
+  if @watch is none { return "{other} ({why.label})" }
+  figures = @figures[pair_of(own, other)]
+  clock_time = "{figures.time}"[11..16]
+  "{other} ({why.label}, {figures.range.to_fixed(1)} miles at {clock_time})"
+}
+
 fn Model.roles_text(self, vessel: Text) -> Text {
   var given = List<Text>(), owed = List<Text>(), text = ""
   for other in @tracks.keys().sorted() {
-    if @duty(vessel, other) is some(why) { given.push("{other} ({why.label})") }
-    if @duty(other, vessel) is some(why) { owed.push("{other} ({why.label})") }
+    if @duty(vessel, other) is some(why) { given.push(@row_text(vessel, other, why)) }
+    if @duty(other, vessel) is some(why) { owed.push(@row_text(vessel, other, why)) }
   }
 
   if not given.is_empty() { text.add("  gives way to: {given.join(", ")}\n") }
@@ -153,11 +180,13 @@ fn Model.roles_text(self, vessel: Text) -> Text {
   if text.is_empty() { "  clear\n" } else { text }
 }
 
-// The tables of the vessels that `before` doesn't know, or has other roles for.
+// The tables of the vessels that `before` doesn't know, or has other roles for, and of those
+// that have just had figures set.
 pub fn Model.tables_since(self, before: Model) -> Text {
   var text = ""
   for vessel in @tracks.keys().sorted() {
-    if before.tracks.has(vessel) and before.roles_text(vessel) == @roles_text(vessel) { continue }
+    is_same = before.tracks.has(vessel) and before.roles_text(vessel) == @roles_text(vessel)
+    if is_same and not @renewed.has(vessel) { continue }
     text.add("{vessel}, last report {@tracks[vessel].time}\n{@roles_text(vessel)}")
   }
 

@@ -1,6 +1,7 @@
-// Whether two vessels are a pair, and what their roles are, each time that one of them reports.
-import ./approach { Approach, Miles }
-import ./encounter { Ruling }
+// Whether two vessels are a pair, and what their tables say of it, each time that one of them
+// reports.
+import ./approach { Approach, Closest, Miles }
+import ./encounter { KeepsClear, Ruling, Situation, shown_roles }
 import ./report { Track }
 
 const least_moving_speed = 5  // tenths of a knot
@@ -8,10 +9,25 @@ const least_moving_speed = 5  // tenths of a knot
 // With --watch, a pair lasts at this multiple of the distance, so that noise doesn't end it.
 const lasting_margin = 1.25
 
+const figures_ahead = 12h  // how far ahead a closest approach is looked for
+const renewal_age = 3m
+const renewal_drop = 0.25  // of the distance
+
 pub type Minutes = Int where 1 <= it <= 720, "must be from 1 to 720"
 
 // Which meetings the officers want to see.
 pub data Lookout { distance: Miles, watch: Minutes? }
+
+// A pair as one of its vessels sees it. It has figures only with --watch.
+pub data Pair { ruling: Ruling, figures: Closest? = none }
+
+// The same pair, as the other vessel sees it.
+pub fn Pair.mirrored(self) -> Pair { Pair { ..self, ruling: @ruling.mirrored() } }
+
+// Tables are printed when this changes. Renewed figures count, even if they read the same.
+pub fn shown(pair: Pair?) -> ((Situation, KeepsClear)?, Closest?) {
+  (shown_roles(pair?.ruling), pair?.figures)
+}
 
 fn Lookout.lasting_distance(self) -> F64 {
   if @watch is none { @distance } else { @distance * lasting_margin }
@@ -40,13 +56,30 @@ pub spec fn lasting_approach(lookout: Lookout, own: Track, other: Track) -> Appr
 // A pair from before our vessel's track was `own` and not `last`, unless it has ended by then.
 pub spec fn carried_over(
   lookout: Lookout,
-  previous: Ruling?,
+  previous: Pair?,
   last: Track?,
   own: Track,
   other: Track,
-) -> Ruling? {
+) -> Pair? {
   has_parted = last is some(before) and approach.have_parted(before, own, other, reach(lookout))
   if has_parted or lasting_approach(lookout, own, other) is none { none } else { previous }
+}
+
+// The figures of a pair that now has `ruling`, and went on from `kept` or else has just begun.
+spec fn figures_for(
+  lookout: Lookout,
+  kept: Pair?,
+  ruling: Ruling,
+  own: Track,
+  other: Track,
+) -> Closest? {
+  if lookout.watch is none { return none }
+  fresh = approach.closest(own, other, 12h)
+  figures = kept?.figures else return fresh
+  stands = shown_roles(kept?.ruling) == shown_roles(ruling)
+    and not (figures.range - fresh.range > lookout.distance * 0.25)
+    and max(own.time, other.time) - figures.as_of < 3m
+  if stands { figures } else { fresh }
 }
 
 // Roles are those of the bearings, unless an overtaking has begun and hasn't turned head-on.
@@ -98,7 +131,24 @@ fn next_ruling(previous: Ruling?, assessed: Approach?) -> Ruling? {
   encounter.settle(previous, fresh, near.is_closing, near.gap)
 }
 
-fn is_moving(track: report.Track) -> Bool { track.speed >= least_moving_speed }
+fn is_moving(track: Track) -> Bool { track.speed >= least_moving_speed }
+
+// Gives a pair that has `ruling` its figures, which stay as they were until a renewal is due.
+fn with_figures(
+  lookout: Lookout,
+  previous: Pair?,
+  ruling: Ruling,
+  own: Track,
+  other: Track,
+) -> Pair {
+  if lookout.watch is none { return Pair { ruling } }
+  fresh = approach.closest(own, other, figures_ahead)
+  figures = previous?.figures else return Pair { ruling, figures: fresh }
+  is_due = shown_roles(ruling) != shown_roles(previous?.ruling)
+    or figures.range - fresh.range > lookout.distance * renewal_drop
+    or fresh.as_of - figures.as_of >= renewal_age
+  Pair { ruling, figures: if is_due { fresh } else { figures } }
+}
 
 // The pair's roles, unless it has ended since our vessel's `last` report.
 fn go_on(lookout: Lookout, previous: Ruling, last: Track?, own: Track, other: Track) -> Ruling? {
@@ -112,27 +162,28 @@ fn go_on(lookout: Lookout, previous: Ruling, last: Track?, own: Track, other: Tr
   next_ruling(previous, approach.assess(own, other, distance))
 }
 
-// The roles of two vessels that had `previous`, now that our vessel's track is `own` and not
+// The pair of two vessels that had `previous`, now that our vessel's track is `own` and not
 // `last`.
-pub fn judge(
-  lookout: Lookout,
-  previous: Ruling?,
-  last: Track?,
-  own: Track,
-  other: Track,
-) -> Ruling? {
+pub fn judge(lookout: Lookout, previous: Pair?, last: Track?, own: Track, other: Track) -> Pair? {
+  spec kept = carried_over(lookout, previous, last, own, other)
+
   // A pair goes on from the roles that it had, or else has to begin afresh.
-  claim result
-    == if carried_over(lookout, previous, last, own, other) is some(kept) {
-      next_ruling(kept, lasting_approach(lookout, own, other))
+  claim result?.ruling
+    == if kept is some(pair) {
+      next_ruling(pair.ruling, lasting_approach(lookout, own, other))
     } else {
       next_ruling(none, opening_approach(lookout, own, other))
     }
 
-  if not is_moving(own) and not is_moving(other) { return none }
-  if previous is some(begun) and go_on(lookout, begun, last, own, other) is some(lasting) {
-    return lasting
+  claim if result is some(pair) {
+    pair.figures == figures_for(lookout, kept, pair.ruling, own, other)
   }
 
-  next_ruling(none, approach.assess(own, other, lookout.distance, lookout.ahead()))
+  if not is_moving(own) and not is_moving(other) { return none }
+  if previous is some(begun) and go_on(lookout, begun.ruling, last, own, other) is some(lasting) {
+    return with_figures(lookout, begun, lasting, own, other)
+  }
+
+  ruling = try next_ruling(none, approach.assess(own, other, lookout.distance, lookout.ahead()))
+  with_figures(lookout, none, ruling, own, other)
 }
