@@ -12,10 +12,14 @@ fn figures_text(figures: Closest) -> Text {
   "{figures.range.to_fixed(1)} miles at {due.hour.zero_pad(2)}:{due.minute.zero_pad(2)}"
 }
 
+fn lost_mark(is_lost: Bool) -> Str {
+  if is_lost { ", lost" } else { "" }
+}
+
 fn row_text(row: Row) -> Text {
   situation = row.pair.ruling.situation.label
   figures = row.pair.figures else return "{row.other} ({situation})"
-  "{row.other} ({situation}, {figures_text(figures)})"
+  "{row.other} ({situation}, {figures_text(figures)}{lost_mark(row.is_lost)})"
 }
 
 fn role_line(label: Str, rows: [Row]) -> Text {
@@ -24,8 +28,10 @@ fn role_line(label: Str, rows: [Row]) -> Text {
 }
 
 fn table_text(table: VesselTable) -> Text {
-  heading = "{table.vessel}, last report {table.last_report}\n"
-  if table.rows.is_empty() { return heading + "  clear\n" }
+  heading = "{table.vessel}, last report {table.last_report}{lost_mark(table.is_lost)}\n"
+
+  // Nobody knows that a lost vessel is clear.
+  if table.rows.is_empty() and not table.is_lost { return heading + "  clear\n" }
   heading
     + role_line("gives way to:", table.rows.filter(row => row.pair.ruling.gives_way()))
     + role_line("owed way by: ", table.rows.filter(row => row.pair.ruling.is_owed_way()))

@@ -17,7 +17,7 @@ fn roles_in_ledger() -> Set<Role> {
   board = Board.snapshot()
   var roles = Set<Role>()
   for vessel, _ in board.tracks {
-    for row in board.tables.rows(vessel) {
+    for row in board.tables.rows(vessel, board.lost) {
       (other, ruling) = (row.other, row.pair.ruling)
       role = Role { vessel, label: "gives way to", other, situation: ruling.situation.label }
       if ruling.gives_way() { roles.add(role) }

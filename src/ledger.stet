@@ -6,18 +6,21 @@ import ./pairs { Lookout, Minutes, Pair, fits, lasting_approach, opening_approac
 import ./report { Report, Track }
 import ./tables { Row, Tables, are_rows_of }
 
+const max_silence = 10m  // With --watch, a vessel that falls further behind a report is lost.
+
 pub type Ledger {
   lookout: Lookout,
   pub readonly tracks: Map<Text, Track> = Map(),
   pub readonly tables: Tables = Tables.new(),
+  pub readonly lost: Set<Text> = Set(),
   unshown: Set<Text> = Set(),  // the vessels whose tables have changed since they were last shown
 }
-  // Two vessels have roles if their pair could begin now, and only if it could begin or last, and
-  // those fit the latest tracks.
+  // Two vessels have roles if neither is lost and their pair could begin now, and only if it could
+  // begin or last, and those fit the latest tracks.
   // A pair is plotted from one of its two vessels. That both give the same plot is only tested.
   claim every a: Text, b: Text {
-    is_up_to_date(@lookout, @tracks, @tables, a, b)
-      or is_up_to_date(@lookout, @tracks, @tables, b, a)
+    is_up_to_date(@lookout, @tracks, @tables, @lost, a, b)
+      or is_up_to_date(@lookout, @tracks, @tables, @lost, b, a)
   }
 
   // The harm: two vessels that are both under 0.5 knots fill each other's tables.
@@ -36,6 +39,12 @@ pub type Ledger {
         @lookout.watch is none
       }
     }
+  }
+
+  // Nobody is lost without --watch, and two lost vessels aren't a pair.
+  claim every vessel in @lost { @lookout.watch is not none and @tracks.has(vessel) }
+  claim every a: Text, b: Text {
+    if @lost.has(a) and @lost.has(b) { @tables.pair(a, b) is none }
   }
 
   claim every method { identical(@lookout, old @lookout) }
@@ -63,12 +72,13 @@ pub fn Ledger.new(distance: Miles, watch: Minutes? = none) -> Ledger {
   Ledger { lookout: Lookout { distance, watch } }
 }
 
-pub data VesselTable { vessel: Text, last_report: Moment, rows: List<Row> }
+pub data VesselTable { vessel: Text, last_report: Moment, is_lost: Bool, rows: List<Row> }
 
 spec fn is_up_to_date(
   lookout: Lookout,
   tracks: Map<Text, Track>,
   tables: Tables,
+  lost: Set<Text>,
   own: Str,
   other: Str,
 ) -> Bool {
@@ -76,6 +86,7 @@ spec fn is_up_to_date(
   (some(own_track), some(other_track)) =
     (tracks.get(own), tracks.get(other)) else return ruling is none
   if own == other { return ruling is none }
+  if ruling is none and (lost.has(own) or lost.has(other)) { return true }
   fits(ruling, opening_approach(lookout, own_track, other_track))
     or (ruling is not none and fits(ruling, lasting_approach(lookout, own_track, other_track)))
 }
@@ -96,7 +107,7 @@ spec fn carried_over(before: Ledger, report: Report, other: Str) -> Pair? {
 }
 
 // The same pair, once the report has been applied.
-spec fn judged(before: Ledger, report: Report, other: Str) -> Pair? {
+spec fn judged(before: Ledger, report: Report, other: Str, is_other_lost: Bool) -> Pair? {
   if other == report.vessel { return none }
   pairs.judge(
     before.lookout,
@@ -104,12 +115,39 @@ spec fn judged(before: Ledger, report: Report, other: Str) -> Pair? {
     before.tracks.get(report.vessel),
     report.track,
     try before.tracks.get(other),
+    is_other_lost,
   )
 }
 
 // One of the two is now held to keep clear, and wasn't before.
 spec fn begins_hold(previous: Ruling?, ruling: Ruling?) -> Bool {
   ruling?.held is some(held) and previous?.held != held
+}
+
+spec fn is_lost_or_back(before: Set<Text>, after: Set<Text>, vessel: Str) -> Bool {
+  before.has(vessel) != after.has(vessel)
+}
+
+// Brings back the reporting vessel, and loses those that her report leaves behind. Returns all that
+// this changes.
+fn update_lost(edit lost: Set<Text>, tracks: Map<Text, Track>, report: Report) -> List<Text> {
+  var changed = List<Text>()
+  if lost.swap_remove(report.vessel) { changed.push(report.vessel) }
+  for other, track in tracks {
+    if report.track.time - track.time > max_silence and lost.add(other) { changed.push(other) }
+  }
+
+  changed
+}
+
+// Makes the tables that name a vessel due, now that she's lost or back, and ends any pair of hers
+// in which both are lost.
+fn announce(edit tables: Tables, edit unshown: Set<Text>, lost: Set<Text>, vessel: Str) {
+  unshown.add(vessel)
+  for partner in tables.partners(vessel) {
+    unshown.add(partner)
+    if lost.has(vessel) and lost.has(partner) { tables.set_pair(vessel, partner, none) }
+  }
 }
 
 // Makes the report the vessel's latest and judges all of her pairs again, or returns false if it's
@@ -123,10 +161,28 @@ fn Ledger.accept(edit self, report: Report) -> Bool {
     identical(self, old self)
   }
 
+  // With --watch, it brings her back, and loses just those that it's over 10 minutes ahead of.
+  claim if result {
+    every vessel: Text {
+      is_behind = @tracks.get(vessel) is some(track) and report.track.time - track.time > 10m
+      @lost.has(vessel)
+        == (@lookout.watch is not none
+          and vessel != report.vessel
+          and ((old @lost).has(vessel) or is_behind))
+    }
+  }
+
+  // The harm: a pair of hers that would have gone on ends because one of the two is lost.
+  claim every other: Text {
+    if result and carried_over(old self, report, other) is not none {
+      @tables.pair(report.vessel, other) is not none
+    }
+  }
+
   // Each of her pairs is judged again.
   claim if result {
     every other: Text {
-      @tables.pair(report.vessel, other) == judged(old self, report, other)
+      @tables.pair(report.vessel, other) == judged(old self, report, other, @lost.has(other))
     }
   }
 
@@ -138,22 +194,30 @@ fn Ledger.accept(edit self, report: Report) -> Bool {
     }
   }
 
-  // No other vessel's track changes, and no pair that she isn't in.
+  // No other vessel's track changes, and no pair that she isn't in, unless both in it are lost.
   claim every other: Text {
     other == report.vessel or identical(@tracks.get(other), (old @tracks).get(other))
   }
 
   claim every a: Text, b: Text {
-    a == report.vessel or b == report.vessel or @tables.pair(a, b) == (old @tables).pair(a, b)
+    a == report.vessel
+      or b == report.vessel
+      or (@lost.has(a) and @lost.has(b))
+      or @tables.pair(a, b) == (old @tables).pair(a, b)
   }
 
   // A table becomes due to be shown just when its vessel is first heard, or one of its pairs
-  // has new roles or new figures.
+  // has new roles or new figures, or a vessel that it names is lost or back.
   claim every vessel: Text {
     @unshown.has(vessel)
       == ((old @unshown).has(vessel)
         or @tracks.has(vessel) != (old @tracks).has(vessel)
-        or any other: Text { pair_differs(old @tables, @tables, vessel, other) })
+        or is_lost_or_back(old @lost, @lost, vessel)
+        or any other: Text {
+          pair_differs(old @tables, @tables, vessel, other)
+            or ((old @tables).pair(vessel, other) is not none
+              and is_lost_or_back(old @lost, @lost, other))
+        })
   }
 
   // The harm: no vessel is ever forgotten, or moved back to an earlier time.
@@ -166,6 +230,11 @@ fn Ledger.accept(edit self, report: Report) -> Bool {
   if last_track is some(latest) and report.track.time < latest.time { return false }
   if last_track is none { @unshown.add(own) }
   @tracks[own] = report.track
+  if @lookout.watch is not none {
+    for vessel in update_lost(edit @lost, @tracks, report) {
+      announce(edit @tables, edit @unshown, @lost, vessel)
+    }
+  }
 
   for other, other_track in @tracks {
     invariant every b: Text {
@@ -173,7 +242,7 @@ fn Ledger.accept(edit self, report: Report) -> Bool {
         == if _rest.has(b) or not @tracks.has(b) or b == own {
           (old @tables).pair(own, b)
         } else {
-          judged(old self, report, b)
+          judged(old self, report, b, @lost.has(b))
         }
     }
 
@@ -193,7 +262,7 @@ fn Ledger.accept(edit self, report: Report) -> Bool {
 
     if other == own { continue }
     previous = @tables.pair(own, other)
-    pair = pairs.judge(@lookout, previous, last_track, report.track, other_track)
+    pair = pairs.judge(@lookout, previous, last_track, report.track, other_track, @lost.has(other))
     if pair == previous { continue }
     @tables.set_pair(own, other, pair)
     if shown(pair) != shown(previous) {
@@ -205,10 +274,12 @@ fn Ledger.accept(edit self, report: Report) -> Bool {
   true
 }
 
-// The table has its vessel's rows and the time of her latest report, as they are now.
+// The table has its vessel's rows, the time of her latest report and who is lost, as they are now.
 pub spec fn Ledger.agrees_with(self, table: VesselTable) -> Bool {
   @tracks.get(table.vessel)?.time == table.last_report
     and are_rows_of(table.rows, @tables, table.vessel)
+    and table.is_lost == @lost.has(table.vessel)
+    and every row in table.rows { row.is_lost == @lost.has(row.other) }
 }
 
 // These vessels' tables, in order of id.
@@ -221,7 +292,12 @@ pub fn Ledger.tables_of(self, vessels: [Text]) -> List<VesselTable> {
   claim every table in result { @agrees_with(table) }
 
   vessels.sorted().map(vessel => {
-    VesselTable { vessel, last_report: @tracks[vessel].time, rows: @tables.rows(vessel) }
+    VesselTable {
+      vessel,
+      last_report: @tracks[vessel].time,
+      is_lost: @lost.has(vessel),
+      rows: @tables.rows(vessel, @lost),
+    }
   })
 }
 
@@ -239,7 +315,9 @@ fn Ledger.take_update(edit self) -> List<VesselTable> {
   }
 
   claim every table in result { @agrees_with(table) }
-  claim identical(@tracks, old @tracks) and identical(@tables, old @tables)
+  claim identical(@tracks, old @tracks)
+    and identical(@tables, old @tables)
+    and identical(@lost, old @lost)
 
   vessels = replace(edit @unshown, Set())
   @tables_of(vessels.keys())

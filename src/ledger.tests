@@ -11,7 +11,7 @@ fn hear(line: Str) -> Bool {
 }
 
 fn Ledger.rulings(self, vessel: Str) -> List<(Text, Ruling)> {
-  @tables.rows(vessel).map(row => (row.other, row.pair.ruling))
+  @tables.rows(vessel, @lost).map(row => (row.other, row.pair.ruling))
 }
 
 fn rows(vessel: Str) -> List<(Text, Ruling)> { Board.snapshot().rulings(vessel) }
@@ -278,4 +278,46 @@ test "a pair that ends between reports and begins again has new figures"
 
   // B's old track has taken her 1.7 miles astern, but she's heard 5 miles ahead.
   expect hear("02:00| B 0.1 0 180.0 30.0") and renewed() is not none
+}
+
+fn lost_vessels() -> List<Text> { Board.snapshot().lost.keys().sorted() }
+
+test "a vessel is lost to a report that's over 10 minutes ahead, and only with --watch" {
+  watch: Minutes? = each(none, 60)
+  with Board = Ledger.new(1.0, watch) {
+    hear_crossing()
+    expect hear("15:00| C 9 9 0.0 0.0") and lost_vessels().is_empty()
+    expect hear("15:00.000001| A 0.0278 0 0.0 10.0")
+    expect lost_vessels() == if watch is none { List<Text>() } else { ["B"] }
+    expect rows("A") == [("B", giving_way)]
+  }
+}
+
+test "a lagging vessel is back until the next report that's ahead of her"
+    with Board = Ledger.new(1.0, 60) {
+  expect hear("20:00| A 0 0 0.0 10.0") and hear("00:00| B 0.1 0.1556 270.0 10.0")
+  expect lost_vessels().is_empty() and rows("A") == [("B", giving_way)]
+  expect hear("20:00| C 9 9 0.0 0.0") and lost_vessels() == ["B"]
+  _ = Board.take_update()
+  expect hear("00:01| B 0.1 0.1556 270.0 10.0") and lost_vessels().is_empty()
+  expect updated_vessels() == ["A", "B"]
+
+  // An out-of-date line neither loses anyone nor brings her back.
+  expect not hear("19:59| A 0 0 0.0 10.0") and lost_vessels().is_empty()
+  expect hear("20:00| C 9 9 0.0 0.0") and updated_vessels() == ["A", "B"]
+  expect not hear("00:00| B 0.1 0.1556 270.0 10.0") and lost_vessels() == ["B"]
+  expect not Board.has_update()
+}
+
+test "a pair goes on when one report brings back one vessel and loses the other"
+    with Board = Ledger.new(1.0, 1) {
+  expect hear("00:00| A 0 0 0.0 6.0") and hear("05:00| B 0.0083 0.01 0.0 6.0")
+  expect hear("11:00| C 9 9 0.0 0.0") and lost_vessels() == ["A"]
+  expect hear("16:00| A 0.0267 0 0.0 6.0") and lost_vessels() == ["B"]
+  expect rows("A") == [("B", giving_way)]
+
+  // It ends once both are lost, and doesn't begin again until both are back.
+  expect hear("27:00| C 9 9 0.0 0.0") and rows("A").is_empty()
+  expect hear("27:00| A 0.045 0 0.0 6.0") and rows("A").is_empty()
+  expect hear("27:00| B 0.045 0.01 0.0 6.0") and rows("A") == [("B", giving_way)]
 }

@@ -12,7 +12,8 @@ pub type Step = Int where 0 <= it <= 3
 pub data Line {
   vessel: Vessel,
   second: Step,
-  is_late: Bool = false,  // It's 3 minutes later, so gaps fall on both sides of that limit.
+  is_late: Bool = false,        // It's 3 minutes later, so gaps fall on both sides of that limit.
+  is_much_later: Bool = false,  // The same, for the 10 minutes after which a vessel is lost.
   north: Step,
   east: Step,
   heading: Step,
@@ -45,6 +46,7 @@ pub table Watch | minutes: Minutes {
 
 pub fn Line.time(self) -> Moment {
   Moment.from_seconds(@second + if @is_late { 180 } else { 0 })
+    + if @is_much_later { 10m } else { 0s }
 }
 
 pub fn Line.text(self) -> Text {
@@ -65,7 +67,8 @@ pub type Model {
   overtakings: Set<(Text, Text)> = Set(),       // The first has begun to overtake the second.
   begun: Set<(Text, Text)> = Set(),             // the pairs of --watch, by `pair_of`
   figures: Map<(Text, Text), Closest> = Map(),  // as they were last set
-  renewed: Set<Text> = Set(),                   // the vessels that the last report set figures for
+  pub readonly lost: Set<Text> = Set(),
+  renewed: Set<Text> = Set(),  // the vessels that the last report set figures for
 }
 
 pub fn Model.new(distance: Miles, watch: Minutes?) -> Model { Model { distance, watch } }
@@ -86,9 +89,17 @@ fn Model.meeting(self, own: Text, other: Text) -> Approach? {
 }
 
 fn Model.begin_and_end_pairs(edit self, heard: Report, minutes: Minutes) {
-  for other in @tracks.keys().filter(other => other != heard.vessel) {
+  others = @tracks.keys().filter(other => other != heard.vessel)
+  @lost =
+    Set.of(others.filter(other => @lost.has(other) or heard.track.time > @tracks[other].time + 10m))
+  for pair in copy @begun {
+    if @lost.has(pair.0) and @lost.has(pair.1) { _ = @begun.swap_remove(pair) }
+  }
+
+  for other in others {
     pair = pair_of(heard.vessel, other)
-    if approach.assess(heard.track, @tracks[other], @distance, 1m * minutes) is not none {
+    if approach.assess(heard.track, @tracks[other], @distance, 1m * minutes) is not none
+        and not @lost.has(other) {
       @begun.add(pair)
     }
 
@@ -161,11 +172,15 @@ pub fn Model.duty(self, own: Text, other: Text) -> Situation? {
   if fresh.gives_way() { fresh.situation } else { none }
 }
 
+fn Model.mark(self, vessel: Text) -> Str {
+  if @lost.has(vessel) { ", lost" } else { "" }
+}
+
 pub fn Model.row_text(self, own: Text, other: Text, why: Situation) -> Text {
   if @watch is none { return "{other} ({why.label})" }
   figures = @figures[pair_of(own, other)]
   clock_time = "{figures.time}"[11..16]
-  "{other} ({why.label}, {figures.range.to_fixed(1)} miles at {clock_time})"
+  "{other} ({why.label}, {figures.range.to_fixed(1)} miles at {clock_time}{@mark(other)})"
 }
 
 fn Model.roles_text(self, vessel: Text) -> Text {
@@ -177,7 +192,7 @@ fn Model.roles_text(self, vessel: Text) -> Text {
 
   if not given.is_empty() { text.add("  gives way to: {given.join(", ")}\n") }
   if not owed.is_empty() { text.add("  owed way by:  {owed.join(", ")}\n") }
-  if text.is_empty() { "  clear\n" } else { text }
+  if text.is_empty() and not @lost.has(vessel) { "  clear\n" } else { text }
 }
 
 // The tables of the vessels that `before` doesn't know, or has other roles for, and of those
@@ -185,9 +200,11 @@ fn Model.roles_text(self, vessel: Text) -> Text {
 pub fn Model.tables_since(self, before: Model) -> Text {
   var text = ""
   for vessel in @tracks.keys().sorted() {
-    is_same = before.tracks.has(vessel) and before.roles_text(vessel) == @roles_text(vessel)
+    is_same = before.tracks.has(vessel)
+      and before.mark(vessel) == @mark(vessel)
+      and before.roles_text(vessel) == @roles_text(vessel)
     if is_same and not @renewed.has(vessel) { continue }
-    text.add("{vessel}, last report {@tracks[vessel].time}\n{@roles_text(vessel)}")
+    text.add("{vessel}, last report {@tracks[vessel].time}{@mark(vessel)}\n{@roles_text(vessel)}")
   }
 
   text

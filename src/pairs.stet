@@ -162,15 +162,24 @@ fn go_on(lookout: Lookout, previous: Ruling, last: Track?, own: Track, other: Tr
   next_ruling(previous, approach.assess(own, other, distance))
 }
 
-// The pair of two vessels that had `previous`, now that our vessel's track is `own` and not
-// `last`.
-pub fn judge(lookout: Lookout, previous: Pair?, last: Track?, own: Track, other: Track) -> Pair? {
+// The pair of two vessels that had `previous`, now that our vessel's track is `own` and not `last`.
+pub fn judge(
+  lookout: Lookout,
+  previous: Pair?,
+  last: Track?,
+  own: Track,
+  other: Track,
+  is_other_lost: Bool,
+) -> Pair? {
   spec kept = carried_over(lookout, previous, last, own, other)
 
-  // A pair goes on from the roles that it had, or else has to begin afresh.
+  // A pair goes on from the roles that it had, or else has to begin afresh. Only the
+  // beginning depends on whether the other vessel is lost.
   claim result?.ruling
     == if kept is some(pair) {
       next_ruling(pair.ruling, lasting_approach(lookout, own, other))
+    } else if is_other_lost {
+      none
     } else {
       next_ruling(none, opening_approach(lookout, own, other))
     }
@@ -184,6 +193,7 @@ pub fn judge(lookout: Lookout, previous: Pair?, last: Track?, own: Track, other:
     return with_figures(lookout, begun, lasting, own, other)
   }
 
+  if is_other_lost { return none }
   ruling = try next_ruling(none, approach.assess(own, other, lookout.distance, lookout.ahead()))
   with_figures(lookout, none, ruling, own, other)
 }

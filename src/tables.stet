@@ -9,7 +9,7 @@ pub type Tables { by_vessel: Map<Text, Map<Text, Pair>> = Map() }
       and @pair(b, a)?.figures == @pair(a, b)?.figures
   }
 
-pub data Row { other: Text, pair: Pair }
+pub data Row { other: Text, pair: Pair, is_lost: Bool }
 
 pub fn Tables.new() -> Tables { Tables {} }
 
@@ -33,14 +33,25 @@ pub spec fn are_rows_of(rows: [Row], tables: Tables, vessel: Str) -> Bool {
 }
 
 // The vessel's table, in order of the other vessels' ids.
-pub fn Tables.rows(self, vessel: Str) -> List<Row> {
+pub fn Tables.rows(self, vessel: Str, lost: Set<Text>) -> List<Row> {
   claim are_rows_of(result, self, vessel)
+  claim every row in result { row.is_lost == lost.has(row.other) }
 
   rows = @by_vessel.get(vessel) else return []
-  rows.map((other, pair) => Row { other, pair }).sorted_by(row => row.other[..])
+  rows
+    .map((other, pair) => Row { other, pair, is_lost: lost.has(other) })
+    .sorted_by(row => row.other[..])
 }
 
-// Sets a pair as `own` sees them, or with none, takes the pair out of both tables.
+// The vessels that this one is paired with.
+pub fn Tables.partners(self, vessel: Str) -> List<Text> {
+  claim every other: Text { result.has(other) == (@pair(vessel, other) is not none) }
+
+  rows = @by_vessel.get(vessel) else return []
+  rows.keys()
+}
+
+// Sets a pair as `own` sees it, or with none, takes it out of both tables.
 pub fn Tables.set_pair(edit self, own: Str, other: Str, pair: Pair?) {
   require own != other
 
@@ -63,13 +74,16 @@ fn set_row(edit by_vessel: Map<Text, Map<Text, Pair>>, own: Str, other: Str, pai
 test "a vessel gives way to one neighbour and is owed way by another" {
   giving_way = Pair { ruling: Ruling { situation: :crossing, keeps_clear: :own } }
   standing_on = Pair { ruling: Ruling { situation: :crossing, keeps_clear: :other } }
+  lost = Set<Text>()
   var tables = Tables.new()
   tables.set_pair("B", "C", giving_way)
   tables.set_pair("A", "B", giving_way)
-  expect tables.rows("B")
-    == [Row { other: "A", pair: standing_on }, Row { other: "C", pair: giving_way }]
+  expect tables.rows("B", lost) == [
+    Row { other: "A", pair: standing_on, is_lost: false },
+    Row { other: "C", pair: giving_way, is_lost: false },
+  ]
 
   tables.set_pair("C", "B", none)
-  expect tables.rows("B") == [Row { other: "A", pair: standing_on }]
-  expect tables.rows("C").is_empty()
+  expect tables.rows("B", lost) == [Row { other: "A", pair: standing_on, is_lost: false }]
+  expect tables.rows("C", lost).is_empty()
 }
