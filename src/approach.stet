@@ -32,11 +32,16 @@ fn Vector.dot(self, other: Vector) -> F64 { @east * other.east + @north * other.
 
 fn Vector.is_beyond(self, distance: F64) -> Bool { @dot(self) > distance * distance }
 
-// In knots.
-inline fn velocity(track: Track) -> Vector {
-  course = (F64(track.course) / 10.0).to_radians()
-  Vector { east: course.sin(), north: course.cos() }.times(F64(track.speed) / 10.0)
+fn direction(course: Int) -> Vector {
+  radians = (F64(course) / 10.0).to_radians()
+  Vector { east: radians.sin(), north: radians.cos() }
 }
+
+// Working these out for each pair would take half of a report's time.
+const directions: List<Vector> = List.filled_by(3600, course => direction(course))
+
+// In knots.
+fn velocity(track: Track) -> Vector { directions[track.course].times(F64(track.speed) / 10.0) }
 
 // The miles from one reported position to the other, the short way round the globe.
 fn reported_offset(from: Track, to: Track) -> Vector {
@@ -54,8 +59,7 @@ fn hours_since(track: Track, now: Moment) -> F64 { (now - track.time).float_seco
 // Where the other vessel is from ours, and how that changes each hour.
 data Plot { offset: Vector, drift: Vector }
 
-// Runs both vessels on to `now`. A call here, or to `velocity` or `assess`, would make each report
-// about a fifth slower.
+// Runs both vessels on to `now`. A call here would make each report about a fifth slower.
 inline fn plot_at(now: Moment, own: Track, other: Track) -> Plot {
   (own_velocity, other_velocity) = (velocity(own), velocity(other))
   own_run = own_velocity.times(hours_since(own, now))
@@ -90,12 +94,7 @@ fn relative_bearing(offset: Vector, course: Angle) -> Angle {
 // Returns none unless the two are within `distance`, or will be if they hold course and speed,
 // looking no further than `ahead`. The one with the earlier report is first run on to the time of
 // the later.
-pub inline fn assess(
-  own: Track,
-  other: Track,
-  distance: F64,
-  ahead: Duration? = none,
-) -> Approach? {
+pub fn assess(own: Track, other: Track, distance: F64, ahead: Duration? = none) -> Approach? {
   claim if result is some(near) {
     near.gap == max(own.time - other.time, other.time - own.time)
   }
