@@ -5,12 +5,13 @@ import system { FakeDisk, FakeStdin, FakeStdout }
 import ./approach { Miles }
 import ./display
 import ./ledger { Board, Ledger }
-import ./model { Distance, Line, Lines, Model, Step, Vessel, feed_text }
+import ./model { Distance, Line, Lines, Model, Step, Vessel, Watch, feed_text, figures_text }
+import ./pairs { Minutes }
 
 with Fs, Disk, FileInfo, FileControl = FakeDisk.new()
 with Stdin = FakeStdin.new([]), Stdout, Console = FakeStdout.new()
 
-// A line of a vessel's table names another vessel, and their situation.
+// A line of a vessel's table names another vessel, and their situation with any figures.
 data Role { vessel: Text, label: Text, other: Text, situation: Text }
 
 fn roles_in_ledger() -> Set<Role> {
@@ -19,7 +20,8 @@ fn roles_in_ledger() -> Set<Role> {
   for vessel, _ in board.tracks {
     for row in board.tables.rows(vessel, board.lost) {
       (other, ruling) = (row.other, row.pair.ruling)
-      role = Role { vessel, label: "gives way to", other, situation: ruling.situation.label }
+      situation = ruling.situation.label + figures_text(row.pair.figures)
+      role = Role { vessel, label: "gives way to", other, situation }
       if ruling.gives_way() { roles.add(role) }
       if ruling.is_owed_way() { roles.add(Role { ..role, label: "owed way by" }) }
     }
@@ -28,53 +30,60 @@ fn roles_in_ledger() -> Set<Role> {
   roles
 }
 
-// The ledger has just the tracks and the mirrored roles that the model has, after the same reports
-// in the same order.
-fn is_consistent(distance: Miles) -> Bool {
-  var expected = Model.new(distance, none), roles = Set<Role>()
+// The ledger has just the tracks, the lost vessels and the mirrored roles that the model has, after
+// the same reports in the same order.
+fn is_consistent(distance: Miles, watch: Minutes?) -> Bool {
+  var expected = Model.new(distance, watch), roles = Set<Role>()
   for call in Board.accept.calls { _ = expected.hear(call.args.report) }
   for own, _ in expected.tracks {
     for other, _ in expected.tracks {
-      situation = expected.duty(own, other)?.label else continue
+      why = expected.duty(own, other) else continue
+      situation = why.label + expected.figures_of(own, other)
       roles.add(Role { vessel: own, label: "gives way to", other, situation })
       roles.add(Role { vessel: other, label: "owed way by", other: own, situation })
     }
   }
 
-  Board.snapshot().tracks == expected.tracks and roles_in_ledger() == roles
+  board = Board.snapshot()
+  board.tracks == expected.tracks and board.lost == expected.lost and roles_in_ledger() == roles
 }
 
 // Reads the output as an officer would, keeping the newest table of each vessel. Returns their
-// roles after checking, at the end of each update, that they're mirrored.
-fn read_display(output: Str) -> Set<Role> {
-  var seen = Set<Role>(), vessel = ""
+// roles and who is lost. At the end of each update, it checks that the roles are mirrored with the
+// same figures, and that each row agrees with the heading of the vessel that it names.
+fn read_display(output: Str) -> (Set<Role>, Set<Text>) {
+  var seen = Map<Role, Bool>(), lost = Set<Text>(), vessel = ""
   for line in output.lines() {
     if line.trim().cut(':') is (label, some(entries)) and line.starts_with("  ") {
-      for entry in entries.split(',') {
-        (other, some(bracketed)) = entry.trim().cut(' ') else panic("no situation in {line}")
-        seen.add(Role {
-          vessel,
-          label,
-          other,
-          situation: bracketed.trim_prefix("(").trim_suffix(")"),
-        })
+      for entry in entries.trim().trim_suffix(")").split_text("), ") {
+        (other, some(bracketed)) = entry.cut_text(" (") else panic("no situation in {line}")
+        role = Role { vessel, label, other, situation: bracketed.trim_suffix(", lost") }
+        seen[role] = bracketed.ends_with(", lost")
       }
     } else if line.cut(',') is (name, some(_)) {
       vessel = name
-      seen.retain(role => role.vessel != vessel)
+      seen.retain((role, _) => role.vessel != vessel)
+      if line.ends_with(", lost") { lost.add(vessel) } else { lost.swap_remove(vessel) }
     } else if line.is_empty() {
-      for role in seen {
+      for role, is_marked_lost in seen {
         opposite = if role.label == "gives way to" { "owed way by" } else { "gives way to" }
         expect seen.has(Role { ..role, vessel: role.other, label: opposite, other: role.vessel })
+        expect is_marked_lost == lost.has(role.other)
       }
     }
   }
 
-  seen
+  (Set.of(seen.keys()), lost)
 }
 
 // Runs two files and a pipe in many orders, checking the ledger at every step.
-fn check_run(first: [Line], second: [Line], piped: [Line], distance: Miles) {
+fn check_run(
+  first: [Line],
+  second: [Line],
+  piped: [Line],
+  distance: Miles,
+  watch: Minutes? = none,
+) {
   Fs.files["first"] = feed_text(first)
   Fs.files["second"] = feed_text(second)
   for at, line in piped { Stdin.after(1ms * at, line.text()) }
@@ -84,7 +93,7 @@ fn check_run(first: [Line], second: [Line], piped: [Line], distance: Miles) {
   feeds.open("second", "second")
 
   (outcomes, _) = sim.always(
-    () => is_consistent(distance),
+    () => is_consistent(distance, watch),
     () => simulate(
       only: [],
       () => tasks.all(() => {
@@ -107,7 +116,7 @@ fn check_run(first: [Line], second: [Line], piped: [Line], distance: Miles) {
     expect tracks.get(vessel.name)?.time == sound.map(line => line.time()).max()
   }
 
-  expect read_display(Stdout.out.utf8_lossy()) == roles_in_ledger()
+  expect read_display(Stdout.out.utf8_lossy()) == (roles_in_ledger(), Board.snapshot().lost)
 }
 
 test "roles are mirrored at every step of any run" (
@@ -117,6 +126,18 @@ test "roles are mirrored at every step of any run" (
   distance: Distance,
 ) {
   with Board = Ledger.new(distance.miles) { check_run(first, second, piped, distance.miles) }
+}
+
+test "roles, figures and lost vessels agree at every step of any watched run" (
+  first: Lines,
+  second: Lines,
+  piped: Lines,
+  distance: Distance,
+  mode: Watch,
+) {
+  with Board = Ledger.new(distance.miles, mode.minutes) {
+    check_run(first, second, piped, distance.miles, mode.minutes)
+  }
 }
 
 // Reports of one vessel as she turns right round on the spot.
@@ -129,6 +150,17 @@ test "roles are mirrored at every step while three close vessels turn"
     with Board = Ledger.new(1.0) {
   check_run(turning(:a, 0, 0), turning(:b, 1, 0), turning(:c, 0, 1) + turning(:a, 1, 1), 1.0)
   expect not roles_in_ledger().is_empty()
+}
+
+test "a vessel is lost and comes back while other feeds report" with Board = Ledger.new(2.0, 720) {
+  // These two are slow, so that they're still close after the silence.
+  first = Line { vessel: :a, second: 0, north: 0, east: 0, heading: 0, is_slow: true }
+  second = Line { ..first, vessel: :c, east: 1 }
+  ahead = [first, Line { ..first, second: 1, is_much_later: true }]
+  behind = [second, Line { ..second, second: 2, is_much_later: true }]
+  check_run(ahead, behind, turning(:b, 1, 0), 2.0, 720)
+  expect Stdout.out.contains("\nc, last report 1970-01-01T00:00:00.000Z, lost\n  ")
+  expect not Board.snapshot().lost.has("c")
 }
 
 test "an overtaking is held at every step while another feed reports" with Board = Ledger.new(1.0) {

@@ -176,11 +176,18 @@ fn Model.mark(self, vessel: Text) -> Str {
   if @lost.has(vessel) { ", lost" } else { "" }
 }
 
-pub fn Model.row_text(self, own: Text, other: Text, why: Situation) -> Text {
-  if @watch is none { return "{other} ({why.label})" }
-  figures = @figures[pair_of(own, other)]
-  clock_time = "{figures.time}"[11..16]
-  "{other} ({why.label}, {figures.range.to_fixed(1)} miles at {clock_time}{@mark(other)})"
+pub fn figures_text(figures: Closest?) -> Text {
+  closest = figures else return ""
+  ", {closest.range.to_fixed(1)} miles at {"{closest.time}"[11..16]}"
+}
+
+// What the rows of a pair that has roles say after its situation.
+pub fn Model.figures_of(self, own: Text, other: Text) -> Text {
+  figures_text(@figures.get(pair_of(own, other)))
+}
+
+fn Model.row_text(self, own: Text, other: Text, why: Situation) -> Text {
+  "{other} ({why.label}{@figures_of(own, other)}{@mark(other)})"
 }
 
 fn Model.roles_text(self, vessel: Text) -> Text {

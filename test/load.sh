@@ -17,11 +17,22 @@ reports 2 > two.lines
 mkfifo one two
 
 # Nobody reads the output until both pipes are written, so a stalled display mustn't block them.
-{ timeout 100 "$PROGRAM" file one two; echo $? > code; } | {
-  timeout 60 sh -c 'cat one.lines > one & cat two.lines > two; wait'
-  cat > out
+run() {
+  { timeout 100 "$PROGRAM" "$@" file one two; echo $? > code; } | {
+    timeout 60 sh -c 'cat one.lines > one & cat two.lines > two; wait'
+    cat > out
+  }
+
+  test "$(cat code)" = 0
+  grep -q '^== Summary: 1,000 vessels' out
+  grep -qx 'All feeds: 10000 applied, 0 out of date, 0 malformed' out
 }
 
-test "$(cat code)" = 0
-grep -q '^== Summary: 1,000 vessels' out
-grep -qx 'All feeds: 10000 applied, 0 out of date, 0 malformed' out
+run
+run --watch 20
+
+# One late report loses all of them at once, and that ends every pair.
+echo '2027-01-07T09:19:01Z LATE 50.5 -1.0 000.0 10.0' > late
+timeout 100 "$PROGRAM" --watch 720 file one.lines two.lines late > out
+grep -qx '== Summary: 1,001 vessels, 0 pairs' out
+test "$(grep -c ', lost$' out)" = 2000
