@@ -2,7 +2,7 @@
 import tasks
 import ./approach { Miles }
 import ./encounter { Ruling }
-import ./pairs { Lookout, Minutes, Pair, fits, lasting_approach, opening_approach, shown }
+import ./pairs { Lookout, Minutes, Pair, has_recent_figures, opening_approach, shown }
 import ./report { Report, Track }
 import ./tables { Row, Tables, are_rows_of }
 
@@ -23,6 +23,17 @@ pub type Ledger {
       or is_up_to_date(@lookout, @tracks, @tables, @lost, b, a)
   }
 
+  // The harm: two vessels that aren't lost will soon be within the distance, and have no roles.
+  claim every a: Text, b: Text {
+    if a != b and @tracks.get(a) is some(one) and @tracks.get(b) is some(two) {
+      @lost.has(a)
+        or @lost.has(b)
+        or opening_approach(@lookout, one, two) is none
+        or opening_approach(@lookout, two, one) is none
+        or @tables.pair(a, b) is not none
+    }
+  }
+
   // The harm: two vessels that are both under 0.5 knots fill each other's tables.
   claim every a: Text, b: Text {
     if @tracks.get(a) is some(one) and @tracks.get(b) is some(two) {
@@ -30,14 +41,10 @@ pub type Ledger {
     }
   }
 
-  // A pair has figures just with --watch. The harm: they're 3 minutes older than its latest report.
+  // The harm: a pair's figures are 3 minutes older than one of its reports.
   claim every a: Text, b: Text {
-    if @tables.pair(a, b) is some(pair) and @tracks.get(a) is some(track) {
-      if pair.figures is some(figures) {
-        @lookout.watch is not none and track.time - figures.as_of < 3m
-      } else {
-        @lookout.watch is none
-      }
+    if @tracks.get(a) is some(track) {
+      has_recent_figures(@lookout, @tables.pair(a, b), track.time)
     }
   }
 
@@ -53,6 +60,15 @@ pub type Ledger {
   claim every method {
     every a: Text, b: Text {
       if pair_differs(old @tables, @tables, a, b) { @unshown.has(a) and @unshown.has(b) }
+    }
+  }
+
+  // So is each table that names a vessel who is lost or comes back.
+  claim every method {
+    every a: Text, b: Text {
+      if is_lost_or_back(old @lost, @lost, a) and (a == b or @tables.pair(a, b) is not none) {
+        @unshown.has(b)
+      }
     }
   }
 
@@ -82,13 +98,13 @@ spec fn is_up_to_date(
   own: Str,
   other: Str,
 ) -> Bool {
+  opaque
+
   ruling = tables.ruling(own, other)
   (some(own_track), some(other_track)) =
     (tracks.get(own), tracks.get(other)) else return ruling is none
   if own == other { return ruling is none }
-  if ruling is none and (lost.has(own) or lost.has(other)) { return true }
-  fits(ruling, opening_approach(lookout, own_track, other_track))
-    or (ruling is not none and fits(ruling, lasting_approach(lookout, own_track, other_track)))
+  pairs.is_called_for(lookout, ruling, own_track, other_track, lost.has(own) or lost.has(other))
 }
 
 spec fn pair_differs(before: Tables, after: Tables, own: Str, other: Str) -> Bool {
@@ -124,6 +140,10 @@ spec fn begins_hold(previous: Ruling?, ruling: Ruling?) -> Bool {
   ruling?.held is some(held) and previous?.held != held
 }
 
+spec fn is_left_behind(tracks: Map<Text, Track>, report: Report, vessel: Str) -> Bool {
+  tracks.get(vessel) is some(track) and report.track.time - track.time > 10m
+}
+
 spec fn is_lost_or_back(before: Set<Text>, after: Set<Text>, vessel: Str) -> Bool {
   before.has(vessel) != after.has(vessel)
 }
@@ -131,9 +151,31 @@ spec fn is_lost_or_back(before: Set<Text>, after: Set<Text>, vessel: Str) -> Boo
 // Brings back the reporting vessel, and loses those that her report leaves behind. Returns all that
 // this changes.
 fn update_lost(edit lost: Set<Text>, tracks: Map<Text, Track>, report: Report) -> List<Text> {
+  proved require not is_left_behind(tracks, report, report.vessel)
+
+  claim every vessel: Text {
+    lost.has(vessel)
+      == (is_left_behind(tracks, report, vessel)
+        or ((old lost).has(vessel) and vessel != report.vessel))
+  }
+
+  claim every vessel: Text {
+    result.has(vessel) == is_lost_or_back(old lost, lost, vessel)
+  }
+
   var changed = List<Text>()
   if lost.swap_remove(report.vessel) { changed.push(report.vessel) }
   for other, track in tracks {
+    invariant every vessel: Text {
+      lost.has(vessel)
+        == ((is_left_behind(tracks, report, vessel) and not _rest.has(vessel))
+          or ((old lost).has(vessel) and vessel != report.vessel))
+    }
+
+    invariant every vessel: Text {
+      changed.has(vessel) == is_lost_or_back(old lost, lost, vessel)
+    }
+
     if report.track.time - track.time > max_silence and lost.add(other) { changed.push(other) }
   }
 
@@ -142,11 +184,62 @@ fn update_lost(edit lost: Set<Text>, tracks: Map<Text, Track>, report: Report) -
 
 // Makes the tables that name a vessel due, now that she's lost or back, and ends any pair of hers
 // in which both are lost.
-fn announce(edit tables: Tables, edit unshown: Set<Text>, lost: Set<Text>, vessel: Str) {
+fn announce(edit tables: Tables, edit unshown: Set<Text>, lost: Set<Text>, vessel: Text) {
+  claim every a: Text, b: Text {
+    ends = (a == vessel or b == vessel) and lost.has(a) and lost.has(b)
+    identical(tables.pair(a, b), if ends { none } else { (old tables).pair(a, b) })
+  }
+
+  claim every a: Text {
+    unshown.has(a)
+      == ((old unshown).has(a) or a == vessel or (old tables).pair(vessel, a) is not none)
+  }
+
   unshown.add(vessel)
-  for partner in tables.partners(vessel) {
+  partners = tables.partners(vessel)
+  for at, partner in partners {
+    invariant every a: Text, b: Text {
+      is_done = (a == vessel and partners[..at].has(b)) or (b == vessel and partners[..at].has(a))
+      ends = is_done and lost.has(a) and lost.has(b)
+      identical(tables.pair(a, b), if ends { none } else { (old tables).pair(a, b) })
+    }
+
+    invariant every a: Text {
+      unshown.has(a) == ((old unshown).has(a) or a == vessel or partners[..at].has(a))
+    }
+
     unshown.add(partner)
     if lost.has(vessel) and lost.has(partner) { tables.set_pair(vessel, partner, none) }
+  }
+}
+
+fn announce_all(edit tables: Tables, edit unshown: Set<Text>, lost: Set<Text>, vessels: [Text]) {
+  claim every a: Text, b: Text {
+    ends = (vessels.has(a) or vessels.has(b)) and lost.has(a) and lost.has(b)
+    identical(tables.pair(a, b), if ends { none } else { (old tables).pair(a, b) })
+  }
+
+  claim every a: Text {
+    unshown.has(a)
+      == ((old unshown).has(a)
+        or vessels.has(a)
+        or any b: Text { vessels.has(b) and (old tables).pair(a, b) is not none })
+  }
+
+  for at, vessel in vessels {
+    invariant every a: Text, b: Text {
+      ends = (vessels[..at].has(a) or vessels[..at].has(b)) and lost.has(a) and lost.has(b)
+      identical(tables.pair(a, b), if ends { none } else { (old tables).pair(a, b) })
+    }
+
+    invariant every a: Text {
+      unshown.has(a)
+        == ((old unshown).has(a)
+          or vessels[..at].has(a)
+          or any b: Text { vessels[..at].has(b) and (old tables).pair(a, b) is not none })
+    }
+
+    announce(edit tables, edit unshown, lost, vessel)
   }
 }
 
@@ -231,34 +324,61 @@ fn Ledger.accept(edit self, report: Report) -> Bool {
   if last_track is none { @unshown.add(own) }
   @tracks[own] = report.track
   if @lookout.watch is not none {
-    for vessel in update_lost(edit @lost, @tracks, report) {
-      announce(edit @tables, edit @unshown, @lost, vessel)
-    }
+    changed = update_lost(edit @lost, @tracks, report)
+    announce_all(edit @tables, edit @unshown, @lost, changed)
+  }
+
+  spec announced = @tables
+  spec due = @unshown
+  prove every a: Text, b: Text {
+    identical(
+      announced.pair(a, b),
+      if @lost.has(a) and @lost.has(b) { none } else { (old @tables).pair(a, b) },
+    )
+  }
+
+  prove every a: Text {
+    due.has(a)
+      == ((old @unshown).has(a)
+        or @tracks.has(a) != (old @tracks).has(a)
+        or is_lost_or_back(old @lost, @lost, a)
+        or any b: Text {
+          (old @tables).pair(a, b) is not none and is_lost_or_back(old @lost, @lost, b)
+        })
   }
 
   for other, other_track in @tracks {
     invariant every b: Text {
-      @tables.pair(own, b)
-        == if _rest.has(b) or not @tracks.has(b) or b == own {
-          (old @tables).pair(own, b)
-        } else {
-          judged(old self, report, b, @lost.has(b))
-        }
+      if _rest.has(b) or not @tracks.has(b) or b == own {
+        identical(@tables.pair(own, b), announced.pair(own, b))
+      } else {
+        @tables.pair(own, b) == judged(old self, report, b, @lost.has(b))
+          and pairs.is_called_for(
+            @lookout,
+            @tables.ruling(own, b),
+            report.track,
+            @tracks[b],
+            @lost.has(b),
+          )
+          and has_recent_figures(
+            @lookout,
+            @tables.pair(own, b),
+            max(report.track.time, @tracks[b].time),
+          )
+          and (carried_over(old self, report, b) is none or @tables.pair(own, b) is not none)
+      }
     }
 
     invariant every a: Text, b: Text {
-      a == own or b == own or @tables.pair(a, b) == (old @tables).pair(a, b)
+      a == own or b == own or identical(@tables.pair(a, b), announced.pair(a, b))
     }
 
     invariant every a: Text {
-      a == own
-        or @unshown.has(a) == ((old @unshown).has(a) or pair_differs(old @tables, @tables, a, own))
+      a == own or @unshown.has(a) == (due.has(a) or pair_differs(announced, @tables, a, own))
     }
 
     invariant @unshown.has(own)
-      == ((old @unshown).has(own)
-        or not (old @tracks).has(own)
-        or any b: Text { pair_differs(old @tables, @tables, own, b) })
+      == (due.has(own) or any b: Text { pair_differs(announced, @tables, own, b) })
 
     if other == own { continue }
     previous = @tables.pair(own, other)
@@ -269,6 +389,71 @@ fn Ledger.accept(edit self, report: Report) -> Bool {
       @unshown.add(own)
       @unshown.add(other)
     }
+  }
+
+  prove every a: Text, b: Text {
+    if pair_differs(old @tables, announced, a, b) { due.has(a) and due.has(b) }
+  }
+
+  prove every a: Text, b: Text {
+    if pair_differs(announced, @tables, a, b) {
+      @unshown.has(a) and @unshown.has(b) and pair_differs(old @tables, @tables, a, b)
+    }
+  }
+
+  prove every a: Text, b: Text {
+    if pair_differs(old @tables, @tables, a, b) { @unshown.has(a) and @unshown.has(b) }
+  }
+
+  prove every a: Text {
+    if due.has(a) { @unshown.has(a) }
+  }
+
+  prove every a: Text {
+    if @unshown.has(a) and not due.has(a) {
+      any b: Text { pair_differs(old @tables, @tables, a, b) }
+    }
+  }
+
+  prove every a: Text { a == own or identical(@tracks.get(a), (old @tracks).get(a)) }
+  prove every a: Text {
+    if a != own and (old @lost).has(a) { @lost.has(a) }
+  }
+
+  prove every a: Text, b: Text {
+    if a != own and b != own {
+      @tables.ruling(a, b)
+        == if @lost.has(a) and @lost.has(b) { none } else { (old @tables).ruling(a, b) }
+    }
+  }
+
+  prove every b: Text { is_up_to_date(@lookout, @tracks, @tables, @lost, own, b) }
+  prove every a: Text, b: Text {
+    if a != own
+        and b != own
+        and is_up_to_date(@lookout, old @tracks, old @tables, old @lost, a, b) {
+      is_up_to_date(@lookout, @tracks, @tables, @lost, a, b)
+    }
+  }
+
+  prove every a: Text, b: Text {
+    is_up_to_date(@lookout, old @tracks, old @tables, old @lost, a, b)
+      or is_up_to_date(@lookout, old @tracks, old @tables, old @lost, b, a)
+  }
+
+  prove every a: Text, b: Text {
+    if a != own and b != own {
+      is_up_to_date(@lookout, @tracks, @tables, @lost, a, b)
+        or is_up_to_date(@lookout, @tracks, @tables, @lost, b, a)
+    }
+  }
+
+  prove every a: Text, b: Text {
+    is_up_to_date(@lookout, @tracks, @tables, @lost, a, b)
+      or is_up_to_date(@lookout, @tracks, @tables, @lost, b, a)
+  } by {
+    cases a == own
+    cases b == own
   }
 
   true

@@ -48,7 +48,7 @@ spec fn reach(lookout: Lookout) -> F64 {
 }
 
 // The same, for a pair to last. Without --watch, there's no difference.
-pub spec fn lasting_approach(lookout: Lookout, own: Track, other: Track) -> Approach? {
+spec fn lasting_approach(lookout: Lookout, own: Track, other: Track) -> Approach? {
   if own.speed < 5 and other.speed < 5 { return none }
   approach.assess(own, other, reach(lookout))
 }
@@ -82,8 +82,32 @@ spec fn figures_for(
   if stands { figures } else { fresh }
 }
 
+// A pair has figures just with --watch, and they were set less than 3 minutes before `time`.
+pub spec fn has_recent_figures(lookout: Lookout, pair: Pair?, time: Moment) -> Bool {
+  if pair is none { return true }
+  figures = pair?.figures else return lookout.watch is none
+  lookout.watch is not none and time - figures.as_of < 3m
+}
+
+// Two vessels have roles if neither is lost and their pair could begin now, and only if it could
+// begin or last. The roles fit their tracks.
+pub spec fn is_called_for(
+  lookout: Lookout,
+  ruling: Ruling?,
+  own: Track,
+  other: Track,
+  is_either_lost: Bool,
+) -> Bool {
+  if ruling is none {
+    return is_either_lost or opening_approach(lookout, own, other) is none
+  }
+
+  fits(ruling, lasting_approach(lookout, own, other))
+    or fits(ruling, opening_approach(lookout, own, other))
+}
+
 // Roles are those of the bearings, unless an overtaking has begun and hasn't turned head-on.
-pub spec fn fits(ruling: Ruling?, assessed: Approach?) -> Bool {
+spec fn fits(ruling: Ruling?, assessed: Approach?) -> Bool {
   near = assessed else return ruling is none
   roles = ruling else return false
   if stands_on_from_astern(roles, near) { return false }
@@ -141,6 +165,9 @@ fn with_figures(
   own: Track,
   other: Track,
 ) -> Pair {
+  claim result.ruling == ruling
+    and result.figures == figures_for(lookout, previous, ruling, own, other)
+
   if lookout.watch is none { return Pair { ruling } }
   fresh = approach.closest(own, other, figures_ahead)
   figures = previous?.figures else return Pair { ruling, figures: fresh }
@@ -153,6 +180,7 @@ fn with_figures(
 // The pair's roles, unless it has ended since our vessel's `last` report.
 fn go_on(lookout: Lookout, previous: Ruling, last: Track?, own: Track, other: Track) -> Ruling? {
   distance = lookout.lasting_distance()
+  prove identical(distance, reach(lookout))
 
   // Without a hold or --watch, a pair that begins again is no different from one that goes on.
   has_parted = (previous.held is not none or lookout.watch is not none)
@@ -174,21 +202,39 @@ pub fn judge(
   spec kept = carried_over(lookout, previous, last, own, other)
 
   // A pair goes on from the roles that it had, or else has to begin afresh. Only the
-  // beginning depends on whether the other vessel is lost.
-  claim result?.ruling
-    == if kept is some(pair) {
-      next_ruling(pair.ruling, lasting_approach(lookout, own, other))
-    } else if is_other_lost {
-      none
-    } else {
-      next_ruling(none, opening_approach(lookout, own, other))
-    }
+  // beginning depends on whether the other vessel is lost, which she can't be without --watch.
+  claim if lookout.watch is not none or not is_other_lost {
+    result?.ruling
+      == if kept is some(pair) {
+        next_ruling(pair.ruling, lasting_approach(lookout, own, other))
+      } else if is_other_lost {
+        none
+      } else {
+        next_ruling(none, opening_approach(lookout, own, other))
+      }
+  }
 
+  claim if kept is not none { result is not none }
+  claim has_recent_figures(lookout, result, max(own.time, other.time))
+  claim is_called_for(lookout, result?.ruling, own, other, is_other_lost)
   claim if result is some(pair) {
     pair.figures == figures_for(lookout, kept, pair.ruling, own, other)
   }
 
   if not is_moving(own) and not is_moving(other) { return none }
+  prove lasting_approach(lookout, own, other)
+    == approach.assess(own, other, lookout.lasting_distance())
+  prove opening_approach(lookout, own, other)
+    == approach.assess(own, other, lookout.distance, lookout.ahead())
+  prove if lookout.watch is none {
+    opening_approach(lookout, own, other) == lasting_approach(lookout, own, other)
+  }
+
+  prove if previous is some(pair) and pair.ruling.held is none {
+    next_ruling(pair.ruling, lasting_approach(lookout, own, other))
+      == next_ruling(none, lasting_approach(lookout, own, other))
+  }
+
   if previous is some(begun) and go_on(lookout, begun.ruling, last, own, other) is some(lasting) {
     return with_figures(lookout, begun, lasting, own, other)
   }

@@ -9,6 +9,8 @@ pub type Tables { by_vessel: Map<Text, Map<Text, Pair>> = Map() }
       and @pair(b, a)?.figures == @pair(a, b)?.figures
   }
 
+  claim every vessel: Text { @pair(vessel, vessel) is none }
+
 pub data Row { other: Text, pair: Pair, is_lost: Bool }
 
 pub fn Tables.new() -> Tables { Tables {} }
