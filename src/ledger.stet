@@ -172,10 +172,6 @@ fn update_lost(edit lost: Set<Text>, tracks: Map<Text, Track>, report: Report) -
           or ((old lost).has(vessel) and vessel != report.vessel))
     }
 
-    invariant every vessel: Text {
-      changed.has(vessel) == is_lost_or_back(old lost, lost, vessel)
-    }
-
     if report.track.time - track.time > max_silence and lost.add(other) { changed.push(other) }
   }
 

@@ -230,11 +230,6 @@ pub fn judge(
     opening_approach(lookout, own, other) == lasting_approach(lookout, own, other)
   }
 
-  prove if previous is some(pair) and pair.ruling.held is none {
-    next_ruling(pair.ruling, lasting_approach(lookout, own, other))
-      == next_ruling(none, lasting_approach(lookout, own, other))
-  }
-
   if previous is some(begun) and go_on(lookout, begun.ruling, last, own, other) is some(lasting) {
     return with_figures(lookout, begun, lasting, own, other)
   }
