@@ -48,6 +48,10 @@ pub type Ledger {
     }
   }
 
+  claim every a: Text, b: Text {
+    @tables.pair(a, b) is none or (@tracks.has(a) and @tracks.has(b))
+  }
+
   // Nobody is lost without --watch, and two lost vessels aren't a pair.
   claim every vessel in @lost { @lookout.watch is not none and @tracks.has(vessel) }
   claim every a: Text, b: Text {
@@ -253,11 +257,10 @@ fn Ledger.accept(edit self, report: Report) -> Bool {
   // With --watch, it brings her back, and loses just those that it's over 10 minutes ahead of.
   claim if result {
     every vessel: Text {
-      is_behind = @tracks.get(vessel) is some(track) and report.track.time - track.time > 10m
       @lost.has(vessel)
         == (@lookout.watch is not none
           and vessel != report.vessel
-          and ((old @lost).has(vessel) or is_behind))
+          and ((old @lost).has(vessel) or is_left_behind(@tracks, report, vessel)))
     }
   }
 
@@ -324,6 +327,7 @@ fn Ledger.accept(edit self, report: Report) -> Bool {
     announce_all(edit @tables, edit @unshown, @lost, changed)
   }
 
+  // The proof takes the report in two stages: who is lost, and then her pairs.
   spec announced = @tables
   spec due = @unshown
   prove every a: Text, b: Text {
@@ -387,6 +391,7 @@ fn Ledger.accept(edit self, report: Report) -> Bool {
     }
   }
 
+  // A pair that has changed did so in one of the two stages, which made its tables due.
   prove every a: Text, b: Text {
     if pair_differs(old @tables, announced, a, b) { due.has(a) and due.has(b) }
   }
@@ -411,6 +416,7 @@ fn Ledger.accept(edit self, report: Report) -> Bool {
     }
   }
 
+  // Her pairs are up to date, and so is any other that was before, from the same side.
   prove every a: Text { a == own or identical(@tracks.get(a), (old @tracks).get(a)) }
   prove every a: Text {
     if a != own and (old @lost).has(a) { @lost.has(a) }
@@ -430,11 +436,6 @@ fn Ledger.accept(edit self, report: Report) -> Bool {
         and is_up_to_date(@lookout, old @tracks, old @tables, old @lost, a, b) {
       is_up_to_date(@lookout, @tracks, @tables, @lost, a, b)
     }
-  }
-
-  prove every a: Text, b: Text {
-    is_up_to_date(@lookout, old @tracks, old @tables, old @lost, a, b)
-      or is_up_to_date(@lookout, old @tracks, old @tables, old @lost, b, a)
   }
 
   prove every a: Text, b: Text {

@@ -180,7 +180,6 @@ fn with_figures(
 // The pair's roles, unless it has ended since our vessel's `last` report.
 fn go_on(lookout: Lookout, previous: Ruling, last: Track?, own: Track, other: Track) -> Ruling? {
   distance = lookout.lasting_distance()
-  prove identical(distance, reach(lookout))
 
   // Without a hold or --watch, a pair that begins again is no different from one that goes on.
   has_parted = (previous.held is not none or lookout.watch is not none)
@@ -214,14 +213,17 @@ pub fn judge(
       }
   }
 
+  // The harm: a pair ends just because the other vessel is lost.
   claim if kept is not none { result is not none }
-  claim has_recent_figures(lookout, result, max(own.time, other.time))
+
   claim is_called_for(lookout, result?.ruling, own, other, is_other_lost)
+  claim has_recent_figures(lookout, result, max(own.time, other.time))
   claim if result is some(pair) {
     pair.figures == figures_for(lookout, kept, pair.ruling, own, other)
   }
 
   if not is_moving(own) and not is_moving(other) { return none }
+
   prove lasting_approach(lookout, own, other)
     == approach.assess(own, other, lookout.lasting_distance())
   prove opening_approach(lookout, own, other)
