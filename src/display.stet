@@ -3,6 +3,7 @@ import io
 import tasks
 import time
 import ./approach { Closest }
+import ./encounter { Ruling }
 import ./feeds { Counts, Outcome }
 import ./ledger { Ledger, VesselTable }
 import ./tables { Row }
@@ -22,9 +23,10 @@ fn row_text(row: Row) -> Text {
   "{row.other} ({situation}, {figures_text(figures)}{lost_mark(row.is_lost)})"
 }
 
-fn role_line(label: Str, rows: [Row]) -> Text {
-  if rows.is_empty() { return "" }
-  "  {label} {rows.map(row => row_text(row)).join(", ")}\n"
+fn role_line(label: Str, rows: [Row], has_role: fn(Ruling) -> Bool) -> Text {
+  vessels = rows.filter_map(row => if has_role(row.pair.ruling) { row_text(row) } else { none })
+  if vessels.is_empty() { return "" }
+  "  {label} {vessels.join(", ")}\n"
 }
 
 fn table_text(table: VesselTable) -> Text {
@@ -33,8 +35,8 @@ fn table_text(table: VesselTable) -> Text {
   // Nobody knows that a lost vessel is clear.
   if table.rows.is_empty() and not table.is_lost { return heading + "  clear\n" }
   heading
-    + role_line("gives way to:", table.rows.filter(row => row.pair.ruling.gives_way()))
-    + role_line("owed way by: ", table.rows.filter(row => row.pair.ruling.is_owed_way()))
+    + role_line("gives way to:", table.rows, ruling => ruling.gives_way())
+    + role_line("owed way by: ", table.rows, ruling => ruling.is_owed_way())
 }
 
 // A heading and some tables, with a blank line to end them.
