@@ -240,3 +240,9 @@ pub fn judge(
   ruling = try next_ruling(none, approach.assess(own, other, lookout.distance, lookout.ahead()))
   with_figures(lookout, none, ruling, own, other)
 }
+
+// The claims on updates compare `shown`, so it has to tell apart just new roles and new figures.
+pub proof fn shown_is_roles_and_figures(one: Pair?, two: Pair?) {
+  claim (shown(one) == shown(two))
+    == (shown_roles(one?.ruling) == shown_roles(two?.ruling) and one?.figures == two?.figures)
+}
