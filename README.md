@@ -6,13 +6,13 @@ be if they hold course and speed.
 
 Two vessels that are both under 0.5 knots have no roles, however close they lie. That's a deliberate
 exception to SPEC.md's "every pair", and to the rule that a vessel coming up astern always keeps
-clear.
+clear. [Watch mode](#watch-mode) makes more such exceptions.
 
 ## Running it
 
 `stet release -o out/role-ledger` builds it.
 
-    out/role-ledger [--distance MILES] FEED...
+    out/role-ledger [--distance MILES] [--watch MINUTES] FEED...
 
 A feed is a file, a pipe, or `-` for standard input. The distance is in nautical miles, and is 1
 unless you set it. Each line of a feed has six fields, with spaces or tabs between them:
@@ -62,6 +62,41 @@ It exits with 0 even if lines were malformed, 1 if a feed failed partway, 2 for 
 line or a feed that can't be opened, and 3 if its output was lost. After a signal, it ends by that
 signal. NOTES.md has the finer rules.
 
+## Watch mode
+
+On a busy strait, `--watch MINUTES` shows just what's near, how near, and who is lost. MINUTES is a
+whole number from 1 to 720. With the files above:
+
+    echo '2027-01-07T09:11:00Z ALDER 50.03 -1.00 000.0 10.0' >> north.txt
+    out/role-ledger --watch 20 north.txt south.txt
+
+Its summary begins:
+
+    == Summary: 3 vessels, 2 pairs
+    ALDER, last report 2027-01-07T09:11:00.000Z
+      gives way to: BIRCH (crossing, 0.0 miles at 09:18, lost)
+      owed way by:  CEDAR (crossing, 0.1 miles at 09:18, lost)
+    BIRCH, last report 2027-01-07T09:00:05.000Z, lost
+      owed way by:  ALDER (crossing, 0.0 miles at 09:18)
+    CEDAR, last report 2027-01-07T09:00:09.000Z, lost
+      gives way to: ALDER (crossing, 0.1 miles at 09:18)
+
+- **What's near.** A pair's time is that of its later report. It begins only if the two are within
+  the distance, or will be in the MINUTES after that. It then lasts at a distance a quarter wider,
+  however far off the meeting is.
+- **How near.** A row gives the least range in the 12 hours from the pair's time, and when that is,
+  in UTC. If the range isn't falling, it gives the present range and the pair's time. At a report,
+  these figures are renewed if the roles change, if the least range is lower by more than a quarter
+  of the distance, or if they're 3 minutes old.
+- **Who is lost.** A vessel is lost once another's report is dated more than 10 minutes after her
+  latest, and is back with her next report that's applied. Meanwhile her pairs go on, with her
+  reckoned to hold course and speed, unless the other vessel is lost too. She's never called clear.
+
+Its limits:
+- Nobody is lost while every feed is silent, as the machine's clock plays no part.
+- A receiver that lags by over 10 minutes keeps losing its vessels.
+- A new meeting with a lost vessel isn't shown.
+
 ## What's proved
 
 **The rules**
@@ -74,22 +109,36 @@ signal. NOTES.md has the finer rules.
 **The ledger,** whenever it can be read
 - Each pair is in both vessels' tables, mirrored, or in neither.
 - Two vessels that are both under 0.5 knots are never in each other's tables.
-- Any other pair has roles exactly when the plot of its latest reports comes within the distance.
-  They're the roles of that plot's bearings, except that a vessel which is held as overtaking keeps
-  clear until the pair ends or turns head-on. The plot itself is only tested, and so is whether it
-  finds that a pair ended between two reports.
+- Without `--watch`, any other pair has roles exactly when the plot of its latest reports comes
+  within the distance, and nobody is lost.
+- A pair's roles are those of that plot's bearings, except that a vessel which is held as overtaking
+  keeps clear until the pair ends or turns head-on. The plot itself is only tested, and so is
+  whether it finds that a pair ended between two reports.
 - Neither vessel begins to be held as overtaking unless the pair's two reports are at most 3 minutes
   apart. Once she is, their gap doesn't matter.
 - In a pair that has roles, a vessel that's overtaking by those bearings, with the range falling, is
   told to keep clear, even of one that has just overtaken her. Then both are.
 - A report is refused exactly when it's older than its vessel's latest, and then changes nothing in
   the ledger. Any other becomes her latest, and changes no other vessel's time, position, course or
-  speed, and no pair that she isn't in.
+  speed, and no pair that she isn't in, unless both of its vessels are now lost.
+
+**Watch mode,** whenever the ledger can be read
+- Two vessels, neither lost and at least one moving, have roles whenever the plot of their latest
+  reports comes within the distance in MINUTES. No other pair begins.
+- A pair goes on just while one of the two is moving, they aren't both lost, and the plot keeps it
+  going at a distance a quarter wider. So it never ends just because one of its vessels is lost.
+- A vessel is lost just when another's applied report is over 10 minutes after her latest, and is
+  back just when one of her own is applied.
+- Both tables have the same figures for a pair. They're set when it begins, and renewed in just the
+  three cases above, so they were never set 3 minutes or more before either vessel's latest report.
+  Working the figures out is only tested.
 
 **The updates**
-- An update has the table of every vessel that's new or whose roles have changed since the last
-  one, even if they have changed back, and no other. So the two sides of a pair come together.
-- Each table that's handed to the display has just the ledger's rows for that vessel, each once.
+- An update has the table of every vessel that's new or whose roles or figures have changed since
+  the last one, even if they have changed back. It also has each vessel that has been lost or come
+  back, and those that she's paired with, and no other. So the two sides of a pair come together.
+- Each table that's handed to the display has just the ledger's rows for that vessel, each once, and
+  marks just the vessels that are lost.
 - Each update goes to the output in one call, before the next is taken. Its text is only tested.
 
 **The feeds**
@@ -107,13 +156,13 @@ finite is checked at run time.
 
 ## What's only tested
 
-- The plot: whether two vessels will come close, their bearings, whether the range is falling, and
-  that it's the same from either vessel. It's compared with sailing it out, and with the globe up
-  to 70° of latitude, for vessels within 10 miles. A collision that's four hours off can be missed
-  until the two are nearer.
+- The plot: whether two vessels will come close, how close and when, their bearings, whether the
+  range is falling, and that it's the same from either vessel. It's compared with sailing it out,
+  and with the globe up to 70° of latitude, for vessels within 10 miles. A collision that's four
+  hours off can be missed until the two are nearer.
 - Who keeps clear in a crossing where neither has the other on her starboard bow or beam.
-- The printed text, the summary, and that the distance is the one on the command line. A replay's
-  whole output is compared with a plain model's, on generated files.
+- The printed text, the summary, and that the distance and MINUTES are those on the command line. A
+  replay's whole output is compared with a plain model's, on generated files, in both modes.
 - That updates are printed without delay, and are mirrored as an officer reads them. Runs of several
   feeds are simulated in many orders, and the ledger is compared with the model at every step.
 - That files are merged in order of time, and that a feed isn't held up by a silent pipe, a failed
@@ -121,7 +170,8 @@ finite is checked at run time.
 - Splitting a feed into lines, and the limit on their length.
 - That a feed can't be named twice, signals and exit codes.
 
-Each report is compared with every known vessel. With 1,000 vessels spread along a coast, that was
-measured at about 8,000 reports a second, in 8 MB. A harbour of 20,000 moored vessels takes about a
-second. A crowd that's moving prints far more, as each newcomer changes every table: 400 within a
-mile, all at 0.5 knots, print 500 MB.
+Each report is compared with every known vessel, even a lost one. With 1,000 vessels spread along a
+coast, that was measured at about 18,000 reports a second, in 4 MB, with or without `--watch`. A
+harbour of 20,000 moored vessels takes under two seconds. A crowd that's moving prints far more, as
+each newcomer changes every table: 400 within a mile, all at 0.5 knots, print 500 MB, and about
+twice that with `--watch`.
