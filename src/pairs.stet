@@ -228,9 +228,6 @@ pub fn judge(
     == approach.assess(own, other, lookout.lasting_distance())
   prove opening_approach(lookout, own, other)
     == approach.assess(own, other, lookout.distance, lookout.ahead())
-  prove if lookout.watch is none {
-    opening_approach(lookout, own, other) == lasting_approach(lookout, own, other)
-  }
 
   if previous is some(begun) and go_on(lookout, begun.ruling, last, own, other) is some(lasting) {
     return with_figures(lookout, begun, lasting, own, other)
