@@ -1,7 +1,14 @@
 # Notes
 
 ## Open questions
-None.
+The ticket for `--hampered` says that a hampered vessel doesn't give way. That clashes with rule 3
+in two places. There the rule wins, and the pair has the roles that it would have with nobody named.
+- **Both vessels are hampered.** They can't both stand on. Should both keep clear instead?
+- **She's coming up on the other's stern.** She keeps clear. Should the other keep clear as well?
+
+Rule 3 doesn't cover the rest of an overtaking, so there the ticket wins. Once she draws level, or
+the range stops falling, she stands on and the vessel that she's passing keeps clear. That can swap
+their roles at close quarters. Should she keep clear until she's past and clear, as others do?
 
 ## What must always hold
 1. If my table says that I give way to you, yours says that I do. No reader sees one without the
@@ -26,6 +33,11 @@ With `--watch MINUTES`, where a pair's time is that of its later report:
 11. A pair never ends just because one of its vessels is lost.
 12. Both tables always show a pair with the same figures, and neither is seen renewed without the
     other.
+
+With `--hampered VESSEL`:
+
+13. Naming a vessel never changes which pairs have roles.
+14. It never changes the roles or the figures of a pair that she isn't in.
 
 ## Other rules
 - A line is `TIME VESSEL LATITUDE LONGITUDE COURSE SPEED`. One of more than 64 KiB, with its ending,
@@ -68,8 +80,8 @@ With `--watch MINUTES`, where a pair's time is that of its later report:
   head-on.
 - A pair ends, and any hold with it, when both vessels' latest speeds are under 0.5 knots. When
   either moves again, it's judged afresh.
-- Every vessel counts as power-driven. To one that's moving, she's under way on her reported course,
-  even at no speed.
+- Every vessel counts as power-driven, unless she's named as hampered. To one that's moving, she's
+  under way on her reported course, even at no speed.
 - After a signal, the summary gets 5 seconds to be written. It leaves out a report that was still
   waiting its turn.
 
@@ -86,3 +98,11 @@ With `--watch MINUTES`:
   latest, before that report's pairs are judged. Any applied report of her own brings her back,
   however old it is. Either prints her table, with those of the vessels that she's paired with.
 - If one report brings a vessel back and loses the one that she's paired with, their pair goes on.
+
+With `--hampered VESSEL`:
+- She stands on and the other vessel keeps clear, whatever the rules above say, except where rule 3
+  forbids it: when both are hampered, or she's overtaking by the bearings with the range falling.
+- A pair's situation, and any hold, are as they would be with nobody named. So a row may say
+  `overtaking` although the vessel that keeps clear is the one ahead.
+- Only a change in the roles or the situation that are shown prints her pair or renews its figures.
+- An id may begin with `-`, so the argument after `--hampered` is always taken as the id.
