@@ -30,7 +30,8 @@ fn role_line(label: Str, rows: [Row], has_role: fn(Ruling) -> Bool) -> Text {
 }
 
 fn table_text(table: VesselTable) -> Text {
-  heading = "{table.vessel}, last report {table.last_report}{lost_mark(table.is_lost)}\n"
+  marks = (if table.is_hampered { ", hampered" } else { "" }) + lost_mark(table.is_lost)
+  heading = "{table.vessel}, last report {table.last_report}{marks}\n"
 
   // Nobody knows that a lost vessel is clear.
   if table.rows.is_empty() and not table.is_lost { return heading + "  clear\n" }

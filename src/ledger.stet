@@ -10,6 +10,7 @@ const max_silence = 10m  // With --watch, a vessel that falls further behind a r
 
 pub type Ledger {
   lookout: Lookout,
+  hampered: Set<Text>,
   pub readonly tracks: Map<Text, Track> = Map(),
   pub readonly tables: Tables = Tables.new(),
   pub readonly lost: Set<Text> = Set(),
@@ -58,7 +59,9 @@ pub type Ledger {
     if @lost.has(a) and @lost.has(b) { @tables.pair(a, b) is none }
   }
 
-  claim every method { identical(@lookout, old @lookout) }
+  claim every method {
+    identical(@lookout, old @lookout) and identical(@hampered, old @hampered)
+  }
 
   // A table that changes is due to be shown, and stays so until an update takes it.
   claim every method {
@@ -86,13 +89,24 @@ pub shared port Board = Ledger { accept, has_update, take_update, snapshot }
 const update_ready = tasks.Notify.new()
 const update_taken = tasks.Notify.new()
 
-pub fn Ledger.new(distance: Miles, watch: Minutes? = none) -> Ledger {
+pub fn Ledger.new(
+  distance: Miles,
+  watch: Minutes? = none,
+  take hampered: Set<Text> = Set(),
+) -> Ledger {
   claim result.lookout == Lookout { distance, watch } and result.tracks.is_empty()
+  claim result.hampered == hampered
 
-  Ledger { lookout: Lookout { distance, watch } }
+  Ledger { lookout: Lookout { distance, watch }, hampered }
 }
 
-pub data VesselTable { vessel: Text, last_report: Moment, is_lost: Bool, rows: List<Row> }
+pub data VesselTable {
+  vessel: Text,
+  last_report: Moment,
+  is_hampered: Bool,
+  is_lost: Bool,
+  rows: List<Row>,
+}
 
 spec fn is_up_to_date(
   lookout: Lookout,
@@ -456,10 +470,12 @@ fn Ledger.accept(edit self, report: Report) -> Bool {
   true
 }
 
-// The table has its vessel's rows, the time of her latest report and who is lost, as they are now.
+// The table has its vessel's rows, the time of her latest report, whether she's hampered and who is
+// lost, as they are now.
 pub spec fn Ledger.agrees_with(self, table: VesselTable) -> Bool {
   @tracks.get(table.vessel)?.time == table.last_report
     and are_rows_of(table.rows, @tables, table.vessel)
+    and table.is_hampered == @hampered.has(table.vessel)
     and table.is_lost == @lost.has(table.vessel)
     and every row in table.rows { row.is_lost == @lost.has(row.other) }
 }
@@ -477,6 +493,7 @@ pub fn Ledger.tables_of(self, vessels: [Text]) -> List<VesselTable> {
     VesselTable {
       vessel,
       last_report: @tracks[vessel].time,
+      is_hampered: @hampered.has(vessel),
       is_lost: @lost.has(vessel),
       rows: @tables.rows(vessel, @lost),
     }

@@ -9,6 +9,7 @@ import ./feeds { Feeds, Outcome }
 import ./ledger { Board, Ledger }
 import ./pairs { Minutes }
 import ./raw_lines
+import ./report
 
 const summary_grace = 5s  // how long a signal waits for the summary to be written
 
@@ -21,6 +22,10 @@ claim never uses Board.take_update except [display.show_updates]
 
 type FeedNames = List<cli.FileOrDash> where it.size > 0
 
+// An id may begin with a dash, which a plain Text would take for an option.
+type VesselIds = List<cli.AnyText>
+  where it.all(id => report.is_vessel_id(id.text())), "must be one id, of letters, digits, - and _"
+
 // Keeps give-way and stand-on roles for every pair of vessels that will come close.
 // Each line of a feed is TIME VESSEL LATITUDE LONGITUDE COURSE SPEED, as in
 // 2027-01-07T09:00:00Z ALDER 50.25 -1.5 045.0 12.5
@@ -28,10 +33,14 @@ data Options {
   feeds: FeedNames,       // a receiver's file or pipe, or - for standard input
   distance: Miles = 1.0,  // give roles to pairs that will come within this many nautical miles
   watch: Minutes?,        // show just the meetings that are due within this many minutes
+  hampered: VesselIds,    // have others keep clear of this vessel
 }
 
 Options is cli.Cli {
-  feeds as "FEED", distance as "-d --distance MILES", watch as "--watch MINUTES"
+  feeds as "FEED",
+  distance as "-d --distance MILES",
+  watch as "--watch MINUTES",
+  hampered as "--hampered VESSEL"
 }
 
 fn is_same_feed(first: cli.FileOrDash, second: cli.FileOrDash) -> Bool {
@@ -78,7 +87,8 @@ fn main() -> u8 {
   options = cli.read<Options>("role-ledger") catch e { return cli.report(e) }
   var opened = open_feeds(options.feeds) catch e { return io.report(2, "role-ledger: {e}") }
 
-  with Board = Ledger.new(options.distance, options.watch) {
+  hampered = Set.of(options.hampered.map(id => id.text()))
+  with Board = Ledger.new(options.distance, options.watch, hampered) {
     // A live feed may never end, so a signal ends them all, and the summary is still written.
     (exit_code, received) = sockets.until_signal([:int, :term], summary_grace, () => {
       watch(edit opened) catch e { io.report(3, "role-ledger: output was lost: {e}") }

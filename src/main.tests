@@ -194,6 +194,33 @@ test "--watch takes a whole number of minutes from 1 to 720" with scenarios {
   })
 }
 
+test "--hampered takes one id, as in a feed" with scenarios {
+  with_tool(() => {
+    wrong = each("ALDER,BIRCH", "'ALDER BIRCH'", "' ALDER'", "''", "ÅLDER", "A.1", "--watch=5", "")
+    refused = run_command("north --hampered {wrong}")
+    expect refused.exit_code == 2 and refused.stdout == "" and refused.stderr.contains("hampered")
+  })
+}
+
+test "a hampered vessel's heading says so, ahead of saying that she's lost" with scenarios {
+  with_tool(() => {
+    id = each("A", "Dredge-2_b", "-A", "--watch", "-", "7")
+    input = "2027-01-07T09:00:00Z {id} 0 0 0.0 0.0\n2027-01-07T09:11:00Z Z 9 9 0.0 0.0\n"
+    scenarios.write_file("feed", input)
+    output = run_command("--hampered {id} --watch 5 feed").stdout
+    heading = "\n{id}, last report 2027-01-07T09:00:00.000Z, hampered"
+    expect output.starts_with("== Update{heading}\n  clear\n")
+    expect output.count("{heading}, lost\nZ, last report 2027-01-07T09:11:00.000Z\n") == 2
+  })
+}
+
+test "naming a vessel that never reports changes nothing" with scenarios {
+  with_tool(() => {
+    expect run_command("--hampered {each("GHOST", "alder", "ALDE")} north south")
+      == CommandResult { stdout: both_updates + both_summary }
+  })
+}
+
 test "a quarter wider than the largest distance is no trouble" with scenarios {
   with_tool(() => {
     expect run_command("-d 1.7e308 --watch 1 north south").stdout

@@ -31,8 +31,12 @@ pub table Malformed | message: Str {
   future            | "the time is in the future"
 }
 
+pub fn is_vessel_id(word: [u8]) -> Bool {
+  not word.is_empty() and word.all(c => c.is_letter() or c.is_digit() or c is '-' | '_')
+}
+
 fn parse_vessel(field: [u8]) -> Str? {
-  if not field.all(c => c.is_letter() or c.is_digit() or c is '-' | '_') { return none }
+  if not is_vessel_id(field) { return none }
   field.utf8()
 }
 
