@@ -1,4 +1,5 @@
-// The crossing, head-on and overtaking rules (rules 13 to 15 of the collision regulations).
+// The crossing, head-on and overtaking rules (rules 13 to 15 of the collision regulations), and the
+// exception for a hampered vessel.
 
 // Tenths of a degree, clockwise. A relative bearing is measured from the vessel's own bow.
 pub type Angle = Int where 0 <= it < 3600
@@ -23,6 +24,9 @@ table swapped(vessels: KeepsClear) -> KeepsClear {
   :other => :own
   :both  => :both
 }
+
+// Which of a pair's vessels the watch has named as hampered.
+pub data Hampered { own: Bool, other: Bool }
 
 // A pair's roles, as one of its vessels sees them.
 pub data Ruling {
@@ -151,16 +155,31 @@ pub fn settle(previous: Ruling?, fresh: Ruling, is_closing: Bool, gap: Duration)
   Ruling { ..fresh, held: if begins_hold { fresh.keeps_clear } else { none } }
 }
 
+// A hampered vessel stands on, and the other keeps clear. But the `usual` roles stay if both are
+// hampered, as someone has to keep clear, or if she's coming up on the other's stern.
+pub fn spare(hampered: Hampered, usual: Ruling, fresh: Ruling, is_closing: Bool) -> Ruling {
+  if hampered.own == hampered.other { return usual }
+  spared: KeepsClear = if hampered.own { :own } else { :other }
+  is_coming_up = is_closing and fresh.situation == :overtaking and fresh.keeps_clear == spared
+  if is_coming_up { usual } else { Ruling { ..usual, keeps_clear: swapped(spared) } }
+}
+
 pub proof fn swapping_vessels_swaps_roles(
   own: Angle,
   other: Angle,
   previous: Ruling?,
   is_closing: Bool,
   gap: Duration,
+  hampered: Hampered,
+  usual: Ruling,
 ) {
   claim classify(other, own) == classify(own, other).mirrored()
   claim settle(previous.map(ruling => ruling.mirrored()), classify(other, own), is_closing, gap)
     == settle(previous, classify(own, other), is_closing, gap).mirrored()
+
+  reversed = Hampered { own: hampered.other, other: hampered.own }
+  claim spare(reversed, usual.mirrored(), classify(other, own), is_closing)
+    == spare(hampered, usual, classify(own, other), is_closing).mirrored()
 }
 
 // The claims on updates compare `shown_roles`, so it has to tell apart just what an officer can.

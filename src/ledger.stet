@@ -1,7 +1,7 @@
 // Each vessel's latest track and her table of roles, shared by the feeds and the display.
 import tasks
 import ./approach { Miles }
-import ./encounter { Ruling }
+import ./encounter { Hampered, Ruling }
 import ./pairs { Lookout, Minutes, Pair, has_recent_figures, opening_approach, shown }
 import ./report { Report, Track }
 import ./tables { Row, Tables, are_rows_of }
@@ -20,8 +20,8 @@ pub type Ledger {
   // begin or last, and those fit the latest tracks.
   // A pair is plotted from one of its two vessels. That both give the same plot is only tested.
   claim every a: Text, b: Text {
-    is_up_to_date(@lookout, @tracks, @tables, @lost, a, b)
-      or is_up_to_date(@lookout, @tracks, @tables, @lost, b, a)
+    is_up_to_date(@lookout, @hampered, @tracks, @tables, @lost, a, b)
+      or is_up_to_date(@lookout, @hampered, @tracks, @tables, @lost, b, a)
   }
 
   // The harm: two vessels that aren't lost will soon be within the distance, and have no roles.
@@ -108,8 +108,13 @@ pub data VesselTable {
   rows: List<Row>,
 }
 
+spec fn who_is_hampered(named: Set<Text>, own: Str, other: Str) -> Hampered {
+  Hampered { own: named.has(own), other: named.has(other) }
+}
+
 spec fn is_up_to_date(
   lookout: Lookout,
+  hampered: Set<Text>,
   tracks: Map<Text, Track>,
   tables: Tables,
   lost: Set<Text>,
@@ -122,7 +127,14 @@ spec fn is_up_to_date(
   (some(own_track), some(other_track)) =
     (tracks.get(own), tracks.get(other)) else return ruling is none
   if own == other { return ruling is none }
-  pairs.is_called_for(lookout, ruling, own_track, other_track, lost.has(own) or lost.has(other))
+  pairs.is_called_for(
+    lookout,
+    ruling,
+    own_track,
+    other_track,
+    lost.has(own) or lost.has(other),
+    who_is_hampered(hampered, own, other),
+  )
 }
 
 spec fn pair_differs(before: Tables, after: Tables, own: Str, other: Str) -> Bool {
@@ -150,6 +162,7 @@ spec fn judged(before: Ledger, report: Report, other: Str, is_other_lost: Bool) 
     report.track,
     try before.tracks.get(other),
     is_other_lost,
+    who_is_hampered(before.hampered, report.vessel, other),
   )
 }
 
@@ -361,6 +374,7 @@ fn Ledger.accept(edit self, report: Report) -> Bool {
         })
   }
 
+  is_own_hampered = @hampered.has(own)
   for other, other_track in @tracks {
     invariant every b: Text {
       if _rest.has(b) or not @tracks.has(b) or b == own {
@@ -373,6 +387,7 @@ fn Ledger.accept(edit self, report: Report) -> Bool {
             report.track,
             @tracks[b],
             @lost.has(b),
+            who_is_hampered(@hampered, own, b),
           )
           and has_recent_figures(
             @lookout,
@@ -396,7 +411,16 @@ fn Ledger.accept(edit self, report: Report) -> Bool {
 
     if other == own { continue }
     previous = @tables.pair(own, other)
-    pair = pairs.judge(@lookout, previous, last_track, report.track, other_track, @lost.has(other))
+    hampered = Hampered { own: is_own_hampered, other: @hampered.has(other) }
+    pair = pairs.judge(
+      @lookout,
+      previous,
+      last_track,
+      report.track,
+      other_track,
+      @lost.has(other),
+      hampered,
+    )
     if pair == previous { continue }
     @tables.set_pair(own, other, pair)
     if shown(pair) != shown(previous) {
@@ -443,25 +467,28 @@ fn Ledger.accept(edit self, report: Report) -> Bool {
     }
   }
 
-  prove every b: Text { is_up_to_date(@lookout, @tracks, @tables, @lost, own, b) }
+  prove every b: Text {
+    is_up_to_date(@lookout, @hampered, @tracks, @tables, @lost, own, b)
+  }
+
   prove every a: Text, b: Text {
     if a != own
         and b != own
-        and is_up_to_date(@lookout, old @tracks, old @tables, old @lost, a, b) {
-      is_up_to_date(@lookout, @tracks, @tables, @lost, a, b)
+        and is_up_to_date(@lookout, @hampered, old @tracks, old @tables, old @lost, a, b) {
+      is_up_to_date(@lookout, @hampered, @tracks, @tables, @lost, a, b)
     }
   }
 
   prove every a: Text, b: Text {
     if a != own and b != own {
-      is_up_to_date(@lookout, @tracks, @tables, @lost, a, b)
-        or is_up_to_date(@lookout, @tracks, @tables, @lost, b, a)
+      is_up_to_date(@lookout, @hampered, @tracks, @tables, @lost, a, b)
+        or is_up_to_date(@lookout, @hampered, @tracks, @tables, @lost, b, a)
     }
   }
 
   prove every a: Text, b: Text {
-    is_up_to_date(@lookout, @tracks, @tables, @lost, a, b)
-      or is_up_to_date(@lookout, @tracks, @tables, @lost, b, a)
+    is_up_to_date(@lookout, @hampered, @tracks, @tables, @lost, a, b)
+      or is_up_to_date(@lookout, @hampered, @tracks, @tables, @lost, b, a)
   } by {
     cases a == own
     cases b == own

@@ -321,3 +321,65 @@ test "a pair goes on when one report brings back one vessel and loses the other"
   expect hear("27:00| A 0.045 0 0.0 6.0") and rows("A").is_empty()
   expect hear("27:00| B 0.045 0.01 0.0 6.0") and rows("A") == [("B", giving_way)]
 }
+
+fn naming(vessels: [Text], watch: Minutes? = none) -> Ledger {
+  Ledger.new(1.0, watch, Set.of(vessels))
+}
+
+// B is northbound at 10 knots. A's lines give each situation, with the duty that she usually has.
+table Meeting   | line: Str                 | situation: encounter.Situation | usual: encounter.KeepsClear {
+  to_starboard  | "A 0.1 -0.1 90.0 10.0"    | :crossing                      | :own
+  to_port       | "A 0.1 0.1 270.0 10.0"    | :crossing                      | :other
+  same_side     | "A 0.005 0.005 180.0 5.0" | :crossing                      | :both
+  head_on       | "A 0.1 0 180.0 10.0"      | :head_on                       | :both
+  overtaken     | "A 0.01 0 0.0 5.0"        | :overtaking                    | :other
+  dropping_back | "A -0.01 0 0.0 5.0"       | :overtaking                    | :own
+  keeping_pace  | "A -0.01 0 0.0 10.0"      | :overtaking                    | :own
+  coming_up     | "A -0.01 0 0.0 10.1"      | :overtaking                    | :own
+}
+
+// What A's table shows of the meeting, whichever vessel is heard first.
+fn shown_to_a(meeting: Meeting, hampered: [Text]) -> (encounter.Situation, encounter.KeepsClear)? {
+  lines: List<Text> = ["B 0 0 0.0 10.0", meeting.line]
+  with Board = naming(hampered) {
+    for line in each(lines, lines.reversed()) { expect hear("05:00| {line}") }
+    encounter.shown_roles(rows("A")[0].1)
+  }
+}
+
+test "a hampered vessel stands on, unless she's coming up on the other's stern" {
+  meeting = each(Meeting.all)
+  expect shown_to_a(meeting, ["A"])
+    == (meeting.situation, if meeting == :coming_up { :own } else { :other })
+}
+
+test "two hampered vessels have the roles that they'd have if neither were" {
+  meeting = each(Meeting.all)
+  expect shown_to_a(meeting, ["A", "B"]) == (meeting.situation, meeting.usual)
+  expect shown_to_a(meeting, ["C"]) == (meeting.situation, meeting.usual)
+}
+
+test "a hampered vessel that overtakes stands on once she draws level" with Board = naming(["A"]) {
+  hear_overtaking()
+  expect hear("05:01| A 0 0.005 350.0 15.0")  // She's on B's starboard beam.
+  expect rows("A") == [("B", Ruling { ..overtaking, keeps_clear: :other })]
+  expect hear("05:02| A -0.01 0.005 0.0 15.0")
+  expect rows("A") == [("B", overtaking)]
+}
+
+test "a hampered vessel that was overtaken keeps clear just while she comes up astern in her turn"
+    with Board = naming(["B"]) {
+  hear_overtaking()
+  expect hear("13:00| A 0.023 0 0.0 0.0") and hear("13:10| B 0.0113 0 0.0 5.0")
+  expect rows("A") == [("B", Ruling { ..overtaking, keeps_clear: :both, held: :both })]
+  expect hear("18:00| B 0.025 0.005 270.0 5.0")
+  expect rows("A") == [("B", Ruling { ..overtaking, held: :both })]
+}
+
+test "a hampered vessel's swing renews figures only if the situation changes"
+    with Board = naming(["B"], 20) {
+  expect hear("00:00| B 0 0 30.0 0.0") and hear("00:00| A 0 0.05 270.0 10.0")
+  expect renewed() is not none
+  expect hear("01:00| B 0 0 150.0 0.0") and renewed() is none
+  expect hear("02:00| B 0 0 90.0 0.0") and renewed() is not none
+}

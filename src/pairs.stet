@@ -1,7 +1,7 @@
 // Whether two vessels are a pair, and what their tables say of it, each time that one of them
 // reports.
 import ./approach { Approach, Closest, Miles }
-import ./encounter { KeepsClear, Ruling, Situation, shown_roles }
+import ./encounter { Hampered, KeepsClear, Ruling, Situation, shown_roles }
 import ./report { Track }
 
 const least_moving_speed = 5  // tenths of a knot
@@ -97,27 +97,39 @@ pub spec fn is_called_for(
   own: Track,
   other: Track,
   is_either_lost: Bool,
+  hampered: Hampered,
 ) -> Bool {
   if ruling is none {
     return is_either_lost or opening_approach(lookout, own, other) is none
   }
 
-  fits(ruling, lasting_approach(lookout, own, other))
-    or fits(ruling, opening_approach(lookout, own, other))
+  fits(ruling, lasting_approach(lookout, own, other), hampered)
+    or fits(ruling, opening_approach(lookout, own, other), hampered)
 }
 
-// Roles are those of the bearings, unless an overtaking has begun and hasn't turned head-on.
-spec fn fits(ruling: Ruling?, assessed: Approach?) -> Bool {
+// The `usual` roles, except that if just one vessel is hampered, only the other keeps clear, unless
+// that would have her stand on from astern.
+spec fn allowing_for(hampered: Hampered, usual: Ruling, near: Approach) -> Ruling {
+  if hampered.own == hampered.other { return usual }
+  spared = Ruling { ..usual, keeps_clear: if hampered.own { :other } else { :own } }
+  if stands_on_from_astern(spared, near) { usual } else { spared }
+}
+
+// Roles are those of the bearings, unless an overtaking has begun and hasn't turned head-on, or a
+// vessel is hampered.
+spec fn fits(ruling: Ruling?, assessed: Approach?, hampered: Hampered) -> Bool {
   near = assessed else return ruling is none
   roles = ruling else return false
   if stands_on_from_astern(roles, near) { return false }
   fresh = encounter.classify(near.own_bearing, near.other_bearing)
   if roles.held is some(held) {
-    roles.situation == :overtaking
-      and fresh.situation != :head_on
-      and (roles.keeps_clear == held or roles.keeps_clear == :both)
+    kept = Ruling { situation: :overtaking, keeps_clear: held, held }
+    fresh.situation != :head_on
+      and (roles == allowing_for(hampered, kept, near)
+        or roles == allowing_for(hampered, Ruling { ..kept, keeps_clear: :both }, near))
   } else {
-    roles == fresh and not (fresh.situation == :overtaking and near.is_closing and near.gap <= 3m)
+    roles == allowing_for(hampered, fresh, near)
+      and not (fresh.situation == :overtaking and near.is_closing and near.gap <= 3m)
   }
 }
 
@@ -130,29 +142,31 @@ spec fn stands_on_from_astern(roles: Ruling, near: Approach) -> Bool {
 }
 
 // The roles of a pair that had `previous`, now that it has been assessed again.
-fn next_ruling(previous: Ruling?, assessed: Approach?) -> Ruling? {
+fn next_ruling(previous: Ruling?, assessed: Approach?, hampered: Hampered) -> Ruling? {
   // The claims on `judge` call this too, so it says for itself when an overtaking is held.
   claim (result is none) == (assessed is none)
   claim if assessed is some(plot) and result is some(roles) {
     by_bearings = encounter.classify(plot.own_bearing, plot.other_bearing)
-    if previous?.held is some(held) and by_bearings.situation != :head_on {
+    usual = if previous?.held is some(held) and by_bearings.situation != :head_on {
       kept = Ruling { situation: :overtaking, keeps_clear: held, held }
       if stands_on_from_astern(kept, plot) {
-        roles
-          == Ruling { ..kept, keeps_clear: :both, held: if plot.gap <= 3m { :both } else { held } }
+        Ruling { ..kept, keeps_clear: :both, held: if plot.gap <= 3m { :both } else { held } }
       } else {
-        roles == kept
+        kept
       }
     } else if plot.is_closing and by_bearings.situation == :overtaking and plot.gap <= 3m {
-      roles == Ruling { ..by_bearings, held: by_bearings.keeps_clear }
+      Ruling { ..by_bearings, held: by_bearings.keeps_clear }
     } else {
-      roles == by_bearings
+      by_bearings
     }
+
+    roles == allowing_for(hampered, usual, plot)
   }
 
   near = try assessed
   fresh = encounter.classify(near.own_bearing, near.other_bearing)
-  encounter.settle(previous, fresh, near.is_closing, near.gap)
+  settled = encounter.settle(previous, fresh, near.is_closing, near.gap)
+  encounter.spare(hampered, settled, fresh, near.is_closing)
 }
 
 fn is_moving(track: Track) -> Bool { track.speed >= least_moving_speed }
@@ -178,7 +192,14 @@ fn with_figures(
 }
 
 // The pair's roles, unless it has ended since our vessel's `last` report.
-fn go_on(lookout: Lookout, previous: Ruling, last: Track?, own: Track, other: Track) -> Ruling? {
+fn go_on(
+  lookout: Lookout,
+  previous: Ruling,
+  last: Track?,
+  own: Track,
+  other: Track,
+  hampered: Hampered,
+) -> Ruling? {
   distance = lookout.lasting_distance()
 
   // Without a hold or --watch, a pair that begins again is no different from one that goes on.
@@ -186,7 +207,7 @@ fn go_on(lookout: Lookout, previous: Ruling, last: Track?, own: Track, other: Tr
     and last is some(before)
     and approach.have_parted(before, own, other, distance)
   if has_parted { return none }
-  next_ruling(previous, approach.assess(own, other, distance))
+  next_ruling(previous, approach.assess(own, other, distance), hampered)
 }
 
 // The pair of two vessels that had `previous`, now that our vessel's track is `own` and not `last`.
@@ -197,6 +218,7 @@ pub fn judge(
   own: Track,
   other: Track,
   is_other_lost: Bool,
+  hampered: Hampered,
 ) -> Pair? {
   spec kept = carried_over(lookout, previous, last, own, other)
 
@@ -205,18 +227,18 @@ pub fn judge(
   claim if lookout.watch is not none or not is_other_lost {
     result?.ruling
       == if kept is some(pair) {
-        next_ruling(pair.ruling, lasting_approach(lookout, own, other))
+        next_ruling(pair.ruling, lasting_approach(lookout, own, other), hampered)
       } else if is_other_lost {
         none
       } else {
-        next_ruling(none, opening_approach(lookout, own, other))
+        next_ruling(none, opening_approach(lookout, own, other), hampered)
       }
   }
 
   // The harm: a pair ends just because the other vessel is lost.
   claim if kept is not none { result is not none }
 
-  claim is_called_for(lookout, result?.ruling, own, other, is_other_lost)
+  claim is_called_for(lookout, result?.ruling, own, other, is_other_lost, hampered)
   claim has_recent_figures(lookout, result, max(own.time, other.time))
   claim if result is some(pair) {
     pair.figures == figures_for(lookout, kept, pair.ruling, own, other)
@@ -229,12 +251,14 @@ pub fn judge(
   prove opening_approach(lookout, own, other)
     == approach.assess(own, other, lookout.distance, lookout.ahead())
 
-  if previous is some(begun) and go_on(lookout, begun.ruling, last, own, other) is some(lasting) {
+  if previous is some(begun)
+      and go_on(lookout, begun.ruling, last, own, other, hampered) is some(lasting) {
     return with_figures(lookout, begun, lasting, own, other)
   }
 
   if is_other_lost { return none }
-  ruling = try next_ruling(none, approach.assess(own, other, lookout.distance, lookout.ahead()))
+  opening = approach.assess(own, other, lookout.distance, lookout.ahead())
+  ruling = try next_ruling(none, opening, hampered)
   with_figures(lookout, none, ruling, own, other)
 }
 
