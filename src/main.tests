@@ -968,3 +968,240 @@ test "without --watch, nobody is lost and no row has figures" with scenarios {
     """
   expect_replay([("north.txt", north_lines)], printed)
 }
+
+test "a hampered vessel stands on with the other on her starboard bow" with scenarios {
+  north_lines = """
+    2025-03-01T09:00:00Z ALDER 50.00 -1.00 000.0 10.0
+    2025-03-01T09:00:05Z BIRCH 50.05 -0.92 270.0 10.0
+    """
+  printed = """
+    == Update
+    ALDER, last report 2025-03-01T09:00:00.000Z, hampered
+      clear
+
+    == Update
+    ALDER, last report 2025-03-01T09:00:00.000Z, hampered
+      owed way by:  BIRCH (crossing)
+    BIRCH, last report 2025-03-01T09:00:05.000Z
+      gives way to: ALDER (crossing)
+
+    == Summary: 2 vessels, 1 pair
+    ALDER, last report 2025-03-01T09:00:00.000Z, hampered
+      owed way by:  BIRCH (crossing)
+    BIRCH, last report 2025-03-01T09:00:05.000Z
+      gives way to: ALDER (crossing)
+
+    Feed north.txt: 2 applied, 0 out of date, 0 malformed
+    All feeds: 2 applied, 0 out of date, 0 malformed
+
+    """
+  expect_replay([("north.txt", north_lines)], printed, "--hampered ALDER")
+}
+
+test "a hampered vessel stands on in a head-on meeting, and other pairs are as before"
+    with scenarios {
+  north_lines = """
+    2025-03-01T09:00:00Z ALDER 50.00 -1.00 000.0 10.0
+    """
+  south_lines = """
+    2025-03-01T09:00:05Z BIRCH 50.05 -0.92 270.0 10.0
+    2025-03-01T09:00:09Z CEDAR 50.05 -1.08 090.0 10.0
+    """
+  printed = """
+    == Update
+    ALDER, last report 2025-03-01T09:00:00.000Z
+      clear
+
+    == Update
+    ALDER, last report 2025-03-01T09:00:00.000Z
+      gives way to: BIRCH (crossing)
+    BIRCH, last report 2025-03-01T09:00:05.000Z, hampered
+      owed way by:  ALDER (crossing)
+
+    == Update
+    ALDER, last report 2025-03-01T09:00:00.000Z
+      gives way to: BIRCH (crossing)
+      owed way by:  CEDAR (crossing)
+    BIRCH, last report 2025-03-01T09:00:05.000Z, hampered
+      owed way by:  ALDER (crossing), CEDAR (head-on)
+    CEDAR, last report 2025-03-01T09:00:09.000Z
+      gives way to: ALDER (crossing), BIRCH (head-on)
+
+    == Summary: 3 vessels, 3 pairs
+    ALDER, last report 2025-03-01T09:00:00.000Z
+      gives way to: BIRCH (crossing)
+      owed way by:  CEDAR (crossing)
+    BIRCH, last report 2025-03-01T09:00:05.000Z, hampered
+      owed way by:  ALDER (crossing), CEDAR (head-on)
+    CEDAR, last report 2025-03-01T09:00:09.000Z
+      gives way to: ALDER (crossing), BIRCH (head-on)
+
+    Feed north.txt: 1 applied, 0 out of date, 0 malformed
+    Feed south.txt: 2 applied, 0 out of date, 0 malformed
+    All feeds: 3 applied, 0 out of date, 0 malformed
+
+    """
+  expect_replay(
+    [("north.txt", north_lines), ("south.txt", south_lines)],
+    printed,
+    "--hampered BIRCH",
+  )
+}
+
+test "an anchored vessel that's hampered is owed way at each meeting" with scenarios {
+  harbour_lines = """
+    2025-03-01T09:00:00Z BIRCH 50.000 -1.000 000.0 0.0
+    2025-03-01T09:00:10Z ALDER 49.990 -0.995 000.0 6.0
+    2025-03-01T09:05:00Z ALDER 49.997 -0.995 000.0 0.3
+    2025-03-01T09:30:00Z ALDER 50.002 -0.995 270.0 3.0
+    """
+  printed = """
+    == Update
+    BIRCH, last report 2025-03-01T09:00:00.000Z, hampered
+      clear
+
+    == Update
+    ALDER, last report 2025-03-01T09:00:10.000Z
+      gives way to: BIRCH (overtaking)
+    BIRCH, last report 2025-03-01T09:00:00.000Z, hampered
+      owed way by:  ALDER (overtaking)
+
+    == Update
+    ALDER, last report 2025-03-01T09:05:00.000Z
+      clear
+    BIRCH, last report 2025-03-01T09:00:00.000Z, hampered
+      clear
+
+    == Update
+    ALDER, last report 2025-03-01T09:30:00.000Z
+      gives way to: BIRCH (crossing)
+    BIRCH, last report 2025-03-01T09:00:00.000Z, hampered
+      owed way by:  ALDER (crossing)
+
+    == Summary: 2 vessels, 1 pair
+    ALDER, last report 2025-03-01T09:30:00.000Z
+      gives way to: BIRCH (crossing)
+    BIRCH, last report 2025-03-01T09:00:00.000Z, hampered
+      owed way by:  ALDER (crossing)
+
+    Feed harbour.txt: 4 applied, 0 out of date, 0 malformed
+    All feeds: 4 applied, 0 out of date, 0 malformed
+
+    """
+  expect_replay([("harbour.txt", harbour_lines)], printed, "--hampered BIRCH")
+}
+
+test "a hampered vessel's swing prints nothing until the situation changes" with scenarios {
+  roads_lines = """
+    2025-03-01T09:00:00Z BIRCH 50.00 -1.00 030.0 0.0
+    2025-03-01T09:00:10Z ALDER 50.00 -0.92 270.0 10.0
+    2025-03-01T09:01:00Z BIRCH 50.00 -1.00 150.0 0.0
+    2025-03-01T09:02:00Z BIRCH 50.00 -1.00 090.0 0.0
+    """
+  printed = """
+    == Update
+    BIRCH, last report 2025-03-01T09:00:00.000Z, hampered
+      clear
+
+    == Update
+    ALDER, last report 2025-03-01T09:00:10.000Z
+      gives way to: BIRCH (crossing)
+    BIRCH, last report 2025-03-01T09:00:00.000Z, hampered
+      owed way by:  ALDER (crossing)
+
+    == Update
+    ALDER, last report 2025-03-01T09:00:10.000Z
+      gives way to: BIRCH (head-on)
+    BIRCH, last report 2025-03-01T09:02:00.000Z, hampered
+      owed way by:  ALDER (head-on)
+
+    == Summary: 2 vessels, 1 pair
+    ALDER, last report 2025-03-01T09:00:10.000Z
+      gives way to: BIRCH (head-on)
+    BIRCH, last report 2025-03-01T09:02:00.000Z, hampered
+      owed way by:  ALDER (head-on)
+
+    Feed roads.txt: 4 applied, 0 out of date, 0 malformed
+    All feeds: 4 applied, 0 out of date, 0 malformed
+
+    """
+  expect_replay([("roads.txt", roads_lines)], printed, "--hampered BIRCH")
+}
+
+test "a hampered vessel's swing renews no figures, and she can be lost" with scenarios {
+  roads_lines = """
+    2025-03-01T09:00:00Z BIRCH 50.00 -1.00 030.0 0.0
+    2025-03-01T09:00:10Z ALDER 50.005 -0.92 270.0 10.0
+    2025-03-01T09:01:00Z BIRCH 50.00 -1.00 150.0 0.0
+    2025-03-01T09:12:10Z ALDER 50.005 -0.972 270.0 10.0
+    """
+  printed = """
+    == Update
+    BIRCH, last report 2025-03-01T09:00:00.000Z, hampered
+      clear
+
+    == Update
+    ALDER, last report 2025-03-01T09:00:10.000Z
+      gives way to: BIRCH (crossing, 0.3 miles at 09:18)
+    BIRCH, last report 2025-03-01T09:00:00.000Z, hampered
+      owed way by:  ALDER (crossing, 0.3 miles at 09:18)
+
+    == Update
+    ALDER, last report 2025-03-01T09:12:10.000Z
+      gives way to: BIRCH (crossing, 0.3 miles at 09:18, lost)
+    BIRCH, last report 2025-03-01T09:01:00.000Z, hampered, lost
+      owed way by:  ALDER (crossing, 0.3 miles at 09:18)
+
+    == Summary: 2 vessels, 1 pair
+    ALDER, last report 2025-03-01T09:12:10.000Z
+      gives way to: BIRCH (crossing, 0.3 miles at 09:18, lost)
+    BIRCH, last report 2025-03-01T09:01:00.000Z, hampered, lost
+      owed way by:  ALDER (crossing, 0.3 miles at 09:18)
+
+    Feed roads.txt: 4 applied, 0 out of date, 0 malformed
+    All feeds: 4 applied, 0 out of date, 0 malformed
+
+    """
+  expect_replay([("roads.txt", roads_lines)], printed, "--watch 20 --hampered BIRCH")
+}
+
+test "--hampered matches ids exactly, and may name a vessel twice or one that never reports"
+    with scenarios {
+  north_lines = """
+    2025-03-01T09:00:00Z ALDER 50.00 -1.00 000.0 10.0
+    2025-03-01T09:00:05Z BIRCH 50.05 -0.92 270.0 10.0
+    2025-03-01T09:00:20Z DREDGE-2 49.50 -1.00 180.0 2.0
+    """
+  printed = """
+    == Update
+    ALDER, last report 2025-03-01T09:00:00.000Z, hampered
+      clear
+
+    == Update
+    ALDER, last report 2025-03-01T09:00:00.000Z, hampered
+      owed way by:  BIRCH (crossing)
+    BIRCH, last report 2025-03-01T09:00:05.000Z
+      gives way to: ALDER (crossing)
+
+    == Update
+    DREDGE-2, last report 2025-03-01T09:00:20.000Z, hampered
+      clear
+
+    == Summary: 3 vessels, 1 pair
+    ALDER, last report 2025-03-01T09:00:00.000Z, hampered
+      owed way by:  BIRCH (crossing)
+    BIRCH, last report 2025-03-01T09:00:05.000Z
+      gives way to: ALDER (crossing)
+    DREDGE-2, last report 2025-03-01T09:00:20.000Z, hampered
+      clear
+
+    Feed north.txt: 3 applied, 0 out of date, 0 malformed
+    All feeds: 3 applied, 0 out of date, 0 malformed
+
+    """
+  expect_replay(
+    [("north.txt", north_lines)],
+    printed,
+    "--hampered ALDER --hampered birch --hampered DREDGE-2 --hampered ALDER --hampered GHOST",
+  )
+}
