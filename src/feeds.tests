@@ -5,7 +5,9 @@ import system { FakeDisk, FakeStdin, FakeStdout }
 import ./approach { Miles }
 import ./display
 import ./ledger { Board, Ledger }
-import ./model { Distance, Line, Lines, Model, Step, Vessel, Watch, feed_text, figures_text }
+import ./model {
+  Distance, Line, Lines, Model, Named, Step, Vessel, Watch, feed_text, figures_text, ids,
+}
 import ./pairs { Minutes }
 
 with Fs, Disk, FileInfo, FileControl = FakeDisk.new()
@@ -32,8 +34,8 @@ fn roles_in_ledger() -> Set<Role> {
 
 // The ledger has just the tracks, the lost vessels and the mirrored roles that the model has, after
 // the same reports in the same order.
-fn is_consistent(distance: Miles, watch: Minutes?) -> Bool {
-  var expected = Model.new(distance, watch), roles = Set<Role>()
+fn is_consistent(distance: Miles, watch: Minutes?, hampered: [Vessel]) -> Bool {
+  var expected = Model.new(distance, watch, hampered), roles = Set<Role>()
   for call in Board.accept.calls { _ = expected.hear(call.args.report) }
   for own, _ in expected.tracks {
     for other, _ in expected.tracks {
@@ -83,6 +85,7 @@ fn check_run(
   piped: [Line],
   distance: Miles,
   watch: Minutes? = none,
+  hampered: [Vessel] = [],
 ) {
   Fs.files["first"] = feed_text(first)
   Fs.files["second"] = feed_text(second)
@@ -93,7 +96,7 @@ fn check_run(
   feeds.open("second", "second")
 
   (outcomes, _) = sim.always(
-    () => is_consistent(distance, watch),
+    () => is_consistent(distance, watch, hampered),
     () => simulate(
       only: [],
       () => tasks.all(() => {
@@ -137,6 +140,19 @@ test "roles, figures and lost vessels agree at every step of any watched run" (
 ) {
   with Board = Ledger.new(distance.miles, mode.minutes) {
     check_run(first, second, piped, distance.miles, mode.minutes)
+  }
+}
+
+test "roles are mirrored at every step of any run with hampered vessels" (
+  first: Lines,
+  second: Lines,
+  piped: Lines,
+  distance: Distance,
+  mode: Watch?,
+  hampered: Named,
+) {
+  with Board = Ledger.new(distance.miles, mode?.minutes, ids(hampered)) {
+    check_run(first, second, piped, distance.miles, mode?.minutes, hampered)
   }
 }
 

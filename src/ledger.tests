@@ -1,3 +1,4 @@
+import ./model { Distance, Line, Named, Vessel, Watch, ids }
 import ./report
 
 with Board = Ledger.new(1.0)
@@ -382,4 +383,26 @@ test "a hampered vessel's swing renews figures only if the situation changes"
   expect renewed() is not none
   expect hear("01:00| B 0 0 150.0 0.0") and renewed() is none
   expect hear("02:00| B 0 0 90.0 0.0") and renewed() is not none
+}
+
+test "naming a vessel changes no pair that she isn't in, nor which pairs there are" (
+  lines: List<Line>,
+  distance: Distance,
+  mode: Watch?,
+  others: Named,
+  named: Vessel,
+) {
+  var without = Ledger.new(distance.miles, mode?.minutes, ids(others))
+  var with_her = Ledger.new(distance.miles, mode?.minutes, ids(others + [named]))
+  for line in lines {
+    heard = report.parse(Line { ..line, is_malformed: false }.text())
+    expect with_her.accept(heard) == without.accept(heard)
+    for a in Vessel.all {
+      for b in Vessel.all {
+        (pair, usual) = (with_her.tables.pair(a.name, b.name), without.tables.pair(a.name, b.name))
+        expect pair?.ruling.situation == usual?.ruling.situation
+        if a != named and b != named { expect pair == usual }
+      }
+    }
+  }
 }

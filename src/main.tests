@@ -1,6 +1,6 @@
 // These tests run the real main on a simulated machine.
 import server/scenarios { CommandResult, becomes_true, run_command, start_command }
-import ./model { Distance, Line, Lines, Model, Watch, feed_text }
+import ./model { Distance, Line, Lines, Model, Named, Vessel, Watch, feed_text }
 import ./report
 
 const north = """
@@ -94,8 +94,14 @@ fn merged(first: [Line], second: [Line]) -> List<(Int, Line)> {
 }
 
 // All that a replay of the files feed0 and feed1 has to print.
-fn replay(first: [Line], second: [Line], distance: Miles, minutes: Minutes? = none) -> Text {
-  var now = Model.new(distance, minutes), text = "", applied = [0, 0], ignored = [0, 0]
+fn replay(
+  first: [Line],
+  second: [Line],
+  distance: Miles,
+  minutes: Minutes? = none,
+  hampered: [Vessel] = [],
+) -> Text {
+  var now = Model.new(distance, minutes, hampered), text = "", applied = [0, 0], ignored = [0, 0]
   for (file, line) in merged(first, second) {
     before = now
     if now.hear(report.parse(line.text())) { applied[file] += 1 } else { ignored[file] += 1 }
@@ -105,7 +111,7 @@ fn replay(first: [Line], second: [Line], distance: Miles, minutes: Minutes? = no
 
   vessels = now.tracks.size.with_noun("vessel", "vessels")
   text.add("== Summary: {vessels}, {now.pair_count().with_noun("pair", "pairs")}\n")
-  text.add("{now.tables_since(Model.new(distance, minutes))}\n")
+  text.add("{now.tables_since(Model.new(distance, minutes, hampered))}\n")
   for file, lines in [first, second] {
     bad = lines.count(line => line.is_malformed)
     text.add(
@@ -141,6 +147,23 @@ test "a replay with --watch prints just what the model does" (
     scenarios.write_file("feed1", feed_text(second))
     expect run_command("-d {distance.miles} --watch {mode.minutes} feed0 feed1")
       == CommandResult { stdout: replay(first, second, distance.miles, mode.minutes) }
+  })
+}
+
+test "a replay with --hampered prints just what the model does" (
+  first: Lines,
+  second: Lines,
+  distance: Distance,
+  mode: Watch?,
+  hampered: Named,
+) with scenarios {
+  var options = hampered.map(vessel => "--hampered {vessel.name}")
+  if mode is some(watch) { options.push("--watch {watch.minutes}") }
+  with_tool(() => {
+    scenarios.write_file("feed0", feed_text(first))
+    scenarios.write_file("feed1", feed_text(second))
+    expect run_command("-d {distance.miles} {options.join(" ")} feed0 feed1")
+      == CommandResult { stdout: replay(first, second, distance.miles, mode?.minutes, hampered) }
   })
 }
 

@@ -44,6 +44,11 @@ pub table Watch | minutes: Minutes {
   longest       | 720
 }
 
+// The vessels that --hampered names, perhaps more than once.
+pub type Named = List<Vessel> where it.size <= 3
+
+pub fn ids(vessels: [Vessel]) -> Set<Text> { Set.of(vessels.map(vessel => "{vessel.name}")) }
+
 pub fn Line.time(self) -> Moment {
   Moment.from_seconds(@second + if @is_late { 180 } else { 0 })
     + if @is_much_later { 10m } else { 0s }
@@ -63,6 +68,7 @@ pub fn feed_text(lines: [Line]) -> List<u8> { lines.map(line => line.text()).joi
 pub type Model {
   distance: Miles,
   watch: Minutes?,
+  hampered: Set<Text>,
   pub readonly tracks: Map<Text, Track> = Map(),
   overtakings: Set<(Text, Text)> = Set(),       // The first has begun to overtake the second.
   begun: Set<(Text, Text)> = Set(),             // the pairs of --watch, by `pair_of`
@@ -71,7 +77,9 @@ pub type Model {
   renewed: Set<Text> = Set(),  // the vessels that the last report set figures for
 }
 
-pub fn Model.new(distance: Miles, watch: Minutes?) -> Model { Model { distance, watch } }
+pub fn Model.new(distance: Miles, watch: Minutes?, hampered: [Vessel]) -> Model {
+  Model { distance, watch, hampered: ids(hampered) }
+}
 
 fn pair_of(one: Text, two: Text) -> (Text, Text) {
   if one < two { (one, two) } else { (two, one) }
@@ -161,8 +169,8 @@ pub fn Model.hear(edit self, heard: Report) -> Bool {
   true
 }
 
-// Why `own` has to give way to `other`, if she does.
-pub fn Model.duty(self, own: Text, other: Text) -> Situation? {
+// Why `own` would have to give way to `other` if nobody were hampered.
+fn Model.usual_duty(self, own: Text, other: Text) -> Situation? {
   if @overtakings.has((own, other)) { return :overtaking }
   if own == other { return none }
   near = try @meeting(own, other)
@@ -170,6 +178,22 @@ pub fn Model.duty(self, own: Text, other: Text) -> Situation? {
   is_coming_up = fresh.situation == :overtaking and near.is_closing
   if @overtakings.has((other, own)) and not is_coming_up { return none }
   if fresh.gives_way() { fresh.situation } else { none }
+}
+
+fn Model.is_coming_up(self, own: Text, other: Text) -> Bool {
+  near = @meeting(own, other) else return false
+  near.is_closing and 1125 < near.other_bearing < 2475 and not (1125 < near.own_bearing < 2475)
+}
+
+fn Model.is_spared(self, own: Text, other: Text) -> Bool {
+  @hampered.has(own) and not @hampered.has(other) and not @is_coming_up(own, other)
+}
+
+// Why `own` has to give way to `other`, if she does.
+pub fn Model.duty(self, own: Text, other: Text) -> Situation? {
+  if @is_spared(own, other) { return none }
+  if @is_spared(other, own) { return @usual_duty(own, other) else @usual_duty(other, own) }
+  @usual_duty(own, other)
 }
 
 fn Model.mark(self, vessel: Text) -> Str {
@@ -211,7 +235,9 @@ pub fn Model.tables_since(self, before: Model) -> Text {
       and before.mark(vessel) == @mark(vessel)
       and before.roles_text(vessel) == @roles_text(vessel)
     if is_same and not @renewed.has(vessel) { continue }
-    text.add("{vessel}, last report {@tracks[vessel].time}{@mark(vessel)}\n{@roles_text(vessel)}")
+    text.add("{vessel}, last report {@tracks[vessel].time}")
+    if @hampered.has(vessel) { text.add(", hampered") }
+    text.add("{@mark(vessel)}\n{@roles_text(vessel)}")
   }
 
   text
