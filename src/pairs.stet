@@ -238,6 +238,12 @@ pub fn judge(
   // The harm: a pair ends just because the other vessel is lost.
   claim if kept is not none { result is not none }
 
+  // The harm: a hampered vessel has to get out of the way of one that's crossing or meeting her.
+  claim if result?.ruling is some(roles) and roles.situation != :overtaking {
+    (hampered.other or not (hampered.own and roles.gives_way()))
+      and (hampered.own or not (hampered.other and roles.is_owed_way()))
+  }
+
   claim is_called_for(lookout, result?.ruling, own, other, is_other_lost, hampered)
   claim has_recent_figures(lookout, result, max(own.time, other.time))
   claim if result is some(pair) {
@@ -266,4 +272,39 @@ pub fn judge(
 pub proof fn shown_is_roles_and_figures(one: Pair?, two: Pair?) {
   claim (shown(one) == shown(two))
     == (shown_roles(one?.ruling) == shown_roles(two?.ruling) and one?.figures == two?.figures)
+}
+
+// The same two vessels in two runs: they're a pair in both or in neither, with the same situation
+// and the same hold.
+pub spec fn are_alike(one: Pair?, two: Pair?) -> Bool {
+  one?.ruling.situation == two?.ruling.situation and one?.ruling.held == two?.ruling.held
+}
+
+// Being hampered decides who keeps clear, and has no say in whether or how two vessels meet.
+pub proof fn hampering_keeps_pairs_alike(
+  lookout: Lookout,
+  one: Pair?,
+  two: Pair?,
+  last: Track?,
+  own: Track,
+  other: Track,
+  is_other_lost: Bool,
+  in_one: Hampered,
+  in_two: Hampered,
+) {
+  spec first = judge(lookout, one, last, own, other, is_other_lost, in_one)
+  spec second = judge(lookout, two, last, own, other, is_other_lost, in_two)
+  claim if are_alike(one, two) { are_alike(first, second) }
+  claim if one == two and in_one == in_two { first == second }
+
+  if one == two and in_one == in_two {
+    prove first?.ruling == second?.ruling
+    if first is some(pair) {
+      kept_one = carried_over(lookout, one, last, own, other)
+      kept_two = carried_over(lookout, two, last, own, other)
+      prove kept_one == kept_two
+      prove figures_for(lookout, kept_one, pair.ruling, own, other)
+        == figures_for(lookout, kept_two, pair.ruling, own, other)
+    }
+  }
 }
