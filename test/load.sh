@@ -31,6 +31,10 @@ run() {
 run
 run --watch 20
 
+# Every other vessel is hampered, and is marked in the summary.
+run --watch 20 $(awk 'BEGIN { for (v = 0; v < 1000; v += 2) print "--hampered V" v }')
+test "$(sed -n '/^== Summary/,$p' out | grep -c ', hampered')" = 500
+
 # One late report loses all of them at once, and that ends every pair.
 echo '2027-01-07T09:19:01Z LATE 50.5 -1.0 000.0 10.0' > late
 timeout 100 "$PROGRAM" --watch 720 file one.lines two.lines late > out
