@@ -12,7 +12,7 @@ clear. [Watch mode](#watch-mode) makes more such exceptions.
 
 `stet release -o out/role-ledger` builds it.
 
-    out/role-ledger [--distance MILES] [--watch MINUTES] FEED...
+    out/role-ledger [--distance MILES] [--watch MINUTES] [--hampered VESSEL]... FEED...
 
 A feed is a file, a pipe, or `-` for standard input. The distance is in nautical miles, and is 1
 unless you set it. Each line of a feed has six fields, with spaces or tabs between them:
@@ -97,9 +97,30 @@ Its limits:
 - A receiver that lags by over 10 minutes keeps losing its vessels.
 - A new meeting with a lost vessel isn't shown.
 
+## Hampered vessels
+
+The feeds can't say that a vessel is at anchor, trawling or towing, so name her with
+`--hampered VESSEL`. She stands on and the other vessel keeps clear, even head-on or from her
+starboard side. Each row still names the situation. With the files of the first example:
+
+    out/role-ledger --hampered BIRCH north.txt south.txt
+
+Her table in the summary is then:
+
+    BIRCH, last report 2027-01-07T09:00:05.000Z, hampered
+      owed way by:  ALDER (crossing), CEDAR (head-on)
+
+Give the option once for each vessel, with or without `--watch`. VESSEL is one id, matched exactly,
+case included. A vessel is hampered for the whole run, even if she weighs anchor or hauls her nets.
+
+A pair keeps its usual roles in two cases, so a hampered vessel may still be told to give way:
+- Both vessels are hampered, as the two are never both told to stand on.
+- She's coming up on the other's stern: overtaking by the bearings, with the range falling. Once she
+  draws level, she stands on, so the roles swap while she's passing.
+
 ## What's proved
 
-**The rules**
+**The rules,** before allowing for a hampered vessel
 - Any two bearings give exactly one situation. It's head-on when each vessel sees the other within
   6° of her bow, overtaking when just one is more than 22.5° abaft the other's beam, and otherwise
   crossing. Swapping the two bearings swaps the roles.
@@ -112,12 +133,13 @@ Its limits:
 - Without `--watch`, any other pair has roles exactly when the plot of its latest reports comes
   within the distance, and nobody is lost.
 - A pair's roles are those of that plot's bearings, except that a vessel which is held as overtaking
-  keeps clear until the pair ends or turns head-on. The plot itself is only tested, and so is
-  whether it finds that a pair ended between two reports.
+  keeps clear until the pair ends or turns head-on, and except as below for a hampered vessel. The
+  plot itself is only tested, and so is whether it finds that a pair ended between two reports.
 - Neither vessel begins to be held as overtaking unless the pair's two reports are at most 3 minutes
   apart. Once she is, their gap doesn't matter.
 - In a pair that has roles, a vessel that's overtaking by those bearings, with the range falling, is
-  told to keep clear, even of one that has just overtaken her. Then both are.
+  told to keep clear, even if she's hampered, and even of one that has just overtaken her. Then both
+  are, unless only that one is hampered.
 - A report is refused exactly when it's older than its vessel's latest, and then changes nothing in
   the ledger. Any other becomes her latest, and changes no other vessel's time, position, course or
   speed, and no pair that she isn't in, unless both of its vessels are now lost.
@@ -133,12 +155,18 @@ Its limits:
   three cases above, so they were never set 3 minutes or more before either vessel's latest report.
   Working the figures out is only tested.
 
+**Hampered vessels,** whenever the ledger can be read
+- If just one vessel of a pair is hampered, she stands on and the other keeps clear, unless she's
+  coming up on the other's stern. Then, or if both are hampered, the pair has its usual roles.
+- On the same reports in the same order, naming a vessel never changes which pairs have roles, or
+  their situations, nor the roles or the figures of a pair that she isn't in.
+
 **The updates**
 - An update has the table of every vessel that's new or whose roles or figures have changed since
   the last one, even if they have changed back. It also has each vessel that has been lost or come
   back, and those that she's paired with, and no other. So the two sides of a pair come together.
 - Each table that's handed to the display has just the ledger's rows for that vessel, each once, and
-  marks just the vessels that are lost.
+  marks just the vessels that are lost, and whether she is hampered.
 - Each update goes to the output in one call, before the next is taken. Its text is only tested.
 
 **The feeds**
@@ -161,8 +189,9 @@ finite is checked at run time.
   and with the globe up to 70° of latitude, for vessels within 10 miles. A collision that's four
   hours off can be missed until the two are nearer.
 - Who keeps clear in a crossing where neither has the other on her starboard bow or beam.
-- The printed text, the summary, and that the distance and MINUTES are those on the command line. A
-  replay's whole output is compared with a plain model's, on generated files, in both modes.
+- The printed text, the summary, and that the distance, MINUTES and hampered vessels are those on
+  the command line. A replay's whole output is compared with a plain model's, on generated files,
+  with and without `--watch` and `--hampered`.
 - That updates are printed without delay, and are mirrored as an officer reads them. Runs of several
   feeds are simulated in many orders, and the ledger is compared with the model at every step.
 - That files are merged in order of time, and that a feed isn't held up by a silent pipe, a failed
