@@ -2,7 +2,7 @@
 import tasks
 import ./approach { Miles }
 import ./encounter { Hampered, Ruling }
-import ./pairs { Lookout, Minutes, Pair, has_recent_figures, opening_approach, shown }
+import ./pairs { Lookout, Minutes, Pair, has_recent_figures, is_moving, opening_approach, shown }
 import ./report { Report, Track }
 import ./tables { Row, Tables, are_rows_of }
 
@@ -411,6 +411,9 @@ fn Ledger.accept(edit self, report: Report) -> Bool {
 
     if other == own { continue }
     previous = @tables.pair(own, other)
+
+    // A harbour is full of vessels that can't be a pair, so don't look up who is hampered or lost.
+    if previous is none and not is_moving(report.track) and not is_moving(other_track) { continue }
     hampered = Hampered { own: is_own_hampered, other: @hampered.has(other) }
     pair = pairs.judge(
       @lookout,

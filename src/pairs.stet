@@ -169,7 +169,7 @@ fn next_ruling(previous: Ruling?, assessed: Approach?, hampered: Hampered) -> Ru
   encounter.spare(hampered, settled, fresh, near.is_closing)
 }
 
-fn is_moving(track: Track) -> Bool { track.speed >= least_moving_speed }
+pub fn is_moving(track: Track) -> Bool { track.speed >= least_moving_speed }
 
 // Gives a pair that has `ruling` its figures, which stay as they were until a renewal is due.
 fn with_figures(
