@@ -95,7 +95,7 @@ Its summary begins:
 Its limits:
 - Nobody is lost while every feed is silent, as the machine's clock plays no part.
 - A receiver that lags by over 10 minutes keeps losing its vessels.
-- A new meeting with a lost vessel isn't shown.
+- A new meeting with a lost vessel isn't shown, so a vessel that's heading for her may read `clear`.
 
 ## Hampered vessels
 
@@ -115,47 +115,51 @@ case included. A vessel is hampered for the whole run, even if she weighs anchor
 
 A pair keeps its usual roles in two cases, so a hampered vessel may still be told to give way:
 - Both vessels are hampered, as the two are never both told to stand on.
-- She's coming up on the other's stern: overtaking by the bearings, with the range falling. Once she
-  draws level, she stands on, so the roles swap while she's passing.
+- She's coming up on the other's stern: more than 22.5° abaft her beam, with the range falling. As
+  soon as either stops being true, she stands on. So the roles swap before she draws level, and can
+  swap back and forth while she follows at about the same speed.
 
 ## What's proved
 
-**The rules,** before allowing for a hampered vessel
-- Any two bearings give exactly one situation. It's head-on when each vessel sees the other within
-  6° of her bow, overtaking when just one is more than 22.5° abaft the other's beam, and otherwise
-  crossing. Swapping the two bearings swaps the roles.
-- From those bearings, both vessels keep clear when head-on, an overtaking vessel keeps clear, and
-  so does any vessel with the other on her starboard bow or beam. Someone always does.
+The rules rest on the *plot*, which works out from two vessels' reports whether and when they'll
+come close, their bearings, whether the range is falling, and whether they passed clear between
+reports. The plot is only tested. What's proved is that the tables follow it, whenever they're read.
 
-**The ledger,** whenever it can be read
+**From two bearings,** before allowing for an overtaking that has begun or a hampered vessel
+- There's exactly one situation. It's head-on when each vessel sees the other within 6° of her bow,
+  overtaking when just one is more than 22.5° abaft the other's beam, and otherwise crossing.
+  Swapping the two bearings swaps the roles.
+- Both vessels keep clear when head-on. An overtaking vessel keeps clear, and so does any vessel
+  with the other on her starboard bow or beam. Someone always does.
+
+**The tables**
 - Each pair is in both vessels' tables, mirrored, or in neither.
 - Two vessels that are both under 0.5 knots are never in each other's tables.
-- Without `--watch`, any other pair has roles exactly when the plot of its latest reports comes
-  within the distance, and nobody is lost.
-- A pair's roles are those of that plot's bearings, except that a vessel which is held as overtaking
-  keeps clear until the pair ends or turns head-on, and except as below for a hampered vessel. The
-  plot itself is only tested, and so is whether it finds that a pair ended between two reports.
-- Neither vessel begins to be held as overtaking unless the pair's two reports are at most 3 minutes
-  apart. Once she is, their gap doesn't matter.
-- In a pair that has roles, a vessel that's overtaking by those bearings, with the range falling, is
-  told to keep clear, even if she's hampered, and even of one that has just overtaken her. Then both
-  are, unless only that one is hampered.
-- A report is refused exactly when it's older than its vessel's latest, and then changes nothing in
-  the ledger. Any other becomes her latest, and changes no other vessel's time, position, course or
-  speed, and no pair that she isn't in, unless both of its vessels are now lost.
+- Without `--watch`, any other pair has roles exactly when it's within the distance or will be, by
+  its latest reports. No vessel is ever marked lost.
+- A vessel that's coming up on the stern of one that she's paired with is always told to keep clear,
+  even if she's hampered or has just been overtaken herself.
+- Once that's seen on two reports at most 3 minutes apart, the overtaking is *held*: she keeps clear
+  until the pair ends or turns head-on, whatever the bearings. No hold begins in any other way.
+- Otherwise, a pair's roles are those of its latest bearings. A hampered vessel is an exception to
+  this and to a hold, as below.
+- A report is refused exactly when it's older than its vessel's latest, and then changes nothing.
+  Any other becomes her latest. It changes no other vessel's report, and no pair that she isn't in,
+  except to end one whose vessels are now both lost.
 
-**Watch mode,** whenever the ledger can be read
-- Two vessels, neither lost and at least one moving, have roles whenever the plot of their latest
-  reports comes within the distance in MINUTES. No other pair begins.
-- A pair goes on just while one of the two is moving, they aren't both lost, and the plot keeps it
-  going at a distance a quarter wider. So it never ends just because one of its vessels is lost.
-- A vessel is lost just when another's applied report is over 10 minutes after her latest, and is
-  back just when one of her own is applied.
+**Watch mode**
+- Two vessels, neither lost and at least one moving, have roles whenever their latest reports put
+  them within the distance in MINUTES. No other pair begins.
+- A pair ends just when both vessels are under 0.5 knots, both are lost, or the plot has them clear
+  at a distance a quarter wider, now or between reports.
+- One vessel being lost doesn't end a pair, but does stop it beginning again. So a ship that was
+  wrongly reckoned to have passed a lost vessel can read `clear` while she's still heading for her.
+- A vessel becomes lost just when a report is applied that's over 10 minutes after her latest, and
+  is back just when one of her own is applied.
 - Both tables have the same figures for a pair. They're set when it begins, and renewed in just the
-  three cases above, so they were never set 3 minutes or more before either vessel's latest report.
-  Working the figures out is only tested.
+  three cases under "How near". So they're always less than 3 minutes older than the pair's time.
 
-**Hampered vessels,** whenever the ledger can be read
+**Hampered vessels**
 - If just one vessel of a pair is hampered, she stands on and the other keeps clear, unless she's
   coming up on the other's stern. Then, or if both are hampered, the pair has its usual roles.
 - On the same reports in the same order, naming a vessel never changes which pairs have roles, or
@@ -164,34 +168,33 @@ A pair keeps its usual roles in two cases, so a hampered vessel may still be tol
 **The updates**
 - An update has the table of every vessel that's new or whose roles or figures have changed since
   the last one, even if they have changed back. It also has each vessel that has been lost or come
-  back, and those that she's paired with, and no other. So the two sides of a pair come together.
-- Each table that's handed to the display has just the ledger's rows for that vessel, each once, and
-  marks just the vessels that are lost, and whether she is hampered.
+  back, and those that she was paired with, and no other. So the two sides of a pair come together.
+- Each table in an update has just its vessel's present pairs, each once. It says rightly who is
+  lost, and whether she's hampered.
 - Each update goes to the output in one call, before the next is taken. Its text is only tested.
 
 **The feeds**
 - A line that isn't too long is accepted exactly when it has the six fields, each in its range, and
-  is dated at most 5 minutes after the clock, which is read once the line has come. The report has
-  those fields' values. Reading a time or a number is left to Stet's library. Where each field's
-  range ends, and the reason that's given for a malformed line, are only tested.
+  is dated at most 5 minutes after the clock when it's read. The report has those fields' values.
+  Reading a time or a number is left to Stet's library. Where each field's range ends, and the
+  reason that's given for a malformed line, are only tested.
 - The report that's recorded is the one that its line gave, and it's recorded once.
 - Each line that's read is counted exactly once, as applied, out of date or malformed, apart from a
-  feed's last report if a signal comes before it's recorded. Reading a line doesn't touch the
-  ledger. Splitting the input into lines, and printing the counts, are only tested.
+  feed's last report if a signal comes before it's recorded. Reading a line changes no table.
 
 The proofs are about calls that return, so they don't rule out a crash. That a plot's numbers are
 finite is checked at run time.
 
 ## What's only tested
 
-- The plot: whether two vessels will come close, how close and when, their bearings, whether the
-  range is falling, and that it's the same from either vessel. It's compared with sailing it out,
-  and with the globe up to 70° of latitude, for vessels within 10 miles. A collision that's four
-  hours off can be missed until the two are nearer.
+- The plot, the figures that come from it, and that it's the same from either vessel. It's compared
+  with sailing it out, and with the globe up to 70° of latitude, for vessels within 10 miles. A
+  distant collision can be missed until the two are nearer: at 25 knots, one that's four hours off
+  at 50° of latitude, or two and a half at 70°.
 - Who keeps clear in a crossing where neither has the other on her starboard bow or beam.
-- The printed text, the summary, and that the distance, MINUTES and hampered vessels are those on
-  the command line. A replay's whole output is compared with a plain model's, on generated files,
-  with and without `--watch` and `--hampered`.
+- The printed text, the summary with its counts, and that the distance, MINUTES and hampered vessels
+  are those on the command line. A replay's whole output is compared with a plain model's, on
+  generated files, with and without `--watch` and `--hampered`.
 - That updates are printed without delay, and are mirrored as an officer reads them. Runs of several
   feeds are simulated in many orders, and the ledger is compared with the model at every step.
 - That files are merged in order of time, and that a feed isn't held up by a silent pipe, a failed
