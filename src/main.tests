@@ -600,8 +600,9 @@ test "two vessels under 0.5 knots have no roles, and one at 0.5 has" with scenar
       owed way by:  CEDAR (crossing)
     BIRCH, last report 2025-03-01T09:00:01.000Z
       gives way to: CEDAR (crossing)
+      owed way by:  CEDAR (crossing)
     CEDAR, last report 2025-03-01T09:00:02.000Z
-      gives way to: ALDER (crossing)
+      gives way to: ALDER (crossing), BIRCH (crossing)
       owed way by:  BIRCH (crossing)
 
     == Summary: 3 vessels, 2 pairs
@@ -609,8 +610,9 @@ test "two vessels under 0.5 knots have no roles, and one at 0.5 has" with scenar
       owed way by:  CEDAR (crossing)
     BIRCH, last report 2025-03-01T09:00:01.000Z
       gives way to: CEDAR (crossing)
+      owed way by:  CEDAR (crossing)
     CEDAR, last report 2025-03-01T09:00:02.000Z
-      gives way to: ALDER (crossing)
+      gives way to: ALDER (crossing), BIRCH (crossing)
       owed way by:  BIRCH (crossing)
 
     Feed harbour.txt: 3 applied, 0 out of date, 0 malformed
@@ -646,15 +648,19 @@ test "a hold ends when both vessels stop, and they're judged afresh when one mov
 
     == Update
     ALDER, last report 2025-03-01T09:30:00.000Z
+      gives way to: BIRCH (crossing)
       owed way by:  BIRCH (crossing)
     BIRCH, last report 2025-03-01T09:00:00.000Z
       gives way to: ALDER (crossing)
+      owed way by:  ALDER (crossing)
 
     == Summary: 2 vessels, 1 pair
     ALDER, last report 2025-03-01T09:30:00.000Z
+      gives way to: BIRCH (crossing)
       owed way by:  BIRCH (crossing)
     BIRCH, last report 2025-03-01T09:00:00.000Z
       gives way to: ALDER (crossing)
+      owed way by:  ALDER (crossing)
 
     Feed harbour.txt: 4 applied, 0 out of date, 0 malformed
     All feeds: 4 applied, 0 out of date, 0 malformed
@@ -1227,4 +1233,82 @@ test "--hampered matches ids exactly, and may name a vessel twice or one that ne
     printed,
     "--hampered ALDER --hampered birch --hampered DREDGE-2 --hampered ALDER --hampered GHOST",
   )
+}
+
+test "a moving vessel keeps clear of a moored one, even if she's hampered" with scenarios {
+  strait_lines = """
+    2025-03-01T09:00:00Z MOORED 50.0 -1.00 000.0 0.0
+    2025-03-01T09:00:00Z TUG 50.0 -0.98 270.0 5.0
+    """
+  printed = """
+    == Update
+    MOORED, last report 2025-03-01T09:00:00.000Z
+      clear
+
+    == Update
+    MOORED, last report 2025-03-01T09:00:00.000Z
+      gives way to: TUG (crossing)
+      owed way by:  TUG (crossing)
+    TUG, last report 2025-03-01T09:00:00.000Z, hampered
+      gives way to: MOORED (crossing)
+      owed way by:  MOORED (crossing)
+
+    == Summary: 2 vessels, 1 pair
+    MOORED, last report 2025-03-01T09:00:00.000Z
+      gives way to: TUG (crossing)
+      owed way by:  TUG (crossing)
+    TUG, last report 2025-03-01T09:00:00.000Z, hampered
+      gives way to: MOORED (crossing)
+      owed way by:  MOORED (crossing)
+
+    Feed strait.txt: 2 applied, 0 out of date, 0 malformed
+    All feeds: 2 applied, 0 out of date, 0 malformed
+
+    """
+  expect_replay([("strait.txt", strait_lines)], printed, "--hampered TUG")
+}
+
+test "a vessel is kept clear of just while she's under 0.5 knots" with scenarios {
+  strait_lines = """
+    2025-03-01T09:00:00Z MOORED 50.0 -1.00 000.0 0.4
+    2025-03-01T09:00:00Z TUG 50.0 -0.98 270.0 5.0
+    2025-03-01T09:00:10Z MOORED 50.0 -1.00 000.0 0.5
+    2025-03-01T09:00:20Z MOORED 50.0 -1.00 180.0 0.0
+    """
+  printed = """
+    == Update
+    MOORED, last report 2025-03-01T09:00:00.000Z, hampered
+      clear
+
+    == Update
+    MOORED, last report 2025-03-01T09:00:00.000Z, hampered
+      gives way to: TUG (crossing)
+      owed way by:  TUG (crossing)
+    TUG, last report 2025-03-01T09:00:00.000Z, hampered
+      gives way to: MOORED (crossing)
+      owed way by:  MOORED (crossing)
+
+    == Update
+    MOORED, last report 2025-03-01T09:00:10.000Z, hampered
+      gives way to: TUG (crossing)
+    TUG, last report 2025-03-01T09:00:00.000Z, hampered
+      owed way by:  MOORED (crossing)
+
+    == Update
+    MOORED, last report 2025-03-01T09:00:20.000Z, hampered
+      owed way by:  TUG (crossing)
+    TUG, last report 2025-03-01T09:00:00.000Z, hampered
+      gives way to: MOORED (crossing)
+
+    == Summary: 2 vessels, 1 pair
+    MOORED, last report 2025-03-01T09:00:20.000Z, hampered
+      owed way by:  TUG (crossing)
+    TUG, last report 2025-03-01T09:00:00.000Z, hampered
+      gives way to: MOORED (crossing)
+
+    Feed strait.txt: 4 applied, 0 out of date, 0 malformed
+    All feeds: 4 applied, 0 out of date, 0 malformed
+
+    """
+  expect_replay([("strait.txt", strait_lines)], printed, "--hampered TUG --hampered MOORED")
 }
