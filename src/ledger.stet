@@ -42,6 +42,15 @@ pub type Ledger {
     }
   }
 
+  // The harm: a moving vessel is told to stand on for one under 0.5 knots, who may be moored.
+  claim every a: Text, b: Text {
+    if @tracks.get(a) is some(one) and @tracks.get(b) is some(two) {
+      if @tables.ruling(a, b) is some(roles) and one.speed >= 5 and two.speed < 5 {
+        roles.gives_way()
+      }
+    }
+  }
+
   // The harm: a pair's figures are 3 minutes older than one of its reports.
   claim every a: Text, b: Text {
     if @tracks.get(a) is some(track) {

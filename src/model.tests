@@ -191,8 +191,11 @@ fn Model.is_spared(self, own: Text, other: Text) -> Bool {
 
 // Why `own` has to give way to `other`, if she does.
 pub fn Model.duty(self, own: Text, other: Text) -> Situation? {
+  situation = @usual_duty(own, other) else @usual_duty(other, own)
+  if situation is none { return none }
+  if @tracks[own].speed >= 5 and @tracks[other].speed < 5 { return situation }
   if @is_spared(own, other) { return none }
-  if @is_spared(other, own) { return @usual_duty(own, other) else @usual_duty(other, own) }
+  if @is_spared(other, own) { return situation }
   @usual_duty(own, other)
 }
 

@@ -238,6 +238,11 @@ pub fn judge(
   // The harm: a pair ends just because the other vessel is lost.
   claim if kept is not none { result is not none }
 
+  // The harm: it's left to a vessel under 0.5 knots to keep clear.
+  claim if result?.ruling is some(roles) {
+    (other.speed >= 5 or roles.gives_way()) and (own.speed >= 5 or roles.is_owed_way())
+  }
+
   // The harm: a hampered vessel has to get out of the way of one that's crossing or meeting her.
   claim if result?.ruling is some(roles) and roles.situation != :overtaking {
     (hampered.other or not (hampered.own and roles.gives_way()))
