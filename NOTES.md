@@ -24,7 +24,8 @@ their roles at close quarters. Should she keep clear until she's past and clear,
 6. A silent or broken receiver doesn't hold up the others.
 7. A line dated more than 5 minutes after this machine's clock, when it's read, is malformed.
 8. No overtaking is held unless it was seen on two reports at most 3 minutes apart.
-9. Two vessels that are both under 0.5 knots are never in each other's tables.
+9. Two vessels that are both under 0.5 knots are never in each other's tables. No moving vessel is
+   told to stand on for one under 0.5 knots.
 
 With `--watch MINUTES`, where a pair's time is that of its later report:
 
@@ -80,8 +81,8 @@ With `--hampered VESSEL`:
   head-on.
 - A pair ends, and any hold with it, when both vessels' latest speeds are under 0.5 knots. When
   either moves again, it's judged afresh.
-- Every vessel counts as power-driven, unless she's named as hampered. To one that's moving, she's
-  under way on her reported course, even at no speed.
+- Every vessel counts as power-driven, unless she's named as hampered. Even at no speed, her
+  situation, her own duty and any hold go by her reported course.
 - After a signal, the summary gets 5 seconds to be written. It leaves out a report that was still
   waiting its turn.
 
@@ -102,6 +103,7 @@ With `--watch MINUTES`:
 With `--hampered VESSEL`:
 - She stands on and the other vessel keeps clear, whatever the rules above say, except where rule 3
   forbids it: when both are hampered, or she's overtaking by the bearings with the range falling.
+  Under rule 9, both keep clear if the other is under 0.5 knots.
 - A pair's situation, and any hold, are as they would be with nobody named. So a row may say
   `overtaking` although the vessel that keeps clear is the one ahead.
 - Only a change in the roles or the situation that are shown prints her pair or renews its figures.

@@ -8,6 +8,10 @@ Two vessels that are both under 0.5 knots have no roles, however close they lie.
 exception to SPEC.md's "every pair", and to the rule that a vessel coming up astern always keeps
 clear. [Watch mode](#watch-mode) makes more such exceptions.
 
+A vessel at 0.5 knots or more always keeps clear of a paired one that's under 0.5, whoever is
+hampered. A feed can't tell moored from merely stopped, so the still vessel keeps whatever duty the
+other rules give her, and then both are told to give way.
+
 ## Running it
 
 `stet release -o out/role-ledger` builds it.
@@ -113,7 +117,8 @@ Her table in the summary is then:
 Give the option once for each vessel, with or without `--watch`. VESSEL is one id, matched exactly,
 case included. A vessel is hampered for the whole run, even if she weighs anchor or hauls her nets.
 
-A pair keeps its usual roles in two cases, so a hampered vessel may still be told to give way:
+She still keeps clear of a vessel that's under 0.5 knots. And a pair keeps its usual roles in two
+cases, so she may be told to give way there too:
 - Both vessels are hampered, as the two are never both told to stand on.
 - She's coming up on the other's stern: more than 22.5° abaft her beam, with the range falling. As
   soon as either stops being true, she stands on. So the roles swap before she draws level, and can
@@ -125,7 +130,7 @@ The rules rest on the *plot*, which works out from two vessels' reports whether 
 come close, their bearings, whether the range is falling, and whether they passed clear between
 reports. The plot is only tested. What's proved is that the tables follow it, whenever they're read.
 
-**From two bearings,** before allowing for an overtaking that has begun or a hampered vessel
+**From two bearings,** before allowing for an overtaking that has begun, or a hampered or still vessel
 - There's exactly one situation. It's head-on when each vessel sees the other within 6° of her bow,
   overtaking when just one is more than 22.5° abaft the other's beam, and otherwise crossing.
   Swapping the two bearings swaps the roles.
@@ -143,6 +148,8 @@ reports. The plot is only tested. What's proved is that the tables follow it, wh
   until the pair ends or turns head-on, whatever the bearings. No hold begins in any other way.
 - Otherwise, a pair's roles are those of its latest bearings. A hampered vessel is an exception to
   this and to a hold, as below.
+- On top of all that, a moving vessel always keeps clear of a paired one that's under 0.5 knots,
+  whoever is hampered. That changes no situation or hold, nor the still vessel's own duty.
 - A report is refused exactly when it's older than its vessel's latest, and then changes nothing.
   Any other becomes her latest. It changes no other vessel's report, and no pair that she isn't in,
   except to end one whose vessels are now both lost.
@@ -162,6 +169,7 @@ reports. The plot is only tested. What's proved is that the tables follow it, wh
 **Hampered vessels**
 - If just one vessel of a pair is hampered, she stands on and the other keeps clear, unless she's
   coming up on the other's stern. Then, or if both are hampered, the pair has its usual roles.
+  She always keeps clear of a vessel that's under 0.5 knots.
 - On the same reports in the same order, naming a vessel never changes which pairs have roles, or
   their situations, nor the roles or the figures of a pair that she isn't in.
 

@@ -1,5 +1,5 @@
 // The crossing, head-on and overtaking rules (rules 13 to 15 of the collision regulations), and the
-// exception for a hampered vessel.
+// exceptions for a hampered vessel and a still one.
 
 // Tenths of a degree, clockwise. A relative bearing is measured from the vessel's own bow.
 pub type Angle = Int where 0 <= it < 3600
@@ -27,6 +27,9 @@ table swapped(vessels: KeepsClear) -> KeepsClear {
 
 // Which of a pair's vessels the watch has named as hampered.
 pub data Hampered { own: Bool, other: Bool }
+
+// Which of them is under 0.5 knots.
+pub data Still { own: Bool, other: Bool }
 
 // A pair's roles, as one of its vessels sees them.
 pub data Ruling {
@@ -164,6 +167,14 @@ pub fn spare(hampered: Hampered, usual: Ruling, fresh: Ruling, is_closing: Bool)
   if is_coming_up { usual } else { Ruling { ..usual, keeps_clear: swapped(spared) } }
 }
 
+// A still vessel may be moored, so it's never left to her alone to keep clear. But she may only
+// have stopped, so she keeps any duty that `roles` give her.
+pub fn avoid(still: Still, roles: Ruling) -> Ruling {
+  is_left_to_her =
+    (still.own and roles.keeps_clear == :own) or (still.other and roles.keeps_clear == :other)
+  if is_left_to_her { Ruling { ..roles, keeps_clear: :both } } else { roles }
+}
+
 pub proof fn swapping_vessels_swaps_roles(
   own: Angle,
   other: Angle,
@@ -171,6 +182,7 @@ pub proof fn swapping_vessels_swaps_roles(
   is_closing: Bool,
   gap: Duration,
   hampered: Hampered,
+  still: Still,
   usual: Ruling,
 ) {
   claim classify(other, own) == classify(own, other).mirrored()
@@ -180,6 +192,8 @@ pub proof fn swapping_vessels_swaps_roles(
   reversed = Hampered { own: hampered.other, other: hampered.own }
   claim spare(reversed, usual.mirrored(), classify(other, own), is_closing)
     == spare(hampered, usual, classify(own, other), is_closing).mirrored()
+  claim avoid(Still { own: still.other, other: still.own }, usual.mirrored())
+    == avoid(still, usual).mirrored()
 }
 
 // The claims on updates compare `shown_roles`, so it has to tell apart just what an officer can.

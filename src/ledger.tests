@@ -103,7 +103,7 @@ test "an overtaking is held through a silence, unless the two have parted" {
 
 test "a vessel that was overtaken keeps clear when she comes up astern in her turn" {
   hear_overtaking()
-  expect hear("13:00| A 0.023 0 0.0 0.0")  // She has passed B, and stopped 0.7 miles ahead of her.
+  expect hear("13:00| A 0.023 0 0.0 0.5")  // She has passed B, and slowed 0.7 miles ahead of her.
   expect rows("A") == [("B", Ruling { ..overtaking, keeps_clear: :both })]
 
   // Once B is heard coming up, she's held to it too, even as she crosses from A's starboard side.
@@ -114,7 +114,7 @@ test "a vessel that was overtaken keeps clear when she comes up astern in her tu
 
 test "an overtaking in return that was only reckoned isn't held, though the first still is" {
   hear_overtaking()
-  expect hear("13:00| A 0.023 0 0.0 0.0")        // B is reckoned to be coming up on her stern.
+  expect hear("13:00| A 0.023 0 0.0 0.5")        // B is reckoned to be coming up on her stern.
   expect hear("13:10| B 0.025 -0.005 90.0 5.0")  // In fact she's crossing from A's port side.
   expect rows("A") == [("B", overtaking)]
 }
@@ -371,7 +371,7 @@ test "a hampered vessel that overtakes stands on once she draws level" with Boar
 test "a hampered vessel that was overtaken keeps clear just while she comes up astern in her turn"
     with Board = naming(["B"]) {
   hear_overtaking()
-  expect hear("13:00| A 0.023 0 0.0 0.0") and hear("13:10| B 0.0113 0 0.0 5.0")
+  expect hear("13:00| A 0.023 0 0.0 0.5") and hear("13:10| B 0.0113 0 0.0 5.0")
   expect rows("A") == [("B", Ruling { ..overtaking, keeps_clear: :both, held: :both })]
   expect hear("18:00| B 0.025 0.005 270.0 5.0")
   expect rows("A") == [("B", Ruling { ..overtaking, held: :both })]

@@ -1,7 +1,7 @@
 // Whether two vessels are a pair, and what their tables say of it, each time that one of them
 // reports.
 import ./approach { Approach, Closest, Miles }
-import ./encounter { Hampered, KeepsClear, Ruling, Situation, shown_roles }
+import ./encounter { Hampered, KeepsClear, Ruling, Situation, Still, shown_roles }
 import ./report { Track }
 
 const least_moving_speed = 5  // tenths of a knot
@@ -103,21 +103,33 @@ pub spec fn is_called_for(
     return is_either_lost or opening_approach(lookout, own, other) is none
   }
 
-  fits(ruling, lasting_approach(lookout, own, other), hampered)
-    or fits(ruling, opening_approach(lookout, own, other), hampered)
+  still = who_is_still(own, other)
+  fits(ruling, lasting_approach(lookout, own, other), hampered, still)
+    or fits(ruling, opening_approach(lookout, own, other), hampered, still)
+}
+
+spec fn who_is_still(own: Track, other: Track) -> Still {
+  Still { own: own.speed < 5, other: other.speed < 5 }
 }
 
 // The `usual` roles, except that if just one vessel is hampered, only the other keeps clear, unless
 // that would have her stand on from astern.
-spec fn allowing_for(hampered: Hampered, usual: Ruling, near: Approach) -> Ruling {
+spec fn sparing(hampered: Hampered, usual: Ruling, near: Approach) -> Ruling {
   if hampered.own == hampered.other { return usual }
   spared = Ruling { ..usual, keeps_clear: if hampered.own { :other } else { :own } }
   if stands_on_from_astern(spared, near) { usual } else { spared }
 }
 
+// On top of those roles, each vessel keeps clear of the other if that one is still.
+spec fn allowing_for(hampered: Hampered, still: Still, usual: Ruling, near: Approach) -> Ruling {
+  roles = sparing(hampered, usual, near)
+  is_mutual = (roles.gives_way() or still.other) and (roles.is_owed_way() or still.own)
+  if is_mutual { Ruling { ..roles, keeps_clear: :both } } else { roles }
+}
+
 // Roles are those of the bearings, unless an overtaking has begun and hasn't turned head-on, or a
-// vessel is hampered.
-spec fn fits(ruling: Ruling?, assessed: Approach?, hampered: Hampered) -> Bool {
+// vessel is hampered or still.
+spec fn fits(ruling: Ruling?, assessed: Approach?, hampered: Hampered, still: Still) -> Bool {
   near = assessed else return ruling is none
   roles = ruling else return false
   if stands_on_from_astern(roles, near) { return false }
@@ -125,10 +137,10 @@ spec fn fits(ruling: Ruling?, assessed: Approach?, hampered: Hampered) -> Bool {
   if roles.held is some(held) {
     kept = Ruling { situation: :overtaking, keeps_clear: held, held }
     fresh.situation != :head_on
-      and (roles == allowing_for(hampered, kept, near)
-        or roles == allowing_for(hampered, Ruling { ..kept, keeps_clear: :both }, near))
+      and (roles == allowing_for(hampered, still, kept, near)
+        or roles == allowing_for(hampered, still, Ruling { ..kept, keeps_clear: :both }, near))
   } else {
-    roles == allowing_for(hampered, fresh, near)
+    roles == allowing_for(hampered, still, fresh, near)
       and not (fresh.situation == :overtaking and near.is_closing and near.gap <= 3m)
   }
 }
@@ -142,7 +154,12 @@ spec fn stands_on_from_astern(roles: Ruling, near: Approach) -> Bool {
 }
 
 // The roles of a pair that had `previous`, now that it has been assessed again.
-fn next_ruling(previous: Ruling?, assessed: Approach?, hampered: Hampered) -> Ruling? {
+fn next_ruling(
+  previous: Ruling?,
+  assessed: Approach?,
+  hampered: Hampered,
+  still: Still,
+) -> Ruling? {
   // The claims on `judge` call this too, so it says for itself when an overtaking is held.
   claim (result is none) == (assessed is none)
   claim if assessed is some(plot) and result is some(roles) {
@@ -160,13 +177,13 @@ fn next_ruling(previous: Ruling?, assessed: Approach?, hampered: Hampered) -> Ru
       by_bearings
     }
 
-    roles == allowing_for(hampered, usual, plot)
+    roles == allowing_for(hampered, still, usual, plot)
   }
 
   near = try assessed
   fresh = encounter.classify(near.own_bearing, near.other_bearing)
   settled = encounter.settle(previous, fresh, near.is_closing, near.gap)
-  encounter.spare(hampered, settled, fresh, near.is_closing)
+  encounter.avoid(still, encounter.spare(hampered, settled, fresh, near.is_closing))
 }
 
 pub fn is_moving(track: Track) -> Bool { track.speed >= least_moving_speed }
@@ -199,6 +216,7 @@ fn go_on(
   own: Track,
   other: Track,
   hampered: Hampered,
+  still: Still,
 ) -> Ruling? {
   distance = lookout.lasting_distance()
 
@@ -207,7 +225,7 @@ fn go_on(
     and last is some(before)
     and approach.have_parted(before, own, other, distance)
   if has_parted { return none }
-  next_ruling(previous, approach.assess(own, other, distance), hampered)
+  next_ruling(previous, approach.assess(own, other, distance), hampered, still)
 }
 
 // The pair of two vessels that had `previous`, now that our vessel's track is `own` and not `last`.
@@ -227,11 +245,16 @@ pub fn judge(
   claim if lookout.watch is not none or not is_other_lost {
     result?.ruling
       == if kept is some(pair) {
-        next_ruling(pair.ruling, lasting_approach(lookout, own, other), hampered)
+        next_ruling(
+          pair.ruling,
+          lasting_approach(lookout, own, other),
+          hampered,
+          who_is_still(own, other),
+        )
       } else if is_other_lost {
         none
       } else {
-        next_ruling(none, opening_approach(lookout, own, other), hampered)
+        next_ruling(none, opening_approach(lookout, own, other), hampered, who_is_still(own, other))
       }
   }
 
@@ -243,10 +266,11 @@ pub fn judge(
     (other.speed >= 5 or roles.gives_way()) and (own.speed >= 5 or roles.is_owed_way())
   }
 
-  // The harm: a hampered vessel has to get out of the way of one that's crossing or meeting her.
+  // The harm: a hampered vessel has to get out of the way of a moving one that's crossing or
+  // meeting her.
   claim if result?.ruling is some(roles) and roles.situation != :overtaking {
-    (hampered.other or not (hampered.own and roles.gives_way()))
-      and (hampered.own or not (hampered.other and roles.is_owed_way()))
+    (hampered.other or other.speed < 5 or not (hampered.own and roles.gives_way()))
+      and (hampered.own or own.speed < 5 or not (hampered.other and roles.is_owed_way()))
   }
 
   claim is_called_for(lookout, result?.ruling, own, other, is_other_lost, hampered)
@@ -255,7 +279,8 @@ pub fn judge(
     pair.figures == figures_for(lookout, kept, pair.ruling, own, other)
   }
 
-  if not is_moving(own) and not is_moving(other) { return none }
+  still = Still { own: not is_moving(own), other: not is_moving(other) }
+  if still.own and still.other { return none }
 
   prove lasting_approach(lookout, own, other)
     == approach.assess(own, other, lookout.lasting_distance())
@@ -263,13 +288,13 @@ pub fn judge(
     == approach.assess(own, other, lookout.distance, lookout.ahead())
 
   if previous is some(begun)
-      and go_on(lookout, begun.ruling, last, own, other, hampered) is some(lasting) {
+      and go_on(lookout, begun.ruling, last, own, other, hampered, still) is some(lasting) {
     return with_figures(lookout, begun, lasting, own, other)
   }
 
   if is_other_lost { return none }
   opening = approach.assess(own, other, lookout.distance, lookout.ahead())
-  ruling = try next_ruling(none, opening, hampered)
+  ruling = try next_ruling(none, opening, hampered, still)
   with_figures(lookout, none, ruling, own, other)
 }
 
