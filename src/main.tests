@@ -1312,3 +1312,109 @@ test "a vessel is kept clear of just while she's under 0.5 knots" with scenarios
     """
   expect_replay([("strait.txt", strait_lines)], printed, "--hampered TUG --hampered MOORED")
 }
+
+test "a hampered vessel that's overtaking keeps clear as her speed wavers" with scenarios {
+  strait_lines = """
+    2025-03-01T09:00:00Z YACHT 50.0000 -1.0 000.0 5.0
+    2025-03-01T09:00:00Z TUG 49.9980 -1.0 000.0 5.1
+    2025-03-01T09:00:10Z TUG 49.9982 -1.0 000.0 5.0
+    2025-03-01T09:00:20Z TUG 49.9985 -1.0 000.0 5.1
+    """
+  printed = """
+    == Update
+    YACHT, last report 2025-03-01T09:00:00.000Z
+      clear
+
+    == Update
+    TUG, last report 2025-03-01T09:00:00.000Z, hampered
+      gives way to: YACHT (overtaking)
+    YACHT, last report 2025-03-01T09:00:00.000Z
+      owed way by:  TUG (overtaking)
+
+    == Summary: 2 vessels, 1 pair
+    TUG, last report 2025-03-01T09:00:20.000Z, hampered
+      gives way to: YACHT (overtaking)
+    YACHT, last report 2025-03-01T09:00:00.000Z
+      owed way by:  TUG (overtaking)
+
+    Feed strait.txt: 4 applied, 0 out of date, 0 malformed
+    All feeds: 4 applied, 0 out of date, 0 malformed
+
+    """
+  expect_replay([("strait.txt", strait_lines)], printed, "--hampered TUG")
+}
+
+test "a hampered vessel that's overtaking keeps clear until she's past and clear" with scenarios {
+  strait_lines = """
+    2025-03-01T09:00:00Z TUG 50.0000 -1.0000 000.0 8.0
+    2025-03-01T09:00:00Z YACHT 50.0250 -0.9948 000.0 4.0
+    2025-03-01T09:22:30Z TUG 50.0500 -1.0000 000.0 8.0
+    2025-03-01T09:22:30Z YACHT 50.0500 -0.9948 000.0 4.0
+    2025-03-01T09:30:00Z TUG 50.0667 -1.0000 000.0 8.0
+    2025-03-01T09:45:00Z TUG 50.1000 -1.0000 000.0 8.0
+    """
+  printed = """
+    == Update
+    TUG, last report 2025-03-01T09:00:00.000Z, hampered
+      clear
+
+    == Update
+    TUG, last report 2025-03-01T09:00:00.000Z, hampered
+      gives way to: YACHT (overtaking)
+    YACHT, last report 2025-03-01T09:00:00.000Z
+      owed way by:  TUG (overtaking)
+
+    == Update
+    TUG, last report 2025-03-01T09:45:00.000Z, hampered
+      clear
+    YACHT, last report 2025-03-01T09:22:30.000Z
+      clear
+
+    == Summary: 2 vessels, 0 pairs
+    TUG, last report 2025-03-01T09:45:00.000Z, hampered
+      clear
+    YACHT, last report 2025-03-01T09:22:30.000Z
+      clear
+
+    Feed strait.txt: 6 applied, 0 out of date, 0 malformed
+    All feeds: 6 applied, 0 out of date, 0 malformed
+
+    """
+  expect_replay([("strait.txt", strait_lines)], printed, "--hampered TUG")
+}
+
+test "a hampered vessel whose overtaking isn't held stands on once she drops back" with scenarios {
+  strait_lines = """
+    2025-03-01T09:00:00Z YACHT 50.0000 -1.0 000.0 5.0
+    2025-03-01T09:04:00Z TUG 50.0000 -1.0 000.0 6.0
+    2025-03-01T09:04:10Z TUG 50.0003 -1.0 000.0 4.0
+    """
+  printed = """
+    == Update
+    YACHT, last report 2025-03-01T09:00:00.000Z
+      clear
+
+    == Update
+    TUG, last report 2025-03-01T09:04:00.000Z, hampered
+      gives way to: YACHT (overtaking)
+    YACHT, last report 2025-03-01T09:00:00.000Z
+      owed way by:  TUG (overtaking)
+
+    == Update
+    TUG, last report 2025-03-01T09:04:10.000Z, hampered
+      owed way by:  YACHT (overtaking)
+    YACHT, last report 2025-03-01T09:00:00.000Z
+      gives way to: TUG (overtaking)
+
+    == Summary: 2 vessels, 1 pair
+    TUG, last report 2025-03-01T09:04:10.000Z, hampered
+      owed way by:  YACHT (overtaking)
+    YACHT, last report 2025-03-01T09:00:00.000Z
+      gives way to: TUG (overtaking)
+
+    Feed strait.txt: 3 applied, 0 out of date, 0 malformed
+    All feeds: 3 applied, 0 out of date, 0 malformed
+
+    """
+  expect_replay([("strait.txt", strait_lines)], printed, "--hampered TUG")
+}
