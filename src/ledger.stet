@@ -51,6 +51,13 @@ pub type Ledger {
     }
   }
 
+  // The harm: a vessel is told to stand on while her overtaking is held.
+  claim every a: Text, b: Text {
+    if @tables.ruling(a, b) is some(roles) and roles.held is some(:own | :both) {
+      roles.gives_way()
+    }
+  }
+
   // The harm: a pair's figures are 3 minutes older than one of its reports.
   claim every a: Text, b: Text {
     if @tracks.get(a) is some(track) {

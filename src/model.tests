@@ -186,7 +186,8 @@ fn Model.is_coming_up(self, own: Text, other: Text) -> Bool {
 }
 
 fn Model.is_spared(self, own: Text, other: Text) -> Bool {
-  @hampered.has(own) and not @hampered.has(other) and not @is_coming_up(own, other)
+  is_overtaking = @is_coming_up(own, other) or @overtakings.has((own, other))
+  @hampered.has(own) and not @hampered.has(other) and not is_overtaking
 }
 
 // Why `own` has to give way to `other`, if she does.

@@ -266,6 +266,11 @@ pub fn judge(
     (other.speed >= 5 or roles.gives_way()) and (own.speed >= 5 or roles.is_owed_way())
   }
 
+  // The harm: a vessel stands on partway through her own overtaking.
+  claim if result?.ruling is some(roles) and roles.held is some(held) {
+    roles.keeps_clear == held or roles.keeps_clear == :both
+  }
+
   // The harm: a hampered vessel has to get out of the way of a moving one that's crossing or
   // meeting her.
   claim if result?.ruling is some(roles) and roles.situation != :overtaking {
