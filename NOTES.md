@@ -1,15 +1,5 @@
 # Notes
 
-## Open questions
-The ticket for `--hampered` says that a hampered vessel doesn't give way. That clashes with rule 3
-in two places. There the rule wins, and the pair has the roles that it would have with nobody named.
-- **Both vessels are hampered.** They can't both stand on. Should both keep clear instead?
-- **She's coming up on the other's stern.** She keeps clear. Should the other keep clear as well?
-
-Rule 3 doesn't cover the rest of an overtaking, so there the ticket wins. Once she draws level, or
-the range stops falling, she stands on and the vessel that she's passing keeps clear. That can swap
-their roles at close quarters. Should she keep clear until she's past and clear, as others do?
-
 ## What must always hold
 1. If my table says that I give way to you, yours says that I do. No reader sees one without the
    other.
@@ -23,7 +13,8 @@ their roles at close quarters. Should she keep clear until she's past and clear,
 5. Each line is counted once. A malformed one changes nothing else.
 6. A silent or broken receiver doesn't hold up the others.
 7. A line dated more than 5 minutes after this machine's clock, when it's read, is malformed.
-8. No overtaking is held unless it was seen on two reports at most 3 minutes apart.
+8. No overtaking is held unless it was seen on two reports at most 3 minutes apart. A vessel whose
+   overtaking is held keeps clear, hampered or not.
 9. Two vessels that are both under 0.5 knots are never in each other's tables. No moving vessel is
    told to stand on for one under 0.5 knots.
 
@@ -101,8 +92,9 @@ With `--watch MINUTES`:
 - If one report brings a vessel back and loses the one that she's paired with, their pair goes on.
 
 With `--hampered VESSEL`:
-- She stands on and the other vessel keeps clear, whatever the rules above say, except where rule 3
-  forbids it: when both are hampered, or she's overtaking by the bearings with the range falling.
+- She stands on and the other vessel keeps clear, whatever the rules above say. But the pair has
+  the roles that it would have with nobody named when both are hampered, when she's overtaking by
+  the bearings with the range falling, and while her own overtaking is held.
   Under rule 9, both keep clear if the other is under 0.5 knots.
 - A pair's situation, and any hold, are as they would be with nobody named. So a row may say
   `overtaking` although the vessel that keeps clear is the one ahead.

@@ -117,12 +117,13 @@ Her table in the summary is then:
 Give the option once for each vessel, with or without `--watch`. VESSEL is one id, matched exactly,
 case included. A vessel is hampered for the whole run, even if she weighs anchor or hauls her nets.
 
-She still keeps clear of a vessel that's under 0.5 knots. And a pair keeps its usual roles in two
+She still keeps clear of a vessel that's under 0.5 knots. And a pair keeps its usual roles in three
 cases, so she may be told to give way there too:
 - Both vessels are hampered, as the two are never both told to stand on.
-- She's coming up on the other's stern: more than 22.5° abaft her beam, with the range falling. As
-  soon as either stops being true, she stands on. So the roles swap before she draws level, and can
-  swap back and forth while she follows at about the same speed.
+- She's coming up on the other's stern: more than 22.5° abaft her beam, with the range falling.
+- Her overtaking is held, as it is once that's seen on two reports at most 3 minutes apart. She then
+  keeps clear until she's past and clear, or the two turn head-on. Without a hold, she stands on as
+  soon as she's no longer coming up.
 
 ## What's proved
 
@@ -145,9 +146,10 @@ reports. The plot is only tested. What's proved is that the tables follow it, wh
 - A vessel that's coming up on the stern of one that she's paired with is always told to keep clear,
   even if she's hampered or has just been overtaken herself.
 - Once that's seen on two reports at most 3 minutes apart, the overtaking is *held*: she keeps clear
-  until the pair ends or turns head-on, whatever the bearings. No hold begins in any other way.
-- Otherwise, a pair's roles are those of its latest bearings. A hampered vessel is an exception to
-  this and to a hold, as below.
+  until the pair ends or turns head-on, whatever the bearings, and even if she's hampered. No hold
+  begins in any other way.
+- Otherwise, a pair's roles are those of its latest bearings. A hampered vessel is an exception, as
+  below.
 - On top of all that, a moving vessel always keeps clear of a paired one that's under 0.5 knots,
   whoever is hampered. That changes no situation or hold, nor the still vessel's own duty.
 - A report is refused exactly when it's older than its vessel's latest, and then changes nothing.
@@ -168,8 +170,8 @@ reports. The plot is only tested. What's proved is that the tables follow it, wh
 
 **Hampered vessels**
 - If just one vessel of a pair is hampered, she stands on and the other keeps clear, unless she's
-  coming up on the other's stern. Then, or if both are hampered, the pair has its usual roles.
-  She always keeps clear of a vessel that's under 0.5 knots.
+  coming up on the other's stern or her own overtaking is held. Then, or if both are hampered, the
+  pair has its usual roles. She always keeps clear of a vessel that's under 0.5 knots.
 - On the same reports in the same order, naming a vessel never changes which pairs have roles, or
   their situations, nor the roles or the figures of a pair that she isn't in.
 

@@ -159,12 +159,14 @@ pub fn settle(previous: Ruling?, fresh: Ruling, is_closing: Bool, gap: Duration)
 }
 
 // A hampered vessel stands on, and the other keeps clear. But the `usual` roles stay if both are
-// hampered, as someone has to keep clear, or if she's coming up on the other's stern.
+// hampered, as someone has to keep clear, or if she's coming up on the other's stern, or while her
+// own overtaking is held.
 pub fn spare(hampered: Hampered, usual: Ruling, fresh: Ruling, is_closing: Bool) -> Ruling {
   if hampered.own == hampered.other { return usual }
   spared: KeepsClear = if hampered.own { :own } else { :other }
   is_coming_up = is_closing and fresh.situation == :overtaking and fresh.keeps_clear == spared
-  if is_coming_up { usual } else { Ruling { ..usual, keeps_clear: swapped(spared) } }
+  is_held = usual.held == spared or usual.held == :both
+  if is_coming_up or is_held { usual } else { Ruling { ..usual, keeps_clear: swapped(spared) } }
 }
 
 // A still vessel may be moored, so it's never left to her alone to keep clear. But she may only

@@ -360,21 +360,29 @@ test "two hampered vessels have the roles that they'd have if neither were" {
   expect shown_to_a(meeting, ["C"]) == (meeting.situation, meeting.usual)
 }
 
-test "a hampered vessel that overtakes stands on once she draws level" with Board = naming(["A"]) {
+test "a hampered vessel that overtakes still keeps clear once she draws level"
+    with Board = naming(["A"]) {
   hear_overtaking()
   expect hear("05:01| A 0 0.005 350.0 15.0")  // She's on B's starboard beam.
-  expect rows("A") == [("B", Ruling { ..overtaking, keeps_clear: :other })]
+  expect rows("A") == [("B", overtaking)]
   expect hear("05:02| A -0.01 0.005 0.0 15.0")
   expect rows("A") == [("B", overtaking)]
 }
 
-test "a hampered vessel that was overtaken keeps clear just while she comes up astern in her turn"
+test "a hampered vessel that was overtaken keeps clear from when she comes up astern in her turn"
     with Board = naming(["B"]) {
   hear_overtaking()
   expect hear("13:00| A 0.023 0 0.0 0.5") and hear("13:10| B 0.0113 0 0.0 5.0")
   expect rows("A") == [("B", Ruling { ..overtaking, keeps_clear: :both, held: :both })]
   expect hear("18:00| B 0.025 0.005 270.0 5.0")
-  expect rows("A") == [("B", Ruling { ..overtaking, held: :both })]
+  expect rows("A") == [("B", Ruling { ..overtaking, keeps_clear: :both, held: :both })]
+}
+
+test "a hampered vessel stands on again once her overtaking turns head-on"
+    with Board = naming(["A"]) {
+  hear_overtaking()
+  expect hear("05:00| B 0 0.005 180.0 5.0")
+  expect rows("A") == [("B", Ruling { situation: :head_on, keeps_clear: :other })]
 }
 
 test "a hampered vessel's swing renews figures only if the situation changes"

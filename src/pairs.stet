@@ -113,11 +113,11 @@ spec fn who_is_still(own: Track, other: Track) -> Still {
 }
 
 // The `usual` roles, except that if just one vessel is hampered, only the other keeps clear, unless
-// that would have her stand on from astern.
+// that would have her stand on from astern, or during her own hold.
 spec fn sparing(hampered: Hampered, usual: Ruling, near: Approach) -> Ruling {
   if hampered.own == hampered.other { return usual }
   spared = Ruling { ..usual, keeps_clear: if hampered.own { :other } else { :own } }
-  if stands_on_from_astern(spared, near) { usual } else { spared }
+  if stands_on_from_astern(spared, near) or stands_on_while_held(spared) { usual } else { spared }
 }
 
 // On top of those roles, each vessel keeps clear of the other if that one is still.
@@ -151,6 +151,11 @@ spec fn stands_on_from_astern(roles: Ruling, near: Approach) -> Bool {
   is_other_astern = 1125 < near.own_bearing < 2475
   if not near.is_closing or is_own_astern == is_other_astern { return false }
   if is_own_astern { not roles.gives_way() } else { not roles.is_owed_way() }
+}
+
+// The harm: one of the two has begun to overtake, and isn't told to keep clear.
+spec fn stands_on_while_held(roles: Ruling) -> Bool {
+  roles.held is some(held) and roles.keeps_clear != held and roles.keeps_clear != :both
 }
 
 // The roles of a pair that had `previous`, now that it has been assessed again.
@@ -267,9 +272,7 @@ pub fn judge(
   }
 
   // The harm: a vessel stands on partway through her own overtaking.
-  claim if result?.ruling is some(roles) and roles.held is some(held) {
-    roles.keeps_clear == held or roles.keeps_clear == :both
-  }
+  claim if result?.ruling is some(roles) { not stands_on_while_held(roles) }
 
   // The harm: a hampered vessel has to get out of the way of a moving one that's crossing or
   // meeting her.
