@@ -1418,3 +1418,96 @@ test "a hampered vessel whose overtaking isn't held stands on once she drops bac
     """
   expect_replay([("strait.txt", strait_lines)], printed, "--hampered TUG")
 }
+
+test "a pair with a lost vessel that ended between reports begins again" with scenarios {
+  strait_lines = """
+    2025-03-01T09:00:00Z BIRCH 50.000 -1.0 090.0 0.0
+    2025-03-01T09:01:00Z ALDER 49.970 -1.0 000.0 20.0
+    2025-03-01T09:11:00Z ALDER 49.975 -1.0 000.0 10.0
+    """
+  printed = """
+    == Update
+    BIRCH, last report 2025-03-01T09:00:00.000Z
+      clear
+
+    == Update
+    ALDER, last report 2025-03-01T09:01:00.000Z
+      gives way to: BIRCH (crossing, 0.0 miles at 09:06)
+      owed way by:  BIRCH (crossing, 0.0 miles at 09:06)
+    BIRCH, last report 2025-03-01T09:00:00.000Z
+      gives way to: ALDER (crossing, 0.0 miles at 09:06)
+      owed way by:  ALDER (crossing, 0.0 miles at 09:06)
+
+    == Update
+    ALDER, last report 2025-03-01T09:11:00.000Z
+      gives way to: BIRCH (crossing, 0.0 miles at 09:20, lost)
+      owed way by:  BIRCH (crossing, 0.0 miles at 09:20, lost)
+    BIRCH, last report 2025-03-01T09:00:00.000Z, lost
+      gives way to: ALDER (crossing, 0.0 miles at 09:20)
+      owed way by:  ALDER (crossing, 0.0 miles at 09:20)
+
+    == Summary: 2 vessels, 1 pair
+    ALDER, last report 2025-03-01T09:11:00.000Z
+      gives way to: BIRCH (crossing, 0.0 miles at 09:20, lost)
+      owed way by:  BIRCH (crossing, 0.0 miles at 09:20, lost)
+    BIRCH, last report 2025-03-01T09:00:00.000Z, lost
+      gives way to: ALDER (crossing, 0.0 miles at 09:20)
+      owed way by:  ALDER (crossing, 0.0 miles at 09:20)
+
+    Feed strait.txt: 3 applied, 0 out of date, 0 malformed
+    All feeds: 3 applied, 0 out of date, 0 malformed
+
+    """
+  expect_replay([("strait.txt", strait_lines)], printed, "--watch 20")
+}
+
+test "a pair with a lost vessel ends once she's passed, and no other begins" with scenarios {
+  strait_lines = """
+    2025-03-01T09:00:00Z BIRCH 50.000 -1.0 090.0 0.0
+    2025-03-01T09:01:00Z ALDER 49.970 -1.0 000.0 20.0
+    2025-03-01T09:13:00Z ALDER 50.037 -1.0 000.0 20.0
+    2025-03-01T09:14:00Z CEDAR 50.000 -0.95 270.0 10.0
+    2025-03-01T09:15:20Z BIRCH 50.000 -1.0 180.0 0.0
+    """
+  printed = """
+    == Update
+    BIRCH, last report 2025-03-01T09:00:00.000Z
+      clear
+
+    == Update
+    ALDER, last report 2025-03-01T09:01:00.000Z
+      gives way to: BIRCH (crossing, 0.0 miles at 09:06)
+      owed way by:  BIRCH (crossing, 0.0 miles at 09:06)
+    BIRCH, last report 2025-03-01T09:00:00.000Z
+      gives way to: ALDER (crossing, 0.0 miles at 09:06)
+      owed way by:  ALDER (crossing, 0.0 miles at 09:06)
+
+    == Update
+    ALDER, last report 2025-03-01T09:13:00.000Z
+      clear
+    BIRCH, last report 2025-03-01T09:00:00.000Z, lost
+
+    == Update
+    CEDAR, last report 2025-03-01T09:14:00.000Z
+      clear
+
+    == Update
+    BIRCH, last report 2025-03-01T09:15:20.000Z
+      owed way by:  CEDAR (crossing, 0.0 miles at 09:25)
+    CEDAR, last report 2025-03-01T09:14:00.000Z
+      gives way to: BIRCH (crossing, 0.0 miles at 09:25)
+
+    == Summary: 3 vessels, 1 pair
+    ALDER, last report 2025-03-01T09:13:00.000Z
+      clear
+    BIRCH, last report 2025-03-01T09:15:20.000Z
+      owed way by:  CEDAR (crossing, 0.0 miles at 09:25)
+    CEDAR, last report 2025-03-01T09:14:00.000Z
+      gives way to: BIRCH (crossing, 0.0 miles at 09:25)
+
+    Feed strait.txt: 5 applied, 0 out of date, 0 malformed
+    All feeds: 5 applied, 0 out of date, 0 malformed
+
+    """
+  expect_replay([("strait.txt", strait_lines)], printed, "--watch 20")
+}
