@@ -314,6 +314,14 @@ fn Ledger.accept(edit self, report: Report) -> Bool {
     }
   }
 
+  // The harm: she loses her row for a vessel, lost or not, although she's heading for her.
+  claim every other: Text {
+    if result and (old @tables).pair(report.vessel, other) is not none {
+      opening_approach(@lookout, report.track, @tracks[other]) is none
+        or @tables.pair(report.vessel, other) is not none
+    }
+  }
+
   // Each of her pairs is judged again.
   claim if result {
     every other: Text {

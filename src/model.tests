@@ -96,7 +96,13 @@ fn Model.meeting(self, own: Text, other: Text) -> Approach? {
   approach.assess(@tracks[own], @tracks[other], @lasting_distance())
 }
 
-fn Model.begin_and_end_pairs(edit self, heard: Report, minutes: Minutes) {
+// A pair that `had_begun` before the report may begin again, even with a lost vessel.
+fn Model.begin_and_end_pairs(
+  edit self,
+  heard: Report,
+  minutes: Minutes,
+  had_begun: Set<(Text, Text)>,
+) {
   others = @tracks.keys().filter(other => other != heard.vessel)
   @lost =
     Set.of(others.filter(other => @lost.has(other) or heard.track.time > @tracks[other].time + 10m))
@@ -107,7 +113,7 @@ fn Model.begin_and_end_pairs(edit self, heard: Report, minutes: Minutes) {
   for other in others {
     pair = pair_of(heard.vessel, other)
     if approach.assess(heard.track, @tracks[other], @distance, 1m * minutes) is not none
-        and not @lost.has(other) {
+        and (had_begun.has(pair) or not @lost.has(other)) {
       @begun.add(pair)
     }
 
@@ -130,7 +136,7 @@ pub fn Model.hear(edit self, heard: Report) -> Bool {
 
   going_on = copy @begun
   @tracks[heard.vessel] = heard.track
-  if @watch is some(minutes) { @begin_and_end_pairs(heard, minutes) }
+  if @watch is some(minutes) { @begin_and_end_pairs(heard, minutes, before.begun) }
 
   for own, own_track in @tracks {
     for other, other_track in @tracks {

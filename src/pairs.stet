@@ -266,6 +266,11 @@ pub fn judge(
   // The harm: a pair ends just because the other vessel is lost.
   claim if kept is not none { result is not none }
 
+  // The harm: our vessel loses her row for one that she's still heading for.
+  claim if previous is not none and opening_approach(lookout, own, other) is not none {
+    result is not none
+  }
+
   // The harm: it's left to a vessel under 0.5 knots to keep clear.
   claim if result?.ruling is some(roles) {
     (other.speed >= 5 or roles.gives_way()) and (own.speed >= 5 or roles.is_owed_way())
@@ -310,6 +315,22 @@ pub fn judge(
 pub proof fn shown_is_roles_and_figures(one: Pair?, two: Pair?) {
   claim (shown(one) == shown(two))
     == (shown_roles(one?.ruling) == shown_roles(two?.ruling) and one?.figures == two?.figures)
+}
+
+// Being lost stops a new pair, and has no say in what becomes of one that two vessels already had.
+pub proof fn being_lost_only_stops_new_pairs(
+  lookout: Lookout,
+  previous: Pair?,
+  last: Track?,
+  own: Track,
+  other: Track,
+  hampered: Hampered,
+) {
+  spec if_lost = judge(lookout, previous, last, own, other, is_other_lost: true, hampered)
+  spec if_heard = judge(lookout, previous, last, own, other, is_other_lost: false, hampered)
+  claim if lookout.watch is not none {
+    if_lost == if previous is none { none } else { if_heard }
+  }
 }
 
 // The same two vessels in two runs: they're a pair in both or in neither, with the same situation
