@@ -22,7 +22,8 @@ With `--watch MINUTES`, where a pair's time is that of its later report:
 
 10. Two vessels, neither lost and at least one moving, have roles whenever their latest reports put
     them within the distance in the MINUTES after the pair's time.
-11. A pair never ends just because one of its vessels is lost.
+11. A pair never ends just because one of its vessels is lost. A vessel's report never ends her pair
+    with a lost vessel, if they'd have stayed paired with nobody lost.
 12. Both tables always show a pair with the same figures, and neither is seen renewed without the
     other.
 
@@ -81,7 +82,8 @@ With `--watch MINUTES`:
 - A pair begins only if neither vessel is lost, and the two are within the distance or will be in
   the MINUTES after the pair's time.
 - It then lasts as it would without `--watch` at a distance a quarter wider, or until both are lost.
-  If it ends between reports, it may begin again at the next one, with new figures and no hold.
+  If it ends between reports, it may begin again at the next one, with new figures and no hold,
+  even if the other vessel is lost.
 - Its figures are set when it begins. At either vessel's report, they're renewed just if the roles
   that are shown change, or the least range is below the figure by more than a quarter of the
   distance (before rounding), or the pair's time is at least 3 minutes later than when they were

@@ -95,11 +95,14 @@ Its summary begins:
 - **Who is lost.** A vessel is lost once another's report is dated more than 10 minutes after her
   latest, and is back with her next report that's applied. Meanwhile her pairs go on, with her
   reckoned to hold course and speed, unless the other vessel is lost too. She's never called clear.
+  If a report finds that one of them ended between reports, it may begin again at that report, just
+  as if she weren't lost.
 
 Its limits:
 - Nobody is lost while every feed is silent, as the machine's clock plays no part.
 - A receiver that lags by over 10 minutes keeps losing its vessels.
-- A new meeting with a lost vessel isn't shown, so a vessel that's heading for her may read `clear`.
+- No other pair begins with a lost vessel, so one that wasn't paired with her may read `clear`
+  while heading for her.
 
 ## Hampered vessels
 
@@ -158,11 +161,12 @@ reports. The plot is only tested. What's proved is that the tables follow it, wh
 
 **Watch mode**
 - Two vessels, neither lost and at least one moving, have roles whenever their latest reports put
-  them within the distance in MINUTES. No other pair begins.
+  them within the distance in MINUTES. No other pair begins, except again with a lost vessel, as
+  below.
 - A pair ends just when both vessels are under 0.5 knots, both are lost, or the plot has them clear
   at a distance a quarter wider, now or between reports.
-- One vessel being lost doesn't end a pair, but does stop it beginning again. So a ship that was
-  wrongly reckoned to have passed a lost vessel can read `clear` while she's still heading for her.
+- A vessel's report leaves her pair with a lost vessel just as it would with nobody lost, even if it
+  ends and begins again. So she keeps the row whenever she'll be within the distance in MINUTES.
 - A vessel becomes lost just when a report is applied that's over 10 minutes after her latest, and
   is back just when one of her own is applied.
 - Both tables have the same figures for a pair. They're set when it begins, and renewed in just the

@@ -245,8 +245,8 @@ pub fn judge(
 ) -> Pair? {
   spec kept = carried_over(lookout, previous, last, own, other)
 
-  // A pair goes on from the roles that it had, or else has to begin afresh. Only the
-  // beginning depends on whether the other vessel is lost, which she can't be without --watch.
+  // A pair goes on from the roles that it had, or else has to begin afresh. Only a new pair depends
+  // on whether the other vessel is lost, which she can't be without --watch.
   claim if lookout.watch is not none or not is_other_lost {
     result?.ruling
       == if kept is some(pair) {
@@ -256,7 +256,7 @@ pub fn judge(
           hampered,
           who_is_still(own, other),
         )
-      } else if is_other_lost {
+      } else if is_other_lost and previous is none {
         none
       } else {
         next_ruling(none, opening_approach(lookout, own, other), hampered, who_is_still(own, other))
@@ -305,7 +305,7 @@ pub fn judge(
     return with_figures(lookout, begun, lasting, own, other)
   }
 
-  if is_other_lost { return none }
+  if is_other_lost and previous is none { return none }
   opening = approach.assess(own, other, lookout.distance, lookout.ahead())
   ruling = try next_ruling(none, opening, hampered, still)
   with_figures(lookout, none, ruling, own, other)
