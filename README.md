@@ -215,9 +215,11 @@ finite is checked at run time.
   feed or an endless line, nor a pipe by a stalled reader of the output or of standard error.
 - Splitting a feed into lines, and the limit on their length.
 - That a feed can't be named twice, signals and exit codes.
+- That vessels who are lost and in no pair don't slow a replay.
 
-Each report is compared with every known vessel, even a lost one. With 1,000 vessels spread along a
-coast, that was measured at about 18,000 reports a second, in 4 MB, with or without `--watch`. A
-harbour of 20,000 moored vessels takes under two seconds. A crowd that's moving prints far more, as
-each newcomer changes every table: 400 within a mile, all at 0.5 knots, print 500 MB, and about
-twice that with `--watch`.
+Each report is compared with every known vessel, except those that are lost and in no pair. So with
+`--watch`, the time that a replay takes is in proportion to its length: a lane with 30 ships at once
+takes about a second for each day. With 1,000 vessels spread along a coast, it was measured at about
+18,000 reports a second, in 4 MB, with or without `--watch`. A harbour of 20,000 moored vessels
+takes under two seconds. A crowd that's moving prints far more, as each newcomer changes every
+table: 400 within a mile, all at 0.5 knots, print 500 MB, and about twice that with `--watch`.

@@ -14,6 +14,7 @@ pub type Ledger {
   pub readonly tracks: Map<Text, Track> = Map(),
   pub readonly tables: Tables = Tables.new(),
   pub readonly lost: Set<Text> = Set(),
+  active: Map<Text, Track> = Map(),  // the tracks that each report is compared with
   unshown: Set<Text> = Set(),  // the vessels whose tables have changed since they were last shown
 }
   // Two vessels have roles if neither is lost and their pair could begin now, and only if it could
@@ -73,6 +74,12 @@ pub type Ledger {
   claim every vessel in @lost { @lookout.watch is not none and @tracks.has(vessel) }
   claim every a: Text, b: Text {
     if @lost.has(a) and @lost.has(b) { @tables.pair(a, b) is none }
+  }
+
+  // A vessel is left out of `active` only if no report but her own can change her table.
+  claim every vessel, track in @active { identical(@tracks.get(vessel), track) }
+  claim every a: Text, b: Text {
+    if @tracks.has(a) and not @active.has(a) { @lost.has(a) and @tables.pair(a, b) is none }
   }
 
   claim every method {
@@ -195,15 +202,24 @@ spec fn is_lost_or_back(before: Set<Text>, after: Set<Text>, vessel: Str) -> Boo
   before.has(vessel) != after.has(vessel)
 }
 
-// Brings back the reporting vessel, and loses those that her report leaves behind. Returns all that
-// this changes.
-fn update_lost(edit lost: Set<Text>, tracks: Map<Text, Track>, report: Report) -> List<Text> {
-  proved require not is_left_behind(tracks, report, report.vessel)
+fn left_behind(tracks: Map<Text, Track>, report: Report) -> List<Text> {
+  claim every vessel: Text { result.has(vessel) == is_left_behind(tracks, report, vessel) }
+
+  var behind = List<Text>()
+  for vessel, track in tracks {
+    if report.track.time - track.time > max_silence { behind.push(vessel) }
+  }
+
+  behind
+}
+
+// Brings back the reporting vessel, and loses those that her report leaves `behind`. Returns all
+// that this changes.
+fn update_lost(edit lost: Set<Text>, own: Text, behind: [Text]) -> List<Text> {
+  proved require not behind.has(own)
 
   claim every vessel: Text {
-    lost.has(vessel)
-      == (is_left_behind(tracks, report, vessel)
-        or ((old lost).has(vessel) and vessel != report.vessel))
+    lost.has(vessel) == (behind.has(vessel) or ((old lost).has(vessel) and vessel != own))
   }
 
   claim every vessel: Text {
@@ -211,18 +227,25 @@ fn update_lost(edit lost: Set<Text>, tracks: Map<Text, Track>, report: Report) -
   }
 
   var changed = List<Text>()
-  if lost.swap_remove(report.vessel) { changed.push(report.vessel) }
-  for other, track in tracks {
-    invariant every vessel: Text {
-      lost.has(vessel)
-        == ((is_left_behind(tracks, report, vessel) and not _rest.has(vessel))
-          or ((old lost).has(vessel) and vessel != report.vessel))
-    }
-
-    if report.track.time - track.time > max_silence and lost.add(other) { changed.push(other) }
+  if lost.swap_remove(own) { changed.push(own) }
+  for vessel in behind {
+    if lost.add(vessel) { changed.push(vessel) }
   }
 
   changed
+}
+
+// A long log is mostly ships that have left. One that's lost and in no pair can't begin one, so
+// reports needn't be compared with her until she's back.
+fn retire_unpaired(edit active: Map<Text, Track>, tables: Tables, lost: [Text]) {
+  claim every vessel: Text {
+    is_retired = lost.has(vessel) and not tables.is_paired(vessel)
+    identical(active.get(vessel), if is_retired { none } else { (old active).get(vessel) })
+  }
+
+  for vessel in lost {
+    if not tables.is_paired(vessel) { active.swap_remove(vessel) }
+  }
 }
 
 // Makes the tables that name a vessel due, now that she's lost or back, and ends any pair of hers
@@ -373,9 +396,12 @@ fn Ledger.accept(edit self, report: Report) -> Bool {
   if last_track is some(latest) and report.track.time < latest.time { return false }
   if last_track is none { @unshown.add(own) }
   @tracks[own] = report.track
+  @active[own] = report.track
   if @lookout.watch is not none {
-    changed = update_lost(edit @lost, @tracks, report)
+    behind = left_behind(@active, report)
+    changed = update_lost(edit @lost, own, behind)
     announce_all(edit @tables, edit @unshown, @lost, changed)
+    retire_unpaired(edit @active, @tables, behind)
   }
 
   // The proof takes the report in two stages: who is lost, and then her pairs.
@@ -399,9 +425,9 @@ fn Ledger.accept(edit self, report: Report) -> Bool {
   }
 
   is_own_hampered = @hampered.has(own)
-  for other, other_track in @tracks {
+  for other, other_track in @active {
     invariant every b: Text {
-      if _rest.has(b) or not @tracks.has(b) or b == own {
+      if _rest.has(b) or not @active.has(b) or b == own {
         identical(@tables.pair(own, b), announced.pair(own, b))
       } else {
         @tables.pair(own, b) == judged(old self, report, b, @lost.has(b))

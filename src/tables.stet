@@ -53,6 +53,12 @@ pub fn Tables.partners(self, vessel: Str) -> List<Text> {
   rows.keys()
 }
 
+pub fn Tables.is_paired(self, vessel: Str) -> Bool {
+  claim result or every other: Text { @pair(vessel, other) is none }
+
+  @by_vessel.get(vessel) is some(rows) and not rows.is_empty()
+}
+
 // Sets a pair as `own` sees it, or with none, takes it out of both tables.
 pub fn Tables.set_pair(edit self, own: Str, other: Str, pair: Pair?) {
   require own != other
