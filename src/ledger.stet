@@ -160,6 +160,30 @@ spec fn is_up_to_date(
   )
 }
 
+// Tables that are up to date leave out no meeting of two vessels that aren't lost.
+proof fn no_meeting_is_missed(
+  lookout: Lookout,
+  hampered: Set<Text>,
+  tracks: Map<Text, Track>,
+  tables: Tables,
+  lost: Set<Text>,
+) {
+  require every a: Text, b: Text {
+    is_up_to_date(lookout, hampered, tracks, tables, lost, a, b)
+      or is_up_to_date(lookout, hampered, tracks, tables, lost, b, a)
+  }
+
+  claim every a: Text, b: Text {
+    if a != b and tracks.get(a) is some(one) and tracks.get(b) is some(two) {
+      lost.has(a)
+        or lost.has(b)
+        or opening_approach(lookout, one, two) is none
+        or opening_approach(lookout, two, one) is none
+        or tables.pair(a, b) is not none
+    }
+  }
+}
+
 spec fn pair_differs(before: Tables, after: Tables, own: Str, other: Str) -> Bool {
   shown(before.pair(own, other)) != shown(after.pair(own, other))
 }
@@ -309,6 +333,119 @@ fn announce_all(edit tables: Tables, edit unshown: Set<Text>, lost: Set<Text>, v
   }
 }
 
+// The pair is the one that `judge` makes of `previous`, with what `judge` claims of it.
+spec fn is_judged(
+  pair: Pair?,
+  lookout: Lookout,
+  previous: Pair?,
+  last: Track?,
+  own: Track,
+  other: Track,
+  is_other_lost: Bool,
+  hampered: Hampered,
+) -> Bool {
+  must_stay = pairs.carried_over(lookout, previous, last, own, other) is not none
+    or (previous is not none and opening_approach(lookout, own, other) is not none)
+  pair == pairs.judge(lookout, previous, last, own, other, is_other_lost, hampered)
+    and pairs.is_called_for(lookout, pair?.ruling, own, other, is_other_lost, hampered)
+    and has_recent_figures(lookout, pair, max(own.time, other.time))
+    and (pair is not none or not must_stay)
+}
+
+// Judges the reporting vessel's pair with each of the `others`, now that her track is no longer
+// `last`, and makes the tables that change due.
+fn judge_pairs(
+  edit tables: Tables,
+  edit unshown: Set<Text>,
+  lookout: Lookout,
+  named: Set<Text>,
+  lost: Set<Text>,
+  others: Map<Text, Track>,
+  last: Track?,
+  report: Report,
+) {
+  claim every b: Text {
+    if b != report.vessel and others.get(b) is some(track) {
+      is_judged(
+        tables.pair(report.vessel, b),
+        lookout,
+        (old tables).pair(report.vessel, b),
+        last,
+        report.track,
+        track,
+        lost.has(b),
+        who_is_hampered(named, report.vessel, b),
+      )
+    } else {
+      identical(tables.pair(report.vessel, b), (old tables).pair(report.vessel, b))
+    }
+  }
+
+  claim every a: Text, b: Text {
+    a == report.vessel
+      or b == report.vessel
+      or identical(tables.pair(a, b), (old tables).pair(a, b))
+  }
+
+  claim every a: Text {
+    a == report.vessel
+      or unshown.has(a)
+        == ((old unshown).has(a) or pair_differs(old tables, tables, a, report.vessel))
+  }
+
+  claim unshown.has(report.vessel)
+    == ((old unshown).has(report.vessel)
+      or any b: Text { pair_differs(old tables, tables, report.vessel, b) })
+
+  own = report.vessel
+  is_own_hampered = named.has(own)
+  for other, other_track in others {
+    invariant every b: Text {
+      if b != own and not _rest.has(b) and others.get(b) is some(track) {
+        is_judged(
+          tables.pair(own, b),
+          lookout,
+          (old tables).pair(own, b),
+          last,
+          report.track,
+          track,
+          lost.has(b),
+          who_is_hampered(named, own, b),
+        )
+      } else {
+        identical(tables.pair(own, b), (old tables).pair(own, b))
+      }
+    }
+
+    invariant every a: Text, b: Text {
+      a == own or b == own or identical(tables.pair(a, b), (old tables).pair(a, b))
+    }
+
+    invariant every a: Text {
+      a == own
+        or unshown.has(a) == ((old unshown).has(a) or pair_differs(old tables, tables, a, own))
+    }
+
+    invariant unshown.has(own)
+      == ((old unshown).has(own) or any b: Text { pair_differs(old tables, tables, own, b) })
+
+    if other == own { continue }
+    previous = tables.pair(own, other)
+
+    // A harbour is full of vessels that can't be a pair, so don't look up who is hampered or lost.
+    if previous is none and not is_moving(report.track) and not is_moving(other_track) { continue }
+    hampered = Hampered { own: is_own_hampered, other: named.has(other) }
+    pair =
+      pairs.judge(lookout, previous, last, report.track, other_track, lost.has(other), hampered)
+    if pair == previous { continue }
+    tables.set_pair(own, other, pair)
+    if shown(pair) != shown(previous) {
+      unshown.add(own)
+      unshown.add(other)
+    }
+  }
+}
+
 // Makes the report the vessel's latest and judges all of her pairs again, or returns false if it's
 // older than her latest.
 fn Ledger.accept(edit self, report: Report) -> Bool {
@@ -424,61 +561,45 @@ fn Ledger.accept(edit self, report: Report) -> Bool {
         })
   }
 
-  is_own_hampered = @hampered.has(own)
-  for other, other_track in @active {
-    invariant every b: Text {
-      if _rest.has(b) or not @active.has(b) or b == own {
-        identical(@tables.pair(own, b), announced.pair(own, b))
-      } else {
-        @tables.pair(own, b) == judged(old self, report, b, @lost.has(b))
-          and pairs.is_called_for(
-            @lookout,
-            @tables.ruling(own, b),
-            report.track,
-            @tracks[b],
-            @lost.has(b),
-            who_is_hampered(@hampered, own, b),
-          )
-          and has_recent_figures(
-            @lookout,
-            @tables.pair(own, b),
-            max(report.track.time, @tracks[b].time),
-          )
-          and (carried_over(old self, report, b) is none or @tables.pair(own, b) is not none)
-      }
+  // No pair of hers has changed yet, and a vessel that isn't active is in no pair.
+  prove @active.has(own)
+  prove every a: Text, b: Text { @active.has(a) or announced.pair(a, b) is none }
+  prove every b: Text {
+    identical(announced.pair(own, b), (old @tables).pair(own, b))
+  }
+
+  prove every b: Text {
+    if @active.has(b) {
+      identical(@active.get(b), @tracks.get(b))
+    } else {
+      announced.pair(own, b) is none and (@lost.has(b) or not @tracks.has(b))
     }
+  }
 
-    invariant every a: Text, b: Text {
-      a == own or b == own or identical(@tables.pair(a, b), announced.pair(a, b))
+  judge_pairs(edit @tables, edit @unshown, @lookout, @hampered, @lost, @active, last_track, report)
+
+  // So that has judged all of her pairs.
+  prove every b: Text {
+    if b != own and @active.has(b) {
+      is_judged(
+        @tables.pair(own, b),
+        @lookout,
+        (old @tables).pair(own, b),
+        last_track,
+        report.track,
+        @tracks[b],
+        @lost.has(b),
+        who_is_hampered(@hampered, own, b),
+      )
+    } else {
+      @tables.pair(own, b) is none and (old @tables).pair(own, b) is none
     }
+  }
 
-    invariant every a: Text {
-      a == own or @unshown.has(a) == (due.has(a) or pair_differs(announced, @tables, a, own))
-    }
-
-    invariant @unshown.has(own)
-      == (due.has(own) or any b: Text { pair_differs(announced, @tables, own, b) })
-
-    if other == own { continue }
-    previous = @tables.pair(own, other)
-
-    // A harbour is full of vessels that can't be a pair, so don't look up who is hampered or lost.
-    if previous is none and not is_moving(report.track) and not is_moving(other_track) { continue }
-    hampered = Hampered { own: is_own_hampered, other: @hampered.has(other) }
-    pair = pairs.judge(
-      @lookout,
-      previous,
-      last_track,
-      report.track,
-      other_track,
-      @lost.has(other),
-      hampered,
-    )
-    if pair == previous { continue }
-    @tables.set_pair(own, other, pair)
-    if shown(pair) != shown(previous) {
-      @unshown.add(own)
-      @unshown.add(other)
+  prove every a: Text, b: Text { @active.has(a) or @tables.pair(a, b) is none } by {
+    if not @active.has(a) {
+      prove @tables.pair(own, a) is none
+      prove @tables.pair(a, own) is none
     }
   }
 
@@ -546,6 +667,8 @@ fn Ledger.accept(edit self, report: Report) -> Bool {
     cases a == own
     cases b == own
   }
+
+  proof no_meeting_is_missed(@lookout, @hampered, @tracks, @tables, @lost)
 
   true
 }

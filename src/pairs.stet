@@ -130,6 +130,16 @@ spec fn allowing_for(hampered: Hampered, still: Still, usual: Ruling, near: Appr
 // Roles are those of the bearings, unless an overtaking has begun and hasn't turned head-on, or a
 // vessel is hampered or still.
 spec fn fits(ruling: Ruling?, assessed: Approach?, hampered: Hampered, still: Still) -> Bool {
+  opaque
+
+  // The ledger's claims need just this much, and are slow to prove from the whole.
+  claim if result { (ruling is none) == (assessed is none) }
+  claim if result and ruling is some(roles) {
+    not stands_on_while_held(roles)
+      and (roles.gives_way() or not still.other)
+      and (roles.is_owed_way() or not still.own)
+  }
+
   near = assessed else return ruling is none
   roles = ruling else return false
   if stands_on_from_astern(roles, near) { return false }
@@ -306,7 +316,7 @@ pub fn judge(
   }
 
   if is_other_lost and previous is none { return none }
-  opening = approach.assess(own, other, lookout.distance, lookout.ahead())
+  opening = try approach.assess(own, other, lookout.distance, lookout.ahead())
   ruling = try next_ruling(none, opening, hampered, still)
   with_figures(lookout, none, ruling, own, other)
 }
