@@ -2,7 +2,7 @@
 # Runs the built program, $PROGRAM, on named pipes whose writers come and go.
 set -eu
 
-mkfifo north south
+mkfifo north south pipe4 pipe5 pipe6
 ledger=
 trap 'kill $ledger 2> /dev/null || true' EXIT
 
@@ -38,3 +38,49 @@ finish '  gives way to: BIRCH (crossing)' 'Feed north: 2 applied, 0 out of date,
 start north
 echo '2025-03-01T09:00:00Z ALDER 50.00 -1.00 180.0 10.0' > north
 finish 'Feed north: 1 applied, 0 out of date, 0 malformed'
+
+# Draws a run, as commands, in which writers on descriptors 4 to 6 come, write and leave. A line may
+# lack its ending, if it's its writer's last. Some pipe has a writer until the end, and a silent one
+# stays until the program has shown that it's still there.
+draw_run() {
+  awk -v seed="$1" 'function send(fd, ending) {
+    printf "printf \"2025-03-01T09:00:00Z V%d 50.0 -1.0 000.0 0.0%s\" >&%d\n", ++sent, ending, fd
+    lines[fd]++
+  }
+  function arrive(fd, way) { printf "exec %d%s pipe%d\n", fd, way, fd; is_open[fd] = 1; writers++ }
+  function leave(fd) {
+    printf "exec %d>&-\n", fd; is_open[fd] = 0; writers--
+    heard -= was_heard[fd]; was_heard[fd] = 0
+  }
+  BEGIN {
+    srand(seed)
+    for (fd = 4; fd <= 6; fd++) arrive(fd, ">")
+    for (step = 0; step < 60; step++) {
+      fd = 4 + int(rand() * 3)
+      choice = rand()
+      if (!is_open[fd]) {
+        arrive(fd, "<>")  # With ">", this would hang if the program had ended.
+      } else if (choice < 0.3 || writers == 1 || !heard) {
+        send(fd, "\\n"); printf "await ^V%d,\n", sent
+        heard += !was_heard[fd]; was_heard[fd] = 1
+      } else if (choice < 0.6) {
+        send(fd, ""); leave(fd); printf "await ^V%d,\n", sent
+      } else {
+        leave(fd); print "sleep 0.03"
+      }
+    }
+
+    printf "exec 4>&- 5>&- 6>&-\nfinish"
+    for (fd = 4; fd <= 6; fd++)
+      printf " \"Feed pipe%d: %d applied, 0 out of date, 0 malformed\"", fd, lines[fd]
+    print ""
+  }'
+}
+
+# Each line is heard at once and counted for its own feed, and the run ends with its last writer.
+for seed in 1 2 3 4 5 6 7 8; do
+  echo "run $seed"
+  draw_run "$seed" > run
+  start pipe4 pipe5 pipe6
+  . ./run
+done
