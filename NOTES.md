@@ -1,5 +1,11 @@
 # Notes
 
+## Open questions
+- **Should a pipe that's removed and made again be heard?** It's another pipe, so it isn't, and its
+  writer waits for a reader. A receiver has to restart on the pipe that's already there.
+- **Should `-` be heard again when it's redirected from a named pipe?** It ends with its first
+  writer, as any standard input does. Name the pipe itself to have it heard again.
+
 ## What must always hold
 1. If my table says that I give way to you, yours says that I do. No reader sees one without the
    other.
@@ -11,7 +17,8 @@
    out.
 4. A report that is older than a vessel's latest changes nothing.
 5. Each line is counted once. A malformed one changes nothing else.
-6. A silent or broken receiver doesn't hold up the others.
+6. A silent or broken receiver doesn't hold up the others. One that restarts on its named pipe is
+   heard again while any other feed is going.
 7. A line dated more than 5 minutes after this machine's clock, when it's read, is malformed.
 8. No overtaking is held unless it was seen on two reports at most 3 minutes apart. A vessel whose
    overtaking is held keeps clear, hampered or not.
@@ -43,7 +50,13 @@ With `--hampered VESSEL`:
 - Files are merged in order of time, with a tie going to the one named first. A pipe's lines are
   applied as they arrive.
 - A file is read up to the size that it had at the start. To follow one that grows, pipe it from
-  `tail -f`. A named pipe ends when its last writer closes it.
+  `tail -f`.
+- A named pipe is going until its first writer has left, and then whenever it has a writer, even a
+  silent one. Its counts and line numbers run on from one writer to the next.
+- Once a writer is seen to have left, its unfinished line counts as a line. If the next writer comes
+  before that, the two run together.
+- A named pipe that has failed, or can't be opened again, is a failed feed and isn't heard again. One
+  that has been removed or renamed just ends.
 - A feed can't be named twice, even by two names such as `-` and `/dev/stdin`.
 - A feed that fails is reported at once on standard error, and again in the summary. If nobody is
   reading standard error, the summary waits for that or for a signal, and if the feed was a file,

@@ -30,6 +30,10 @@ unless you set it. Each line of a feed has six fields, with spaces or tabs betwe
 | Course | `045.0` | degrees true, 0.0 to 359.9, with exactly one decimal place |
 | Speed | `12.5` | knots, with exactly one decimal place |
 
+A receiver on a named pipe may restart. While any other feed is going, the pipe is heard again from
+each new writer, as the same feed. The run ends once every feed has ended and none has a new writer,
+so a lone pipe ends with its writer.
+
 A line dated more than 5 minutes after this machine's clock, when it's read, is malformed. So the
 clock must be right: if it's slow, true reports are refused. A wrong date that has already passed
 is still believed.
@@ -213,6 +217,8 @@ finite is checked at run time.
   feeds are simulated in many orders, and the ledger is compared with the model at every step.
 - That files are merged in order of time, and that a feed isn't held up by a silent pipe, a failed
   feed or an endless line, nor a pipe by a stalled reader of the output or of standard error.
+- That a named pipe is heard from each new writer, and that the run ends with the last. That's tried
+  on real pipes, with writers that come and go at random.
 - Splitting a feed into lines, and the limit on their length.
 - That a feed can't be named twice, signals and exit codes.
 - That vessels who are lost and in no pair don't slow a replay.

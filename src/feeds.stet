@@ -4,6 +4,7 @@ import io
 import net { Net }
 import tasks
 import ./ledger
+import ./named_pipes { NamedPipe }
 import ./raw_lines { RawLine, share_core }
 import ./report { Malformed, Report }
 
@@ -29,6 +30,7 @@ type State = reading | holding(Report) | ended
 type Feed {
   position: Int,
   reader: io.Reader,
+  pipe: NamedPipe?,  // With one, a feed that has ended goes on when it has a new writer.
   outcome: Outcome,
   state: State = :reading,
   lines_read: ProofOnly<List<ReadLine>> = proof_only([]),
@@ -85,6 +87,13 @@ fn report_failure(failure: io.Error) {
   }
 }
 
+// A feed that has failed isn't read again.
+fn Feed.give_up(edit self, failure: io.Error) {
+  @pipe = none
+  @outcome.failure = "{failure}"
+  report_failure(failure)
+}
+
 fn Feed.read_line(edit self) {
   proved require @state is :reading
 
@@ -112,9 +121,7 @@ fn Feed.read_line(edit self) {
 
   next_line = raw_lines.next(edit @reader) catch e {
     @state = :ended
-    if e.reason is :canceled { return }
-    @outcome.failure = "{e}"
-    report_failure(e)
+    if e.reason is not :canceled { @give_up(e) }
     return
   }
 
@@ -168,6 +175,53 @@ fn merge(edit feeds: [Feed]) {
 
 fn Feed.is_file(self) -> Bool { @reader.size() is not none }
 
+// Has a feed that has ended go on with its next writer's `reader`, or returns false if there's
+// none.
+fn Feed.resume(edit self, take reader: io.Reader?) -> Bool {
+  require @state is :ended
+
+  @reader = take reader else return false
+  @state = :reading
+  true
+}
+
+fn Feed.wait_for_writer(edit self) -> Bool {
+  edit pipe = @pipe else return false
+  reader = pipe.wait_for_writer() catch e {
+    @give_up(e)
+    return false
+  }
+
+  @resume(reader)
+}
+
+fn Feed.has_more(edit self) -> Bool {
+  @state is not :ended or (@pipe is some(pipe) and @resume(pipe.present_writer(@reader)))
+}
+
+// How many groups of feeds are being read, and aren't ended or between writers.
+type GroupCount { going: Int }
+
+shared port Going = GroupCount { start, stop }
+
+fn GroupCount.start(edit self) { @going += 1 }
+
+// Returns whether any other group is going.
+fn GroupCount.stop(edit self) -> Bool {
+  @going -= 1
+  @going > 0
+}
+
+// Reads a group to its end, and a named pipe from each new writer while another group is going.
+fn listen(edit group: [Feed]) {
+  loop {
+    merge(edit group)
+    if not Going.stop() { return tasks.cancel_siblings() }
+    if tasks.is_canceled() or group.size != 1 or not group[0].wait_for_writer() { return }
+    Going.start()
+  }
+}
+
 // Each group is read by a task of its own. The files share the first, so that a replay doesn't
 // depend on which is read fastest. Each pipe is alone, so that a silent one holds up no other.
 pub type Feeds { groups: List<List<Feed>> = [[]] }
@@ -177,13 +231,32 @@ pub fn Feeds.new() -> Feeds { Feeds {} }
 // Adds a file or a pipe, or standard input if there's no path.
 pub fn Feeds.open(edit self, name: Str, path: Path?) {
   position = @groups.sum(group => group.size)
-  feed = Feed { position, reader: io.reader_or_stdin(path), outcome: Outcome { name } }
+  pipe = if path is some(named) { NamedPipe.open(named) } else { none }
+  reader = if pipe is some(opened) { opened.reader() } else { io.reader_or_stdin(path) }
+  feed = Feed { position, reader, pipe, outcome: Outcome { name } }
   if feed.is_file() { @groups[0].push(feed) } else { @groups.push([feed]) }
 }
 
-// Reads every feed to its end, and returns their outcomes in the order that they were opened.
+fn Feeds.has_more(edit self) -> Bool {
+  for edit group in @groups {
+    for edit feed in group {
+      if feed.has_more() { return true }
+    }
+  }
+
+  false
+}
+
+// Reads until every feed has ended and none has a new writer, and returns their outcomes in the
+// order that they were opened.
 pub fn Feeds.read_all(edit self) -> List<Outcome> {
-  tasks.each(edit @groups, (_, group) => merge(edit group))
+  // A writer that has sent nothing yet wakes nobody, so each pipe is asked before the run ends.
+  while not tasks.is_canceled() and @has_more() {
+    with Going = GroupCount { going: @groups.size } {
+      tasks.each(edit @groups, (_, group) => listen(edit group))
+    }
+  }
+
   @groups
     .flat_map(group => group.map(feed => (feed.position, feed.outcome)))
     .sorted_by(entry => entry.0)

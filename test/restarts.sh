@@ -39,6 +39,34 @@ start north
 echo '2025-03-01T09:00:00Z ALDER 50.00 -1.00 180.0 10.0' > north
 finish 'Feed north: 1 applied, 0 out of date, 0 malformed'
 
+# No line is lost, and no writer killed, however fast they come. The last is cut off.
+start north south
+exec 4> south
+for _ in $(seq 5000); do echo '2025-03-01T09:00:00Z ALDER 50.0 -1.0 000.0 10.0' > north; done
+printf '2025-03-01T09:00:00Z ALDER 50.0 -1.0 000.0 1' > north
+exec 4>&-
+finish 'Feed north: 5000 applied, 0 out of date, 1 malformed' '  first malformed: line 5001: .*'
+
+# A pipe that has been removed just ends, and a file that takes its name isn't read.
+echo junk > junk
+for replace in : 'cp junk gone'; do
+  mkfifo gone
+  start gone south
+  exec 4> south 5> gone
+  rm gone
+  $replace
+  printf '2025-03-01T09:00:00Z ALDER 50.0 -1.0 000.0 10.0' >&5
+  exec 5>&-
+  await ALDER
+  exec 4>&-
+  finish 'Feed gone: 1 applied, 0 out of date, 0 malformed'
+done
+
+# Pipes with no writer, named or not, take under a second of processor time while another goes on.
+sleep 3 > south &
+: > north &
+: | (ulimit -t 1; exec timeout 100 "$PROGRAM" north south /dev/stdin > out)
+
 # Draws a run, as commands, in which writers on descriptors 4 to 6 come, write and leave. A line may
 # lack its ending, if it's its writer's last. Some pipe has a writer until the end, and a silent one
 # stays until the program has shown that it's still there.
