@@ -55,8 +55,10 @@ With `--hampered VESSEL`:
   silent one. Its counts and line numbers run on from one writer to the next.
 - Once a writer is seen to have left, its unfinished line counts as a line. If the next writer comes
   before that, the two run together.
-- A named pipe that has failed, or can't be opened again, is a failed feed and isn't heard again. One
+- A named pipe that fails, or can't be opened again, is a failed feed and isn't heard again. One
   that has been removed or renamed just ends.
+- A byte-order mark is dropped from each writer's first line. But if a new writer was still silent
+  when the last other feed ended, its mark makes that line malformed.
 - A feed can't be named twice, even by two names such as `-` and `/dev/stdin`.
 - A feed that fails is reported at once on standard error, and again in the summary. If nobody is
   reading standard error, the summary waits for that or for a signal, and if the feed was a file,
@@ -92,8 +94,8 @@ With `--hampered VESSEL`:
   waiting its turn.
 
 With `--watch MINUTES`:
-- A pair begins only if neither vessel is lost, and the two are within the distance or will be in
-  the MINUTES after the pair's time.
+- A new pair begins only if neither vessel is lost, and the two are within the distance or will be
+  in the MINUTES after the pair's time.
 - It then lasts as it would without `--watch` at a distance a quarter wider, or until both are lost.
   If it ends between reports, it may begin again at the next one, with new figures and no hold,
   even if the other vessel is lost.
@@ -109,8 +111,8 @@ With `--watch MINUTES`:
 With `--hampered VESSEL`:
 - She stands on and the other vessel keeps clear, whatever the rules above say. But the pair has
   the roles that it would have with nobody named when both are hampered, when she's overtaking by
-  the bearings with the range falling, and while her own overtaking is held.
-  Under rule 9, both keep clear if the other is under 0.5 knots.
+  the bearings with the range falling, and while her own overtaking is held. And under rule 9, if
+  she's moving, she always keeps clear of a vessel that's under 0.5 knots.
 - A pair's situation, and any hold, are as they would be with nobody named. So a row may say
   `overtaking` although the vessel that keeps clear is the one ahead.
 - Only a change in the roles or the situation that are shown prints her pair or renews its figures.

@@ -99,8 +99,8 @@ Its summary begins:
 - **Who is lost.** A vessel is lost once another's report is dated more than 10 minutes after her
   latest, and is back with her next report that's applied. Meanwhile her pairs go on, with her
   reckoned to hold course and speed, unless the other vessel is lost too. She's never called clear.
-  If a report finds that one of them ended between reports, it may begin again at that report, just
-  as if she weren't lost.
+  If a report finds that a pair of hers ended between reports, it may begin again at that report,
+  just as if she weren't lost.
 
 Its limits:
 - Nobody is lost while every feed is silent, as the machine's clock plays no part.
@@ -138,7 +138,7 @@ The rules rest on the *plot*, which works out from two vessels' reports whether 
 come close, their bearings, whether the range is falling, and whether they passed clear between
 reports. The plot is only tested. What's proved is that the tables follow it, whenever they're read.
 
-**From two bearings,** before allowing for an overtaking that has begun, or a hampered or still vessel
+**From two bearings,** before allowing for a held overtaking, or a hampered or still vessel
 - There's exactly one situation. It's head-on when each vessel sees the other within 6° of her bow,
   overtaking when just one is more than 22.5° abaft the other's beam, and otherwise crossing.
   Swapping the two bearings swaps the roles.
@@ -170,7 +170,8 @@ reports. The plot is only tested. What's proved is that the tables follow it, wh
 - A pair ends just when both vessels are under 0.5 knots, both are lost, or the plot has them clear
   at a distance a quarter wider, now or between reports.
 - A vessel's report leaves her pair with a lost vessel just as it would with nobody lost, even if it
-  ends and begins again. So she keeps the row whenever she'll be within the distance in MINUTES.
+  ends and begins again. So she keeps the row whenever she'll be within the distance in MINUTES,
+  unless both are under 0.5 knots.
 - A vessel becomes lost just when a report is applied that's over 10 minutes after her latest, and
   is back just when one of her own is applied.
 - Both tables have the same figures for a pair. They're set when it begins, and renewed in just the
@@ -224,8 +225,8 @@ finite is checked at run time.
 - That vessels who are lost and in no pair don't slow a replay.
 
 Each report is compared with every known vessel, except those that are lost and in no pair. So with
-`--watch`, the time that a replay takes is in proportion to its length: a lane with 30 ships at once
-takes about a second for each day. With 1,000 vessels spread along a coast, it was measured at about
-18,000 reports a second, in 4 MB, with or without `--watch`. A harbour of 20,000 moored vessels
-takes under two seconds. A crowd that's moving prints far more, as each newcomer changes every
-table: 400 within a mile, all at 0.5 knots, print 500 MB, and about twice that with `--watch`.
+`--watch`, a replay of steady traffic takes time in proportion to its length: about a second for
+each day of a lane with 30 ships at once. With 1,000 vessels spread along a coast, it was measured
+at about 18,000 reports a second, in 4 MB, with or without `--watch`. A harbour of 20,000 moored
+vessels takes under two seconds. A crowd that's moving prints far more, as each newcomer changes
+every table: 400 within a mile, all at 0.5 knots, print 500 MB, and about twice that with `--watch`.

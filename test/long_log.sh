@@ -14,7 +14,8 @@ cost() {
 lane() {
   awk -v days="$1" 'BEGIN {
     for (t = 0; t < days * 86400; t += 10) {
-      at = sprintf("2025-03-%02dT%02d:%02d:%02dZ", 1 + t / 86400, t / 3600 % 24, t / 60 % 60, t % 60)
+      at = sprintf("2025-03-%02dT%02d:%02d:%02dZ",
+        1 + t / 86400, t / 3600 % 24, t / 60 % 60, t % 60)
       newest = int(t / 240)
       for (v = newest < 29 ? 0 : newest - 29; v <= newest; v++)
         printf "%s S%d %.5f -1.0 000.0 18.0\n", at, v, 50 + (t - v * 240) / 12000
