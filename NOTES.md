@@ -1,11 +1,5 @@
 # Notes
 
-## Open questions
-- **Should a pipe that's removed and made again be heard?** It's another pipe, so it isn't, and its
-  writer waits for a reader. A receiver has to restart on the pipe that's already there.
-- **Should `-` be heard again when it's redirected from a named pipe?** It ends with its first
-  writer, as any standard input does. Name the pipe itself to have it heard again.
-
 ## What must always hold
 1. If my table says that I give way to you, yours says that I do. No reader sees one without the
    other.
@@ -56,7 +50,8 @@ With `--hampered VESSEL`:
 - Once a writer is seen to have left, its unfinished line counts as a line. If the next writer comes
   before that, the two run together.
 - A named pipe that fails, or can't be opened again, is a failed feed and isn't heard again. One
-  that has been removed or renamed just ends.
+  that has been removed or renamed just ends, even if another is made in its place.
+- `-` ends with its first writer, even when it's redirected from a named pipe.
 - A byte-order mark is dropped from each writer's first line. But if a new writer was still silent
   when the last other feed ended, its mark makes that line malformed.
 - A feed can't be named twice, even by two names such as `-` and `/dev/stdin`.
