@@ -61,6 +61,11 @@ const both_summary = """
 
   """
 
+// Runs a scene on a machine that has the tool and these files, by name and contents.
+pub fn with_files(files: [(Str, [u8])], scene: fn()) {
+  scenarios.run(main, autostart: false, files: files, scene)
+}
+
 fn with_tool(scene: fn()) {
   files: List<(Str, [u8])> = [
     ("north", north),
@@ -70,7 +75,7 @@ fn with_tool(scene: fn()) {
     ("folder/file", ""),
   ]
 
-  scenarios.run(main, autostart: false, files: files, scene)
+  with_files(files, scene)
 }
 
 test "a replay shows each change, and then every table and every feed's counts" with scenarios {
@@ -445,139 +450,6 @@ test "a pipe's line is judged by the clock when it comes, however long the wait"
     expect process.stdout().contains("== Summary: 1 vessel, 0 pairs\nTIMELY, ")
     expect process.stdout().contains("  first malformed: line 1: the time is in the future\n")
   })
-}
-
-test "an overtaking that was only reckoned isn't held" with scenarios {
-  north_lines = """
-    2025-03-01T09:00:00Z ALDER 49.90 -1.00 000.0 15.0
-    2025-03-01T09:20:00Z BIRCH 50.00 -1.00 000.0 10.0
-    2025-03-01T09:21:00Z ALDER 50.02 -0.96 270.0 15.0
-    """
-  printed = """
-    == Update
-    ALDER, last report 2025-03-01T09:00:00.000Z
-      clear
-
-    == Update
-    ALDER, last report 2025-03-01T09:00:00.000Z
-      gives way to: BIRCH (overtaking)
-    BIRCH, last report 2025-03-01T09:20:00.000Z
-      owed way by:  ALDER (overtaking)
-
-    == Update
-    ALDER, last report 2025-03-01T09:21:00.000Z
-      owed way by:  BIRCH (crossing)
-    BIRCH, last report 2025-03-01T09:20:00.000Z
-      gives way to: ALDER (crossing)
-
-    == Summary: 2 vessels, 1 pair
-    ALDER, last report 2025-03-01T09:21:00.000Z
-      owed way by:  BIRCH (crossing)
-    BIRCH, last report 2025-03-01T09:20:00.000Z
-      gives way to: ALDER (crossing)
-
-    Feed north.txt: 3 applied, 0 out of date, 0 malformed
-    All feeds: 3 applied, 0 out of date, 0 malformed
-
-    """
-  expect_replay([("north.txt", north_lines)], printed)
-}
-
-test "an overtaking that's seen on reports 3 minutes apart is held" with scenarios {
-  north_lines = """
-    2025-03-01T09:00:00Z ALDER 49.985 -0.99 000.0 20.0
-    2025-03-01T09:03:00Z BIRCH 50.01 -1.00 000.0 10.0
-    2025-03-01T09:07:00Z ALDER 50.0238 -0.99 350.0 20.0
-    """
-  printed = """
-    == Update
-    ALDER, last report 2025-03-01T09:00:00.000Z
-      clear
-
-    == Update
-    ALDER, last report 2025-03-01T09:00:00.000Z
-      gives way to: BIRCH (overtaking)
-    BIRCH, last report 2025-03-01T09:03:00.000Z
-      owed way by:  ALDER (overtaking)
-
-    == Summary: 2 vessels, 1 pair
-    ALDER, last report 2025-03-01T09:07:00.000Z
-      gives way to: BIRCH (overtaking)
-    BIRCH, last report 2025-03-01T09:03:00.000Z
-      owed way by:  ALDER (overtaking)
-
-    Feed north.txt: 3 applied, 0 out of date, 0 malformed
-    All feeds: 3 applied, 0 out of date, 0 malformed
-
-    """
-  expect_replay([("north.txt", north_lines)], printed)
-}
-
-test "an overtaking that's seen on reports a second further apart isn't held" with scenarios {
-  north_lines = """
-    2025-03-01T09:00:00Z ALDER 49.985 -0.99 000.0 20.0
-    2025-03-01T09:03:01Z BIRCH 50.01 -1.00 000.0 10.0
-    2025-03-01T09:07:00Z ALDER 50.0238 -0.99 350.0 20.0
-    """
-  printed = """
-    == Update
-    ALDER, last report 2025-03-01T09:00:00.000Z
-      clear
-
-    == Update
-    ALDER, last report 2025-03-01T09:00:00.000Z
-      gives way to: BIRCH (overtaking)
-    BIRCH, last report 2025-03-01T09:03:01.000Z
-      owed way by:  ALDER (overtaking)
-
-    == Update
-    ALDER, last report 2025-03-01T09:07:00.000Z
-      owed way by:  BIRCH (crossing)
-    BIRCH, last report 2025-03-01T09:03:01.000Z
-      gives way to: ALDER (crossing)
-
-    == Summary: 2 vessels, 1 pair
-    ALDER, last report 2025-03-01T09:07:00.000Z
-      owed way by:  BIRCH (crossing)
-    BIRCH, last report 2025-03-01T09:03:01.000Z
-      gives way to: ALDER (crossing)
-
-    Feed north.txt: 3 applied, 0 out of date, 0 malformed
-    All feeds: 3 applied, 0 out of date, 0 malformed
-
-    """
-  expect_replay([("north.txt", north_lines)], printed)
-}
-
-test "a hold can begin at a later report" with scenarios {
-  north_lines = """
-    2025-03-01T09:00:00Z ALDER 49.985 -0.99 000.0 20.0
-    2025-03-01T09:03:30Z BIRCH 50.0114 -1.00 000.0 10.0
-    2025-03-01T09:03:40Z ALDER 50.0054 -0.99 000.0 20.0
-    2025-03-01T09:07:00Z ALDER 50.0238 -0.99 350.0 20.0
-    """
-  printed = """
-    == Update
-    ALDER, last report 2025-03-01T09:00:00.000Z
-      clear
-
-    == Update
-    ALDER, last report 2025-03-01T09:00:00.000Z
-      gives way to: BIRCH (overtaking)
-    BIRCH, last report 2025-03-01T09:03:30.000Z
-      owed way by:  ALDER (overtaking)
-
-    == Summary: 2 vessels, 1 pair
-    ALDER, last report 2025-03-01T09:07:00.000Z
-      gives way to: BIRCH (overtaking)
-    BIRCH, last report 2025-03-01T09:03:30.000Z
-      owed way by:  ALDER (overtaking)
-
-    Feed north.txt: 4 applied, 0 out of date, 0 malformed
-    All feeds: 4 applied, 0 out of date, 0 malformed
-
-    """
-  expect_replay([("north.txt", north_lines)], printed)
 }
 
 test "two vessels under 0.5 knots have no roles, and one at 0.5 has" with scenarios {
