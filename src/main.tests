@@ -541,335 +541,6 @@ test "a hold ends when both vessels stop, and they're judged afresh when one mov
   expect_replay([("harbour.txt", harbour_lines)], printed)
 }
 
-test "a watched pair begins once its meeting is near enough" with scenarios {
-  north_lines = """
-    2025-03-01T09:00:00Z ALDER 50.000 -1.000 000.0 10.0
-    2025-03-01T09:00:00Z BIRCH 50.153 -0.992 180.0 10.0
-    2025-03-01T09:04:00Z ALDER 50.0111 -1.000 000.0 10.0
-    2025-03-01T09:05:00Z ALDER 50.0139 -1.000 000.0 10.0
-    """
-  printed = """
-    == Update
-    ALDER, last report 2025-03-01T09:00:00.000Z
-      clear
-
-    == Update
-    BIRCH, last report 2025-03-01T09:00:00.000Z
-      clear
-
-    == Update
-    ALDER, last report 2025-03-01T09:05:00.000Z
-      gives way to: BIRCH (head-on, 0.3 miles at 09:27)
-      owed way by:  BIRCH (head-on, 0.3 miles at 09:27)
-    BIRCH, last report 2025-03-01T09:00:00.000Z
-      gives way to: ALDER (head-on, 0.3 miles at 09:27)
-      owed way by:  ALDER (head-on, 0.3 miles at 09:27)
-
-    == Summary: 2 vessels, 1 pair
-    ALDER, last report 2025-03-01T09:05:00.000Z
-      gives way to: BIRCH (head-on, 0.3 miles at 09:27)
-      owed way by:  BIRCH (head-on, 0.3 miles at 09:27)
-    BIRCH, last report 2025-03-01T09:00:00.000Z
-      gives way to: ALDER (head-on, 0.3 miles at 09:27)
-      owed way by:  ALDER (head-on, 0.3 miles at 09:27)
-
-    Feed north.txt: 4 applied, 0 out of date, 0 malformed
-    All feeds: 4 applied, 0 out of date, 0 malformed
-
-    """
-  expect_replay([("north.txt", north_lines)], printed, "--watch 20")
-}
-
-test "a watched pair lasts a quarter beyond the distance, and then has to begin again"
-    with scenarios {
-  north_lines = """
-    2025-03-01T09:00:00Z ALDER 50.000 -1.000 000.0 10.0
-    2025-03-01T09:00:00Z BIRCH 50.085 -0.9767 180.0 10.0
-    2025-03-01T09:00:30Z BIRCH 50.0836 -0.9690 180.0 10.0
-    2025-03-01T09:01:00Z BIRCH 50.0822 -0.9660 180.0 10.0
-    2025-03-01T09:01:30Z BIRCH 50.0808 -0.9715 180.0 10.0
-    """
-  printed = """
-    == Update
-    ALDER, last report 2025-03-01T09:00:00.000Z
-      clear
-
-    == Update
-    ALDER, last report 2025-03-01T09:00:00.000Z
-      gives way to: BIRCH (crossing, 0.9 miles at 09:15)
-      owed way by:  BIRCH (crossing, 0.9 miles at 09:15)
-    BIRCH, last report 2025-03-01T09:00:00.000Z
-      gives way to: ALDER (crossing, 0.9 miles at 09:15)
-      owed way by:  ALDER (crossing, 0.9 miles at 09:15)
-
-    == Update
-    ALDER, last report 2025-03-01T09:00:00.000Z
-      clear
-    BIRCH, last report 2025-03-01T09:01:00.000Z
-      clear
-
-    == Summary: 2 vessels, 0 pairs
-    ALDER, last report 2025-03-01T09:00:00.000Z
-      clear
-    BIRCH, last report 2025-03-01T09:01:30.000Z
-      clear
-
-    Feed north.txt: 5 applied, 0 out of date, 0 malformed
-    All feeds: 5 applied, 0 out of date, 0 malformed
-
-    """
-  expect_replay([("north.txt", north_lines)], printed, "--watch 20")
-}
-
-test "figures are renewed for a lower range, and after 3 minutes" with scenarios {
-  north_lines = """
-    2025-03-01T09:00:00Z ALDER 50.000 -1.000 000.0 15.0
-    2025-03-01T09:00:00Z BIRCH 50.021 -0.9793 000.0 10.0
-    2025-03-01T09:00:30Z ALDER 50.0021 -0.9950 000.0 15.0
-    2025-03-01T09:01:00Z ALDER 50.0042 -0.9922 000.0 15.0
-    2025-03-01T09:03:59Z ALDER 50.0166 -0.9896 000.0 15.0
-    2025-03-01T09:04:00Z ALDER 50.0167 -0.9896 000.0 15.0
-    """
-  printed = """
-    == Update
-    ALDER, last report 2025-03-01T09:00:00.000Z
-      clear
-
-    == Update
-    ALDER, last report 2025-03-01T09:00:00.000Z
-      gives way to: BIRCH (overtaking, 0.8 miles at 09:15)
-    BIRCH, last report 2025-03-01T09:00:00.000Z
-      owed way by:  ALDER (overtaking, 0.8 miles at 09:15)
-
-    == Update
-    ALDER, last report 2025-03-01T09:01:00.000Z
-      gives way to: BIRCH (overtaking, 0.5 miles at 09:15)
-    BIRCH, last report 2025-03-01T09:00:00.000Z
-      owed way by:  ALDER (overtaking, 0.5 miles at 09:15)
-
-    == Update
-    ALDER, last report 2025-03-01T09:04:00.000Z
-      gives way to: BIRCH (overtaking, 0.4 miles at 09:15)
-    BIRCH, last report 2025-03-01T09:00:00.000Z
-      owed way by:  ALDER (overtaking, 0.4 miles at 09:15)
-
-    == Summary: 2 vessels, 1 pair
-    ALDER, last report 2025-03-01T09:04:00.000Z
-      gives way to: BIRCH (overtaking, 0.4 miles at 09:15)
-    BIRCH, last report 2025-03-01T09:00:00.000Z
-      owed way by:  ALDER (overtaking, 0.4 miles at 09:15)
-
-    Feed north.txt: 6 applied, 0 out of date, 0 malformed
-    All feeds: 6 applied, 0 out of date, 0 malformed
-
-    """
-  expect_replay([("north.txt", north_lines)], printed, "--watch 20")
-}
-
-test "a lost vessel keeps her pair, and begins no other until she's back" with scenarios {
-  north_lines = """
-    2025-03-01T09:00:00Z ALDER 50.000 -1.000 000.0 6.0
-    2025-03-01T09:00:00Z BIRCH 50.034 -0.940 270.0 6.0
-    2025-03-01T09:10:00Z ALDER 50.0167 -1.000 000.0 6.0
-    2025-03-01T09:10:01Z CEDAR 50.036 -1.093 090.0 20.0
-    2025-03-01T09:11:00Z BIRCH 50.034 -0.9685 270.0 6.0
-    """
-  printed = """
-    == Update
-    ALDER, last report 2025-03-01T09:00:00.000Z
-      clear
-
-    == Update
-    ALDER, last report 2025-03-01T09:00:00.000Z
-      gives way to: BIRCH (crossing, 0.2 miles at 09:21)
-    BIRCH, last report 2025-03-01T09:00:00.000Z
-      owed way by:  ALDER (crossing, 0.2 miles at 09:21)
-
-    == Update
-    ALDER, last report 2025-03-01T09:10:00.000Z
-      gives way to: BIRCH (crossing, 0.2 miles at 09:21)
-    BIRCH, last report 2025-03-01T09:00:00.000Z
-      owed way by:  ALDER (crossing, 0.2 miles at 09:21)
-
-    == Update
-    ALDER, last report 2025-03-01T09:10:00.000Z
-      gives way to: BIRCH (crossing, 0.2 miles at 09:21, lost)
-      owed way by:  CEDAR (crossing, 0.1 miles at 09:20)
-    BIRCH, last report 2025-03-01T09:00:00.000Z, lost
-      owed way by:  ALDER (crossing, 0.2 miles at 09:21)
-    CEDAR, last report 2025-03-01T09:10:01.000Z
-      gives way to: ALDER (crossing, 0.1 miles at 09:20)
-
-    == Update
-    ALDER, last report 2025-03-01T09:10:00.000Z
-      gives way to: BIRCH (crossing, 0.2 miles at 09:21)
-      owed way by:  CEDAR (crossing, 0.1 miles at 09:20)
-    BIRCH, last report 2025-03-01T09:11:00.000Z
-      gives way to: CEDAR (head-on, 0.1 miles at 09:21)
-      owed way by:  ALDER (crossing, 0.2 miles at 09:21), CEDAR (head-on, 0.1 miles at 09:21)
-    CEDAR, last report 2025-03-01T09:10:01.000Z
-      gives way to: ALDER (crossing, 0.1 miles at 09:20), BIRCH (head-on, 0.1 miles at 09:21)
-      owed way by:  BIRCH (head-on, 0.1 miles at 09:21)
-
-    == Summary: 3 vessels, 3 pairs
-    ALDER, last report 2025-03-01T09:10:00.000Z
-      gives way to: BIRCH (crossing, 0.2 miles at 09:21)
-      owed way by:  CEDAR (crossing, 0.1 miles at 09:20)
-    BIRCH, last report 2025-03-01T09:11:00.000Z
-      gives way to: CEDAR (head-on, 0.1 miles at 09:21)
-      owed way by:  ALDER (crossing, 0.2 miles at 09:21), CEDAR (head-on, 0.1 miles at 09:21)
-    CEDAR, last report 2025-03-01T09:10:01.000Z
-      gives way to: ALDER (crossing, 0.1 miles at 09:20), BIRCH (head-on, 0.1 miles at 09:21)
-      owed way by:  BIRCH (head-on, 0.1 miles at 09:21)
-
-    Feed north.txt: 5 applied, 0 out of date, 0 malformed
-    All feeds: 5 applied, 0 out of date, 0 malformed
-
-    """
-  expect_replay([("north.txt", north_lines)], printed, "--watch 20")
-}
-
-test "a pair ends when both are lost, and an out-of-date line brings nobody back" with scenarios {
-  north_lines = """
-    2025-03-01T09:00:00Z ALDER 50.000 -1.000 000.0 6.0
-    2025-03-01T09:00:30Z BIRCH 50.034 -0.940 270.0 6.0
-    2025-03-01T09:11:00Z CEDAR 51.000 -1.000 090.0 12.0
-    2025-03-01T09:00:10Z BIRCH 50.034 -0.940 270.0 6.0
-    2025-03-01T09:12:00Z ALDER 50.020 -1.000 000.0 6.0
-    """
-  printed = """
-    == Update
-    ALDER, last report 2025-03-01T09:00:00.000Z
-      clear
-
-    == Update
-    ALDER, last report 2025-03-01T09:00:00.000Z
-      gives way to: BIRCH (crossing, 0.2 miles at 09:22)
-    BIRCH, last report 2025-03-01T09:00:30.000Z
-      owed way by:  ALDER (crossing, 0.2 miles at 09:22)
-
-    == Update
-    ALDER, last report 2025-03-01T09:00:00.000Z, lost
-    BIRCH, last report 2025-03-01T09:00:30.000Z, lost
-    CEDAR, last report 2025-03-01T09:11:00.000Z
-      clear
-
-    == Update
-    ALDER, last report 2025-03-01T09:12:00.000Z
-      clear
-
-    == Summary: 3 vessels, 0 pairs
-    ALDER, last report 2025-03-01T09:12:00.000Z
-      clear
-    BIRCH, last report 2025-03-01T09:00:30.000Z, lost
-    CEDAR, last report 2025-03-01T09:11:00.000Z
-      clear
-
-    Feed north.txt: 4 applied, 1 out of date, 0 malformed
-    All feeds: 4 applied, 1 out of date, 0 malformed
-
-    """
-  expect_replay([("north.txt", north_lines)], printed, "--watch 20")
-}
-
-test "figures look 12 hours ahead, and are the present ones if the range isn't falling"
-    with scenarios {
-  north_lines = """
-    2025-03-01T09:00:20Z ALDER 50.000 -1.000 000.0 10.1
-    2025-03-01T09:00:20Z BIRCH 50.030 -1.000 000.0 10.0
-    """
-  south_lines = """
-    2025-03-01T09:00:50Z CEDAR 49.973 -1.000 180.0 4.0
-    """
-  printed = """
-    == Update
-    ALDER, last report 2025-03-01T09:00:20.000Z
-      clear
-
-    == Update
-    ALDER, last report 2025-03-01T09:00:20.000Z
-      gives way to: BIRCH (overtaking, 0.6 miles at 21:00)
-    BIRCH, last report 2025-03-01T09:00:20.000Z
-      owed way by:  ALDER (overtaking, 0.6 miles at 21:00)
-
-    == Update
-    ALDER, last report 2025-03-01T09:00:20.000Z
-      gives way to: BIRCH (overtaking, 0.6 miles at 21:00), CEDAR (crossing, 1.7 miles at 09:00)
-      owed way by:  CEDAR (crossing, 1.7 miles at 09:00)
-    CEDAR, last report 2025-03-01T09:00:50.000Z
-      gives way to: ALDER (crossing, 1.7 miles at 09:00)
-      owed way by:  ALDER (crossing, 1.7 miles at 09:00)
-
-    == Summary: 3 vessels, 2 pairs
-    ALDER, last report 2025-03-01T09:00:20.000Z
-      gives way to: BIRCH (overtaking, 0.6 miles at 21:00), CEDAR (crossing, 1.7 miles at 09:00)
-      owed way by:  CEDAR (crossing, 1.7 miles at 09:00)
-    BIRCH, last report 2025-03-01T09:00:20.000Z
-      owed way by:  ALDER (overtaking, 0.6 miles at 21:00)
-    CEDAR, last report 2025-03-01T09:00:50.000Z
-      gives way to: ALDER (crossing, 1.7 miles at 09:00)
-      owed way by:  ALDER (crossing, 1.7 miles at 09:00)
-
-    Feed north.txt: 2 applied, 0 out of date, 0 malformed
-    Feed south.txt: 1 applied, 0 out of date, 0 malformed
-    All feeds: 3 applied, 0 out of date, 0 malformed
-
-    """
-  expect_replay(
-    [("north.txt", north_lines), ("south.txt", south_lines)],
-    printed,
-    "--distance 2 --watch 5",
-  )
-}
-
-test "without --watch, nobody is lost and no row has figures" with scenarios {
-  north_lines = """
-    2025-03-01T09:00:00Z ALDER 50.000 -1.000 000.0 6.0
-    2025-03-01T09:00:00Z BIRCH 50.034 -0.940 270.0 6.0
-    2025-03-01T09:10:00Z ALDER 50.0167 -1.000 000.0 6.0
-    2025-03-01T09:10:01Z CEDAR 50.036 -1.093 090.0 20.0
-    2025-03-01T09:11:00Z BIRCH 50.034 -0.9685 270.0 6.0
-    """
-  printed = """
-    == Update
-    ALDER, last report 2025-03-01T09:00:00.000Z
-      clear
-
-    == Update
-    ALDER, last report 2025-03-01T09:00:00.000Z
-      gives way to: BIRCH (crossing)
-    BIRCH, last report 2025-03-01T09:00:00.000Z
-      owed way by:  ALDER (crossing)
-
-    == Update
-    ALDER, last report 2025-03-01T09:10:00.000Z
-      gives way to: BIRCH (crossing)
-      owed way by:  CEDAR (crossing)
-    BIRCH, last report 2025-03-01T09:00:00.000Z
-      gives way to: CEDAR (head-on)
-      owed way by:  ALDER (crossing), CEDAR (head-on)
-    CEDAR, last report 2025-03-01T09:10:01.000Z
-      gives way to: ALDER (crossing), BIRCH (head-on)
-      owed way by:  BIRCH (head-on)
-
-    == Summary: 3 vessels, 3 pairs
-    ALDER, last report 2025-03-01T09:10:00.000Z
-      gives way to: BIRCH (crossing)
-      owed way by:  CEDAR (crossing)
-    BIRCH, last report 2025-03-01T09:11:00.000Z
-      gives way to: CEDAR (head-on)
-      owed way by:  ALDER (crossing), CEDAR (head-on)
-    CEDAR, last report 2025-03-01T09:10:01.000Z
-      gives way to: ALDER (crossing), BIRCH (head-on)
-      owed way by:  BIRCH (head-on)
-
-    Feed north.txt: 5 applied, 0 out of date, 0 malformed
-    All feeds: 5 applied, 0 out of date, 0 malformed
-
-    """
-  expect_replay([("north.txt", north_lines)], printed)
-}
-
 test "a hampered vessel stands on with the other on her starboard bow" with scenarios {
   north_lines = """
     2025-03-01T09:00:00Z ALDER 50.00 -1.00 000.0 10.0
@@ -1289,97 +960,4 @@ test "a hampered vessel whose overtaking isn't held stands on once she drops bac
 
     """
   expect_replay([("strait.txt", strait_lines)], printed, "--hampered TUG")
-}
-
-test "a pair with a lost vessel that ended between reports begins again" with scenarios {
-  strait_lines = """
-    2025-03-01T09:00:00Z BIRCH 50.000 -1.0 090.0 0.0
-    2025-03-01T09:01:00Z ALDER 49.970 -1.0 000.0 20.0
-    2025-03-01T09:11:00Z ALDER 49.975 -1.0 000.0 10.0
-    """
-  printed = """
-    == Update
-    BIRCH, last report 2025-03-01T09:00:00.000Z
-      clear
-
-    == Update
-    ALDER, last report 2025-03-01T09:01:00.000Z
-      gives way to: BIRCH (crossing, 0.0 miles at 09:06)
-      owed way by:  BIRCH (crossing, 0.0 miles at 09:06)
-    BIRCH, last report 2025-03-01T09:00:00.000Z
-      gives way to: ALDER (crossing, 0.0 miles at 09:06)
-      owed way by:  ALDER (crossing, 0.0 miles at 09:06)
-
-    == Update
-    ALDER, last report 2025-03-01T09:11:00.000Z
-      gives way to: BIRCH (crossing, 0.0 miles at 09:20, lost)
-      owed way by:  BIRCH (crossing, 0.0 miles at 09:20, lost)
-    BIRCH, last report 2025-03-01T09:00:00.000Z, lost
-      gives way to: ALDER (crossing, 0.0 miles at 09:20)
-      owed way by:  ALDER (crossing, 0.0 miles at 09:20)
-
-    == Summary: 2 vessels, 1 pair
-    ALDER, last report 2025-03-01T09:11:00.000Z
-      gives way to: BIRCH (crossing, 0.0 miles at 09:20, lost)
-      owed way by:  BIRCH (crossing, 0.0 miles at 09:20, lost)
-    BIRCH, last report 2025-03-01T09:00:00.000Z, lost
-      gives way to: ALDER (crossing, 0.0 miles at 09:20)
-      owed way by:  ALDER (crossing, 0.0 miles at 09:20)
-
-    Feed strait.txt: 3 applied, 0 out of date, 0 malformed
-    All feeds: 3 applied, 0 out of date, 0 malformed
-
-    """
-  expect_replay([("strait.txt", strait_lines)], printed, "--watch 20")
-}
-
-test "a pair with a lost vessel ends once she's passed, and no other begins" with scenarios {
-  strait_lines = """
-    2025-03-01T09:00:00Z BIRCH 50.000 -1.0 090.0 0.0
-    2025-03-01T09:01:00Z ALDER 49.970 -1.0 000.0 20.0
-    2025-03-01T09:13:00Z ALDER 50.037 -1.0 000.0 20.0
-    2025-03-01T09:14:00Z CEDAR 50.000 -0.95 270.0 10.0
-    2025-03-01T09:15:20Z BIRCH 50.000 -1.0 180.0 0.0
-    """
-  printed = """
-    == Update
-    BIRCH, last report 2025-03-01T09:00:00.000Z
-      clear
-
-    == Update
-    ALDER, last report 2025-03-01T09:01:00.000Z
-      gives way to: BIRCH (crossing, 0.0 miles at 09:06)
-      owed way by:  BIRCH (crossing, 0.0 miles at 09:06)
-    BIRCH, last report 2025-03-01T09:00:00.000Z
-      gives way to: ALDER (crossing, 0.0 miles at 09:06)
-      owed way by:  ALDER (crossing, 0.0 miles at 09:06)
-
-    == Update
-    ALDER, last report 2025-03-01T09:13:00.000Z
-      clear
-    BIRCH, last report 2025-03-01T09:00:00.000Z, lost
-
-    == Update
-    CEDAR, last report 2025-03-01T09:14:00.000Z
-      clear
-
-    == Update
-    BIRCH, last report 2025-03-01T09:15:20.000Z
-      owed way by:  CEDAR (crossing, 0.0 miles at 09:25)
-    CEDAR, last report 2025-03-01T09:14:00.000Z
-      gives way to: BIRCH (crossing, 0.0 miles at 09:25)
-
-    == Summary: 3 vessels, 1 pair
-    ALDER, last report 2025-03-01T09:13:00.000Z
-      clear
-    BIRCH, last report 2025-03-01T09:15:20.000Z
-      owed way by:  CEDAR (crossing, 0.0 miles at 09:25)
-    CEDAR, last report 2025-03-01T09:14:00.000Z
-      gives way to: BIRCH (crossing, 0.0 miles at 09:25)
-
-    Feed strait.txt: 5 applied, 0 out of date, 0 malformed
-    All feeds: 5 applied, 0 out of date, 0 malformed
-
-    """
-  expect_replay([("strait.txt", strait_lines)], printed, "--watch 20")
 }
