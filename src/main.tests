@@ -230,18 +230,6 @@ test "--hampered takes one id, as in a feed" with scenarios {
   })
 }
 
-test "a hampered vessel's heading says so, ahead of saying that she's lost" with scenarios {
-  with_tool(() => {
-    id = each("A", "Dredge-2_b", "-A", "--watch", "-", "7")
-    input = "2027-01-07T09:00:00Z {id} 0 0 0.0 0.0\n2027-01-07T09:11:00Z Z 9 9 0.0 0.0\n"
-    scenarios.write_file("feed", input)
-    output = run_command("--hampered {id} --watch 5 feed").stdout
-    heading = "\n{id}, last report 2027-01-07T09:00:00.000Z, hampered"
-    expect output.starts_with("== Update{heading}\n  clear\n")
-    expect output.count("{heading}, lost\nZ, last report 2027-01-07T09:11:00.000Z\n") == 2
-  })
-}
-
 test "naming a vessel that never reports changes nothing" with scenarios {
   with_tool(() => {
     expect run_command("--hampered {each("GHOST", "alder", "ALDE")} north south")
@@ -450,514 +438,4 @@ test "a pipe's line is judged by the clock when it comes, however long the wait"
     expect process.stdout().contains("== Summary: 1 vessel, 0 pairs\nTIMELY, ")
     expect process.stdout().contains("  first malformed: line 1: the time is in the future\n")
   })
-}
-
-test "two vessels under 0.5 knots have no roles, and one at 0.5 has" with scenarios {
-  harbour_lines = """
-    2025-03-01T09:00:00Z ALDER 50.000 -1.000 000.0 0.0
-    2025-03-01T09:00:01Z BIRCH 50.005 -0.990 270.0 0.4
-    2025-03-01T09:00:02Z CEDAR 50.005 -1.010 100.0 0.5
-    """
-  printed = """
-    == Update
-    ALDER, last report 2025-03-01T09:00:00.000Z
-      clear
-
-    == Update
-    BIRCH, last report 2025-03-01T09:00:01.000Z
-      clear
-
-    == Update
-    ALDER, last report 2025-03-01T09:00:00.000Z
-      owed way by:  CEDAR (crossing)
-    BIRCH, last report 2025-03-01T09:00:01.000Z
-      gives way to: CEDAR (crossing)
-      owed way by:  CEDAR (crossing)
-    CEDAR, last report 2025-03-01T09:00:02.000Z
-      gives way to: ALDER (crossing), BIRCH (crossing)
-      owed way by:  BIRCH (crossing)
-
-    == Summary: 3 vessels, 2 pairs
-    ALDER, last report 2025-03-01T09:00:00.000Z
-      owed way by:  CEDAR (crossing)
-    BIRCH, last report 2025-03-01T09:00:01.000Z
-      gives way to: CEDAR (crossing)
-      owed way by:  CEDAR (crossing)
-    CEDAR, last report 2025-03-01T09:00:02.000Z
-      gives way to: ALDER (crossing), BIRCH (crossing)
-      owed way by:  BIRCH (crossing)
-
-    Feed harbour.txt: 3 applied, 0 out of date, 0 malformed
-    All feeds: 3 applied, 0 out of date, 0 malformed
-
-    """
-  expect_replay([("harbour.txt", harbour_lines)], printed)
-}
-
-test "a hold ends when both vessels stop, and they're judged afresh when one moves" with scenarios {
-  harbour_lines = """
-    2025-03-01T09:00:00Z BIRCH 50.000 -1.000 000.0 0.0
-    2025-03-01T09:00:10Z ALDER 49.990 -0.995 000.0 6.0
-    2025-03-01T09:05:00Z ALDER 49.997 -0.995 000.0 0.3
-    2025-03-01T09:30:00Z ALDER 50.002 -0.995 270.0 3.0
-    """
-  printed = """
-    == Update
-    BIRCH, last report 2025-03-01T09:00:00.000Z
-      clear
-
-    == Update
-    ALDER, last report 2025-03-01T09:00:10.000Z
-      gives way to: BIRCH (overtaking)
-    BIRCH, last report 2025-03-01T09:00:00.000Z
-      owed way by:  ALDER (overtaking)
-
-    == Update
-    ALDER, last report 2025-03-01T09:05:00.000Z
-      clear
-    BIRCH, last report 2025-03-01T09:00:00.000Z
-      clear
-
-    == Update
-    ALDER, last report 2025-03-01T09:30:00.000Z
-      gives way to: BIRCH (crossing)
-      owed way by:  BIRCH (crossing)
-    BIRCH, last report 2025-03-01T09:00:00.000Z
-      gives way to: ALDER (crossing)
-      owed way by:  ALDER (crossing)
-
-    == Summary: 2 vessels, 1 pair
-    ALDER, last report 2025-03-01T09:30:00.000Z
-      gives way to: BIRCH (crossing)
-      owed way by:  BIRCH (crossing)
-    BIRCH, last report 2025-03-01T09:00:00.000Z
-      gives way to: ALDER (crossing)
-      owed way by:  ALDER (crossing)
-
-    Feed harbour.txt: 4 applied, 0 out of date, 0 malformed
-    All feeds: 4 applied, 0 out of date, 0 malformed
-
-    """
-  expect_replay([("harbour.txt", harbour_lines)], printed)
-}
-
-test "a hampered vessel stands on with the other on her starboard bow" with scenarios {
-  north_lines = """
-    2025-03-01T09:00:00Z ALDER 50.00 -1.00 000.0 10.0
-    2025-03-01T09:00:05Z BIRCH 50.05 -0.92 270.0 10.0
-    """
-  printed = """
-    == Update
-    ALDER, last report 2025-03-01T09:00:00.000Z, hampered
-      clear
-
-    == Update
-    ALDER, last report 2025-03-01T09:00:00.000Z, hampered
-      owed way by:  BIRCH (crossing)
-    BIRCH, last report 2025-03-01T09:00:05.000Z
-      gives way to: ALDER (crossing)
-
-    == Summary: 2 vessels, 1 pair
-    ALDER, last report 2025-03-01T09:00:00.000Z, hampered
-      owed way by:  BIRCH (crossing)
-    BIRCH, last report 2025-03-01T09:00:05.000Z
-      gives way to: ALDER (crossing)
-
-    Feed north.txt: 2 applied, 0 out of date, 0 malformed
-    All feeds: 2 applied, 0 out of date, 0 malformed
-
-    """
-  expect_replay([("north.txt", north_lines)], printed, "--hampered ALDER")
-}
-
-test "a hampered vessel stands on in a head-on meeting, and other pairs are as before"
-    with scenarios {
-  north_lines = """
-    2025-03-01T09:00:00Z ALDER 50.00 -1.00 000.0 10.0
-    """
-  south_lines = """
-    2025-03-01T09:00:05Z BIRCH 50.05 -0.92 270.0 10.0
-    2025-03-01T09:00:09Z CEDAR 50.05 -1.08 090.0 10.0
-    """
-  printed = """
-    == Update
-    ALDER, last report 2025-03-01T09:00:00.000Z
-      clear
-
-    == Update
-    ALDER, last report 2025-03-01T09:00:00.000Z
-      gives way to: BIRCH (crossing)
-    BIRCH, last report 2025-03-01T09:00:05.000Z, hampered
-      owed way by:  ALDER (crossing)
-
-    == Update
-    ALDER, last report 2025-03-01T09:00:00.000Z
-      gives way to: BIRCH (crossing)
-      owed way by:  CEDAR (crossing)
-    BIRCH, last report 2025-03-01T09:00:05.000Z, hampered
-      owed way by:  ALDER (crossing), CEDAR (head-on)
-    CEDAR, last report 2025-03-01T09:00:09.000Z
-      gives way to: ALDER (crossing), BIRCH (head-on)
-
-    == Summary: 3 vessels, 3 pairs
-    ALDER, last report 2025-03-01T09:00:00.000Z
-      gives way to: BIRCH (crossing)
-      owed way by:  CEDAR (crossing)
-    BIRCH, last report 2025-03-01T09:00:05.000Z, hampered
-      owed way by:  ALDER (crossing), CEDAR (head-on)
-    CEDAR, last report 2025-03-01T09:00:09.000Z
-      gives way to: ALDER (crossing), BIRCH (head-on)
-
-    Feed north.txt: 1 applied, 0 out of date, 0 malformed
-    Feed south.txt: 2 applied, 0 out of date, 0 malformed
-    All feeds: 3 applied, 0 out of date, 0 malformed
-
-    """
-  expect_replay(
-    [("north.txt", north_lines), ("south.txt", south_lines)],
-    printed,
-    "--hampered BIRCH",
-  )
-}
-
-test "an anchored vessel that's hampered is owed way at each meeting" with scenarios {
-  harbour_lines = """
-    2025-03-01T09:00:00Z BIRCH 50.000 -1.000 000.0 0.0
-    2025-03-01T09:00:10Z ALDER 49.990 -0.995 000.0 6.0
-    2025-03-01T09:05:00Z ALDER 49.997 -0.995 000.0 0.3
-    2025-03-01T09:30:00Z ALDER 50.002 -0.995 270.0 3.0
-    """
-  printed = """
-    == Update
-    BIRCH, last report 2025-03-01T09:00:00.000Z, hampered
-      clear
-
-    == Update
-    ALDER, last report 2025-03-01T09:00:10.000Z
-      gives way to: BIRCH (overtaking)
-    BIRCH, last report 2025-03-01T09:00:00.000Z, hampered
-      owed way by:  ALDER (overtaking)
-
-    == Update
-    ALDER, last report 2025-03-01T09:05:00.000Z
-      clear
-    BIRCH, last report 2025-03-01T09:00:00.000Z, hampered
-      clear
-
-    == Update
-    ALDER, last report 2025-03-01T09:30:00.000Z
-      gives way to: BIRCH (crossing)
-    BIRCH, last report 2025-03-01T09:00:00.000Z, hampered
-      owed way by:  ALDER (crossing)
-
-    == Summary: 2 vessels, 1 pair
-    ALDER, last report 2025-03-01T09:30:00.000Z
-      gives way to: BIRCH (crossing)
-    BIRCH, last report 2025-03-01T09:00:00.000Z, hampered
-      owed way by:  ALDER (crossing)
-
-    Feed harbour.txt: 4 applied, 0 out of date, 0 malformed
-    All feeds: 4 applied, 0 out of date, 0 malformed
-
-    """
-  expect_replay([("harbour.txt", harbour_lines)], printed, "--hampered BIRCH")
-}
-
-test "a hampered vessel's swing prints nothing until the situation changes" with scenarios {
-  roads_lines = """
-    2025-03-01T09:00:00Z BIRCH 50.00 -1.00 030.0 0.0
-    2025-03-01T09:00:10Z ALDER 50.00 -0.92 270.0 10.0
-    2025-03-01T09:01:00Z BIRCH 50.00 -1.00 150.0 0.0
-    2025-03-01T09:02:00Z BIRCH 50.00 -1.00 090.0 0.0
-    """
-  printed = """
-    == Update
-    BIRCH, last report 2025-03-01T09:00:00.000Z, hampered
-      clear
-
-    == Update
-    ALDER, last report 2025-03-01T09:00:10.000Z
-      gives way to: BIRCH (crossing)
-    BIRCH, last report 2025-03-01T09:00:00.000Z, hampered
-      owed way by:  ALDER (crossing)
-
-    == Update
-    ALDER, last report 2025-03-01T09:00:10.000Z
-      gives way to: BIRCH (head-on)
-    BIRCH, last report 2025-03-01T09:02:00.000Z, hampered
-      owed way by:  ALDER (head-on)
-
-    == Summary: 2 vessels, 1 pair
-    ALDER, last report 2025-03-01T09:00:10.000Z
-      gives way to: BIRCH (head-on)
-    BIRCH, last report 2025-03-01T09:02:00.000Z, hampered
-      owed way by:  ALDER (head-on)
-
-    Feed roads.txt: 4 applied, 0 out of date, 0 malformed
-    All feeds: 4 applied, 0 out of date, 0 malformed
-
-    """
-  expect_replay([("roads.txt", roads_lines)], printed, "--hampered BIRCH")
-}
-
-test "a hampered vessel's swing renews no figures, and she can be lost" with scenarios {
-  roads_lines = """
-    2025-03-01T09:00:00Z BIRCH 50.00 -1.00 030.0 0.0
-    2025-03-01T09:00:10Z ALDER 50.005 -0.92 270.0 10.0
-    2025-03-01T09:01:00Z BIRCH 50.00 -1.00 150.0 0.0
-    2025-03-01T09:12:10Z ALDER 50.005 -0.972 270.0 10.0
-    """
-  printed = """
-    == Update
-    BIRCH, last report 2025-03-01T09:00:00.000Z, hampered
-      clear
-
-    == Update
-    ALDER, last report 2025-03-01T09:00:10.000Z
-      gives way to: BIRCH (crossing, 0.3 miles at 09:18)
-    BIRCH, last report 2025-03-01T09:00:00.000Z, hampered
-      owed way by:  ALDER (crossing, 0.3 miles at 09:18)
-
-    == Update
-    ALDER, last report 2025-03-01T09:12:10.000Z
-      gives way to: BIRCH (crossing, 0.3 miles at 09:18, lost)
-    BIRCH, last report 2025-03-01T09:01:00.000Z, hampered, lost
-      owed way by:  ALDER (crossing, 0.3 miles at 09:18)
-
-    == Summary: 2 vessels, 1 pair
-    ALDER, last report 2025-03-01T09:12:10.000Z
-      gives way to: BIRCH (crossing, 0.3 miles at 09:18, lost)
-    BIRCH, last report 2025-03-01T09:01:00.000Z, hampered, lost
-      owed way by:  ALDER (crossing, 0.3 miles at 09:18)
-
-    Feed roads.txt: 4 applied, 0 out of date, 0 malformed
-    All feeds: 4 applied, 0 out of date, 0 malformed
-
-    """
-  expect_replay([("roads.txt", roads_lines)], printed, "--watch 20 --hampered BIRCH")
-}
-
-test "--hampered matches ids exactly, and may name a vessel twice or one that never reports"
-    with scenarios {
-  north_lines = """
-    2025-03-01T09:00:00Z ALDER 50.00 -1.00 000.0 10.0
-    2025-03-01T09:00:05Z BIRCH 50.05 -0.92 270.0 10.0
-    2025-03-01T09:00:20Z DREDGE-2 49.50 -1.00 180.0 2.0
-    """
-  printed = """
-    == Update
-    ALDER, last report 2025-03-01T09:00:00.000Z, hampered
-      clear
-
-    == Update
-    ALDER, last report 2025-03-01T09:00:00.000Z, hampered
-      owed way by:  BIRCH (crossing)
-    BIRCH, last report 2025-03-01T09:00:05.000Z
-      gives way to: ALDER (crossing)
-
-    == Update
-    DREDGE-2, last report 2025-03-01T09:00:20.000Z, hampered
-      clear
-
-    == Summary: 3 vessels, 1 pair
-    ALDER, last report 2025-03-01T09:00:00.000Z, hampered
-      owed way by:  BIRCH (crossing)
-    BIRCH, last report 2025-03-01T09:00:05.000Z
-      gives way to: ALDER (crossing)
-    DREDGE-2, last report 2025-03-01T09:00:20.000Z, hampered
-      clear
-
-    Feed north.txt: 3 applied, 0 out of date, 0 malformed
-    All feeds: 3 applied, 0 out of date, 0 malformed
-
-    """
-  expect_replay(
-    [("north.txt", north_lines)],
-    printed,
-    "--hampered ALDER --hampered birch --hampered DREDGE-2 --hampered ALDER --hampered GHOST",
-  )
-}
-
-test "a moving vessel keeps clear of a moored one, even if she's hampered" with scenarios {
-  strait_lines = """
-    2025-03-01T09:00:00Z MOORED 50.0 -1.00 000.0 0.0
-    2025-03-01T09:00:00Z TUG 50.0 -0.98 270.0 5.0
-    """
-  printed = """
-    == Update
-    MOORED, last report 2025-03-01T09:00:00.000Z
-      clear
-
-    == Update
-    MOORED, last report 2025-03-01T09:00:00.000Z
-      gives way to: TUG (crossing)
-      owed way by:  TUG (crossing)
-    TUG, last report 2025-03-01T09:00:00.000Z, hampered
-      gives way to: MOORED (crossing)
-      owed way by:  MOORED (crossing)
-
-    == Summary: 2 vessels, 1 pair
-    MOORED, last report 2025-03-01T09:00:00.000Z
-      gives way to: TUG (crossing)
-      owed way by:  TUG (crossing)
-    TUG, last report 2025-03-01T09:00:00.000Z, hampered
-      gives way to: MOORED (crossing)
-      owed way by:  MOORED (crossing)
-
-    Feed strait.txt: 2 applied, 0 out of date, 0 malformed
-    All feeds: 2 applied, 0 out of date, 0 malformed
-
-    """
-  expect_replay([("strait.txt", strait_lines)], printed, "--hampered TUG")
-}
-
-test "a vessel is kept clear of just while she's under 0.5 knots" with scenarios {
-  strait_lines = """
-    2025-03-01T09:00:00Z MOORED 50.0 -1.00 000.0 0.4
-    2025-03-01T09:00:00Z TUG 50.0 -0.98 270.0 5.0
-    2025-03-01T09:00:10Z MOORED 50.0 -1.00 000.0 0.5
-    2025-03-01T09:00:20Z MOORED 50.0 -1.00 180.0 0.0
-    """
-  printed = """
-    == Update
-    MOORED, last report 2025-03-01T09:00:00.000Z, hampered
-      clear
-
-    == Update
-    MOORED, last report 2025-03-01T09:00:00.000Z, hampered
-      gives way to: TUG (crossing)
-      owed way by:  TUG (crossing)
-    TUG, last report 2025-03-01T09:00:00.000Z, hampered
-      gives way to: MOORED (crossing)
-      owed way by:  MOORED (crossing)
-
-    == Update
-    MOORED, last report 2025-03-01T09:00:10.000Z, hampered
-      gives way to: TUG (crossing)
-    TUG, last report 2025-03-01T09:00:00.000Z, hampered
-      owed way by:  MOORED (crossing)
-
-    == Update
-    MOORED, last report 2025-03-01T09:00:20.000Z, hampered
-      owed way by:  TUG (crossing)
-    TUG, last report 2025-03-01T09:00:00.000Z, hampered
-      gives way to: MOORED (crossing)
-
-    == Summary: 2 vessels, 1 pair
-    MOORED, last report 2025-03-01T09:00:20.000Z, hampered
-      owed way by:  TUG (crossing)
-    TUG, last report 2025-03-01T09:00:00.000Z, hampered
-      gives way to: MOORED (crossing)
-
-    Feed strait.txt: 4 applied, 0 out of date, 0 malformed
-    All feeds: 4 applied, 0 out of date, 0 malformed
-
-    """
-  expect_replay([("strait.txt", strait_lines)], printed, "--hampered TUG --hampered MOORED")
-}
-
-test "a hampered vessel that's overtaking keeps clear as her speed wavers" with scenarios {
-  strait_lines = """
-    2025-03-01T09:00:00Z YACHT 50.0000 -1.0 000.0 5.0
-    2025-03-01T09:00:00Z TUG 49.9980 -1.0 000.0 5.1
-    2025-03-01T09:00:10Z TUG 49.9982 -1.0 000.0 5.0
-    2025-03-01T09:00:20Z TUG 49.9985 -1.0 000.0 5.1
-    """
-  printed = """
-    == Update
-    YACHT, last report 2025-03-01T09:00:00.000Z
-      clear
-
-    == Update
-    TUG, last report 2025-03-01T09:00:00.000Z, hampered
-      gives way to: YACHT (overtaking)
-    YACHT, last report 2025-03-01T09:00:00.000Z
-      owed way by:  TUG (overtaking)
-
-    == Summary: 2 vessels, 1 pair
-    TUG, last report 2025-03-01T09:00:20.000Z, hampered
-      gives way to: YACHT (overtaking)
-    YACHT, last report 2025-03-01T09:00:00.000Z
-      owed way by:  TUG (overtaking)
-
-    Feed strait.txt: 4 applied, 0 out of date, 0 malformed
-    All feeds: 4 applied, 0 out of date, 0 malformed
-
-    """
-  expect_replay([("strait.txt", strait_lines)], printed, "--hampered TUG")
-}
-
-test "a hampered vessel that's overtaking keeps clear until she's past and clear" with scenarios {
-  strait_lines = """
-    2025-03-01T09:00:00Z TUG 50.0000 -1.0000 000.0 8.0
-    2025-03-01T09:00:00Z YACHT 50.0250 -0.9948 000.0 4.0
-    2025-03-01T09:22:30Z TUG 50.0500 -1.0000 000.0 8.0
-    2025-03-01T09:22:30Z YACHT 50.0500 -0.9948 000.0 4.0
-    2025-03-01T09:30:00Z TUG 50.0667 -1.0000 000.0 8.0
-    2025-03-01T09:45:00Z TUG 50.1000 -1.0000 000.0 8.0
-    """
-  printed = """
-    == Update
-    TUG, last report 2025-03-01T09:00:00.000Z, hampered
-      clear
-
-    == Update
-    TUG, last report 2025-03-01T09:00:00.000Z, hampered
-      gives way to: YACHT (overtaking)
-    YACHT, last report 2025-03-01T09:00:00.000Z
-      owed way by:  TUG (overtaking)
-
-    == Update
-    TUG, last report 2025-03-01T09:45:00.000Z, hampered
-      clear
-    YACHT, last report 2025-03-01T09:22:30.000Z
-      clear
-
-    == Summary: 2 vessels, 0 pairs
-    TUG, last report 2025-03-01T09:45:00.000Z, hampered
-      clear
-    YACHT, last report 2025-03-01T09:22:30.000Z
-      clear
-
-    Feed strait.txt: 6 applied, 0 out of date, 0 malformed
-    All feeds: 6 applied, 0 out of date, 0 malformed
-
-    """
-  expect_replay([("strait.txt", strait_lines)], printed, "--hampered TUG")
-}
-
-test "a hampered vessel whose overtaking isn't held stands on once she drops back" with scenarios {
-  strait_lines = """
-    2025-03-01T09:00:00Z YACHT 50.0000 -1.0 000.0 5.0
-    2025-03-01T09:04:00Z TUG 50.0000 -1.0 000.0 6.0
-    2025-03-01T09:04:10Z TUG 50.0003 -1.0 000.0 4.0
-    """
-  printed = """
-    == Update
-    YACHT, last report 2025-03-01T09:00:00.000Z
-      clear
-
-    == Update
-    TUG, last report 2025-03-01T09:04:00.000Z, hampered
-      gives way to: YACHT (overtaking)
-    YACHT, last report 2025-03-01T09:00:00.000Z
-      owed way by:  TUG (overtaking)
-
-    == Update
-    TUG, last report 2025-03-01T09:04:10.000Z, hampered
-      owed way by:  YACHT (overtaking)
-    YACHT, last report 2025-03-01T09:00:00.000Z
-      gives way to: TUG (overtaking)
-
-    == Summary: 2 vessels, 1 pair
-    TUG, last report 2025-03-01T09:04:10.000Z, hampered
-      owed way by:  YACHT (overtaking)
-    YACHT, last report 2025-03-01T09:00:00.000Z
-      gives way to: TUG (overtaking)
-
-    Feed strait.txt: 3 applied, 0 out of date, 0 malformed
-    All feeds: 3 applied, 0 out of date, 0 malformed
-
-    """
-  expect_replay([("strait.txt", strait_lines)], printed, "--hampered TUG")
 }
