@@ -1,5 +1,6 @@
 // When an overtaking is held, and what ends the hold.
-import server/scenarios
+import server/scenarios { becomes_true, start_command }
+import /src/main { with_tool }
 import ./replays { Step, expect_replay }
 
 test "an overtaking that was only reckoned isn't held" with scenarios {
@@ -38,6 +39,24 @@ test "a hold can begin at a later report" with scenarios {
     :report("09:03:40 ALDER 50.0054 -0.99 000.0 20.0"),
     :report("09:07:00 ALDER 50.0238 -0.99 350.0 20.0"),
   ])
+}
+
+test "an overtaking that begins with no change of roles prints nothing" with scenarios {
+  with_tool(() => {
+    process = start_command("-")
+    process.type_text(
+      "2027-01-07T09:00:00Z B 0 0 0.0 15.0\n2027-01-07T09:00:00Z A -0.01 0 0.0 5.0\n"
+    )
+    expect becomes_true(1s, () => process.stdout().ends_with("owed way by:  A (overtaking)\n\n"))
+
+    shown = process.stdout()
+    process.type_text("2027-01-07T09:00:01Z A -0.01 0 0.0 20.0\n")
+    expect process.wait_for_exit(1m) is none and process.stdout() == shown
+
+    // It has begun all the same, so A doesn't stand on when she comes from B's starboard side.
+    process.type_text("2027-01-07T09:00:02Z A 0.005 0.005 270.0 20.0\n")
+    expect process.wait_for_exit(1m) is none and process.stdout() == shown
+  })
 }
 
 test "an overtaken vessel that comes up astern keeps clear too, and head-on ends the hold"
