@@ -122,38 +122,30 @@ fn check_run(
   expect read_display(Stdout.out.utf8_lossy()) == (roles_in_ledger(), Board.snapshot().lost)
 }
 
-test "roles are mirrored at every step of any run" (
-  first: Lines,
-  second: Lines,
-  piped: Lines,
-  distance: Distance,
-) {
-  with Board = Ledger.new(distance.miles) { check_run(first, second, piped, distance.miles) }
+data Drawn { first: Lines, second: Lines, piped: Lines, distance: Distance }
+
+fn check_drawn_run(drawn: Drawn, watch: Minutes? = none, hampered: [Vessel] = []) {
+  with Board = Ledger.new(drawn.distance.miles, watch, ids(hampered)) {
+    check_run(drawn.first, drawn.second, drawn.piped, drawn.distance.miles, watch, hampered)
+  }
 }
 
+// A test is given only so many runs, so each mode has its own.
+test "roles are mirrored at every step of any run" (drawn: Drawn) { check_drawn_run(drawn) }
+
 test "roles, figures and lost vessels agree at every step of any watched run" (
-  first: Lines,
-  second: Lines,
-  piped: Lines,
-  distance: Distance,
+  drawn: Drawn,
   mode: Watch,
 ) {
-  with Board = Ledger.new(distance.miles, mode.minutes) {
-    check_run(first, second, piped, distance.miles, mode.minutes)
-  }
+  check_drawn_run(drawn, mode.minutes)
 }
 
 test "roles are mirrored at every step of any run with hampered vessels" (
-  first: Lines,
-  second: Lines,
-  piped: Lines,
-  distance: Distance,
+  drawn: Drawn,
   mode: Watch?,
   hampered: Named,
 ) {
-  with Board = Ledger.new(distance.miles, mode?.minutes, ids(hampered)) {
-    check_run(first, second, piped, distance.miles, mode?.minutes, hampered)
-  }
+  check_drawn_run(drawn, mode?.minutes, hampered)
 }
 
 // Reports of one vessel as she turns right round on the spot.

@@ -99,14 +99,11 @@ fn merged(first: [Line], second: [Line]) -> List<(Int, Line)> {
   order
 }
 
+data Drawn { first: Lines, second: Lines, distance: Distance }
+
 // All that a replay of the files feed0 and feed1 has to print.
-fn replay(
-  first: [Line],
-  second: [Line],
-  distance: Miles,
-  minutes: Minutes? = none,
-  hampered: [Vessel] = [],
-) -> Text {
+fn model_output(drawn: Drawn, minutes: Minutes?, hampered: [Vessel]) -> Text {
+  (first, second, distance) = (drawn.first, drawn.second, drawn.distance.miles)
   var now = Model.new(distance, minutes, hampered), text = "", applied = [0, 0], ignored = [0, 0]
   for (file, line) in merged(first, second) {
     before = now
@@ -132,45 +129,33 @@ fn replay(
   text + "All feeds: {applied.sum()} applied, {ignored.sum()} out of date, {all_bad} malformed\n"
 }
 
-test "a replay prints just what the model does" (first: Lines, second: Lines, distance: Distance)
-    with scenarios {
-  with_tool(() => {
-    scenarios.write_file("feed0", feed_text(first))
-    scenarios.write_file("feed1", feed_text(second))
-    expect run_command("-d {distance.miles} feed0 feed1")
-      == CommandResult { stdout: replay(first, second, distance.miles) }
+fn check_replay(drawn: Drawn, minutes: Minutes? = none, hampered: [Vessel] = []) {
+  var options = hampered.map(vessel => "--hampered {vessel.name}")
+  if minutes is some(ahead) { options.push("--watch {ahead}") }
+  with_files([], () => {
+    scenarios.write_file("feed0", feed_text(drawn.first))
+    scenarios.write_file("feed1", feed_text(drawn.second))
+    expect run_command("-d {drawn.distance.miles} {options.join(" ")} feed0 feed1")
+      == CommandResult { stdout: model_output(drawn, minutes, hampered) }
   })
 }
 
-test "a replay with --watch prints just what the model does" (
-  first: Lines,
-  second: Lines,
-  distance: Distance,
-  mode: Watch,
-) with scenarios {
-  with_tool(() => {
-    scenarios.write_file("feed0", feed_text(first))
-    scenarios.write_file("feed1", feed_text(second))
-    expect run_command("-d {distance.miles} --watch {mode.minutes} feed0 feed1")
-      == CommandResult { stdout: replay(first, second, distance.miles, mode.minutes) }
-  })
+// A test is given only so many runs, so each mode has its own.
+test "a replay prints just what the model does" (drawn: Drawn) with scenarios {
+  check_replay(drawn)
+}
+
+test "a replay with --watch prints just what the model does" (drawn: Drawn, mode: Watch)
+    with scenarios {
+  check_replay(drawn, mode.minutes)
 }
 
 test "a replay with --hampered prints just what the model does" (
-  first: Lines,
-  second: Lines,
-  distance: Distance,
+  drawn: Drawn,
   mode: Watch?,
   hampered: Named,
 ) with scenarios {
-  var options = hampered.map(vessel => "--hampered {vessel.name}")
-  if mode is some(watch) { options.push("--watch {watch.minutes}") }
-  with_tool(() => {
-    scenarios.write_file("feed0", feed_text(first))
-    scenarios.write_file("feed1", feed_text(second))
-    expect run_command("-d {distance.miles} {options.join(" ")} feed0 feed1")
-      == CommandResult { stdout: replay(first, second, distance.miles, mode?.minutes, hampered) }
-  })
+  check_replay(drawn, mode?.minutes, hampered)
 }
 
 test "naming a vessel that never reports changes nothing" with scenarios {
