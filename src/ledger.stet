@@ -1,9 +1,10 @@
 // Each vessel's latest track and her table of roles, shared by the feeds and the display.
 import tasks
 import ./approach { Miles }
-import ./encounter { Hampered, Ruling }
+import ./encounter { Ruling }
 import ./pairs { Lookout, Minutes, Pair, has_recent_figures, is_moving, opening_approach, shown }
 import ./report { Report, Track }
+import ./rules { Hampered }
 import ./tables { Row, Tables, are_rows_of }
 
 const max_silence = 10m  // With --watch, a vessel that falls further behind a report is lost.

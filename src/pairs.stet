@@ -1,8 +1,9 @@
 // Whether two vessels are a pair, and what their tables say of it, each time that one of them
 // reports.
 import ./approach { Approach, Closest, Miles }
-import ./encounter { Hampered, KeepsClear, Ruling, Situation, Still, shown_roles }
+import ./encounter { KeepsClear, Ruling, Situation, shown_roles }
 import ./report { Track }
+import ./rules { Hampered, Still, next_ruling, obeys_rules, stands_on_while_held }
 
 const least_moving_speed = 5  // tenths of a knot
 
@@ -104,101 +105,12 @@ pub spec fn is_called_for(
   }
 
   still = who_is_still(own, other)
-  fits(ruling, lasting_approach(lookout, own, other), hampered, still)
-    or fits(ruling, opening_approach(lookout, own, other), hampered, still)
+  obeys_rules(ruling, lasting_approach(lookout, own, other), hampered, still)
+    or obeys_rules(ruling, opening_approach(lookout, own, other), hampered, still)
 }
 
 spec fn who_is_still(own: Track, other: Track) -> Still {
   Still { own: own.speed < 5, other: other.speed < 5 }
-}
-
-// The `usual` roles, except that if just one vessel is hampered, only the other keeps clear, unless
-// that would have her stand on from astern, or during her own hold.
-spec fn sparing(hampered: Hampered, usual: Ruling, near: Approach) -> Ruling {
-  if hampered.own == hampered.other { return usual }
-  spared = Ruling { ..usual, keeps_clear: if hampered.own { :other } else { :own } }
-  if stands_on_from_astern(spared, near) or stands_on_while_held(spared) { usual } else { spared }
-}
-
-// On top of those roles, each vessel keeps clear of the other if that one is still.
-spec fn allowing_for(hampered: Hampered, still: Still, usual: Ruling, near: Approach) -> Ruling {
-  roles = sparing(hampered, usual, near)
-  is_mutual = (roles.gives_way() or still.other) and (roles.is_owed_way() or still.own)
-  if is_mutual { Ruling { ..roles, keeps_clear: :both } } else { roles }
-}
-
-// Roles are those of the bearings, unless an overtaking has begun and hasn't turned head-on, or a
-// vessel is hampered or still.
-spec fn fits(ruling: Ruling?, assessed: Approach?, hampered: Hampered, still: Still) -> Bool {
-  opaque
-
-  // The ledger's claims need just this much, and are slow to prove from the whole.
-  claim if result { (ruling is none) == (assessed is none) }
-  claim if result and ruling is some(roles) {
-    not stands_on_while_held(roles)
-      and (roles.gives_way() or not still.other)
-      and (roles.is_owed_way() or not still.own)
-  }
-
-  near = assessed else return ruling is none
-  roles = ruling else return false
-  if stands_on_from_astern(roles, near) { return false }
-  fresh = encounter.classify(near.own_bearing, near.other_bearing)
-  if roles.held is some(held) {
-    kept = Ruling { situation: :overtaking, keeps_clear: held, held }
-    fresh.situation != :head_on
-      and (roles == allowing_for(hampered, still, kept, near)
-        or roles == allowing_for(hampered, still, Ruling { ..kept, keeps_clear: :both }, near))
-  } else {
-    roles == allowing_for(hampered, still, fresh, near)
-      and not (fresh.situation == :overtaking and near.is_closing and near.gap <= 3m)
-  }
-}
-
-// The harm: one of the two is coming up from abaft the other's beam, and isn't told to keep clear.
-spec fn stands_on_from_astern(roles: Ruling, near: Approach) -> Bool {
-  is_own_astern = 1125 < near.other_bearing < 2475
-  is_other_astern = 1125 < near.own_bearing < 2475
-  if not near.is_closing or is_own_astern == is_other_astern { return false }
-  if is_own_astern { not roles.gives_way() } else { not roles.is_owed_way() }
-}
-
-// The harm: one of the two has begun to overtake, and isn't told to keep clear.
-spec fn stands_on_while_held(roles: Ruling) -> Bool {
-  roles.held is some(held) and roles.keeps_clear != held and roles.keeps_clear != :both
-}
-
-// The roles of a pair that had `previous`, now that it has been assessed again.
-fn next_ruling(
-  previous: Ruling?,
-  assessed: Approach?,
-  hampered: Hampered,
-  still: Still,
-) -> Ruling? {
-  // The claims on `judge` call this too, so it says for itself when an overtaking is held.
-  claim (result is none) == (assessed is none)
-  claim if assessed is some(plot) and result is some(roles) {
-    by_bearings = encounter.classify(plot.own_bearing, plot.other_bearing)
-    usual = if previous?.held is some(held) and by_bearings.situation != :head_on {
-      kept = Ruling { situation: :overtaking, keeps_clear: held, held }
-      if stands_on_from_astern(kept, plot) {
-        Ruling { ..kept, keeps_clear: :both, held: if plot.gap <= 3m { :both } else { held } }
-      } else {
-        kept
-      }
-    } else if plot.is_closing and by_bearings.situation == :overtaking and plot.gap <= 3m {
-      Ruling { ..by_bearings, held: by_bearings.keeps_clear }
-    } else {
-      by_bearings
-    }
-
-    roles == allowing_for(hampered, still, usual, plot)
-  }
-
-  near = try assessed
-  fresh = encounter.classify(near.own_bearing, near.other_bearing)
-  settled = encounter.settle(previous, fresh, near.is_closing, near.gap)
-  encounter.avoid(still, encounter.spare(hampered, settled, fresh, near.is_closing))
 }
 
 pub fn is_moving(track: Track) -> Bool { track.speed >= least_moving_speed }
@@ -224,7 +136,7 @@ fn with_figures(
 }
 
 // The pair's roles, unless it has ended since our vessel's `last` report.
-fn go_on(
+fn ruling_if_pair_lasts(
   lookout: Lookout,
   previous: Ruling,
   last: Track?,
@@ -311,7 +223,8 @@ pub fn judge(
     == approach.assess(own, other, lookout.distance, lookout.ahead())
 
   if previous is some(begun)
-      and go_on(lookout, begun.ruling, last, own, other, hampered, still) is some(lasting) {
+      and ruling_if_pair_lasts(lookout, begun.ruling, last, own, other, hampered, still)
+        is some(lasting) {
     return with_figures(lookout, begun, lasting, own, other)
   }
 
