@@ -17,17 +17,38 @@ pub table Situation | label: Str {
 // There's no case for "neither", so two vessels can't both be told to stand on.
 pub type KeepsClear = own | other | both
 
-pub table swapped(vessels: KeepsClear) -> KeepsClear {
+table swapped(keeps_clear: KeepsClear) -> KeepsClear {
   :own   => :other
   :other => :own
   :both  => :both
 }
 
+// Which of a pair's vessels something is true of, such as being hampered.
+pub type Who = neither | own | other | both
+
+pub table which_of(is_own: Bool, is_other: Bool) -> Who {
+  false | false => :neither
+  true  | false => :own
+  false | true  => :other
+  true  | true  => :both
+}
+
+pub fn Who.has_own(self) -> Bool { self is :own | :both }
+
+pub fn Who.has_other(self) -> Bool { self is :other | :both }
+
+pub fn Who.union(self, more: Who) -> Who {
+  which_of(@has_own() or more.has_own(), @has_other() or more.has_other())
+}
+
+// The same vessels, as the other one sees them.
+pub fn Who.mirrored(self) -> Who { which_of(@has_other(), @has_own()) }
+
 // A pair's roles, as one of its vessels sees them.
 pub data Ruling {
   situation: Situation,
   keeps_clear: KeepsClear,
-  held: KeepsClear? = none,  // who has begun to overtake, so that her duty outlasts the bearings
+  held: Who = :neither,  // who has begun to overtake, so that her duty outlasts the bearings
 }
 
 pub fn Ruling.gives_way(self) -> Bool { @keeps_clear != :other }
@@ -42,11 +63,11 @@ pub fn shown_roles(ruling: Ruling?) -> (Situation, KeepsClear)? {
 
 // The same ruling, as the other vessel sees it.
 pub fn Ruling.mirrored(self) -> Ruling {
-  claim result.situation == @situation and (result.held is none) == (@held is none)
+  claim result.situation == @situation and (result.held == :neither) == (@held == :neither)
   claim (result.held == :own) == (@held == :other) and (result.held == :other) == (@held == :own)
   claim result.gives_way() == @is_owed_way() and result.is_owed_way() == @gives_way()
 
-  Ruling { ..self, keeps_clear: swapped(@keeps_clear), held: @held.map(held => swapped(held)) }
+  Ruling { ..self, keeps_clear: swapped(@keeps_clear), held: @held.mirrored() }
 }
 
 type Side = starboard | dead_ahead | port_side
@@ -105,6 +126,13 @@ pub fn classify(own: Angle, other: Angle) -> Ruling {
   } else {
     Ruling { situation: :crossing, keeps_clear: crossing_duty(side_of(own), side_of(other)) }
   }
+}
+
+// The code and the claims share these three functions, so they have to be right by themselves.
+pub proof fn who_names_just_its_vessels(is_own: Bool, is_other: Bool) {
+  who = which_of(is_own, is_other)
+  claim who.has_own() == is_own and (who is :own | :both) == is_own
+  claim who.has_other() == is_other and (who is :other | :both) == is_other
 }
 
 // The claims on updates compare `shown_roles`, so it has to tell apart just what an officer can.

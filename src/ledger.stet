@@ -1,10 +1,9 @@
 // Each vessel's latest track and her table of roles, shared by the feeds and the display.
 import tasks
 import ./approach { Miles }
-import ./encounter { Ruling }
+import ./encounter { Ruling, Who, which_of }
 import ./pairs { Lookout, Minutes, Pair, has_recent_figures, is_moving, opening_approach, shown }
 import ./report { Report, Track }
-import ./rules { Hampered }
 import ./tables { Row, Tables, are_rows_of }
 
 const max_silence = 10m  // With --watch, a vessel that falls further behind a report is lost.
@@ -55,9 +54,7 @@ pub type Ledger {
 
   // The harm: a vessel is told to stand on while her overtaking is held.
   claim every a: Text, b: Text {
-    if @tables.ruling(a, b) is some(roles) and roles.held is some(:own | :both) {
-      roles.gives_way()
-    }
+    if @tables.ruling(a, b) is some(roles) and roles.held is :own | :both { roles.gives_way() }
   }
 
   // The harm: a pair's figures are 3 minutes older than one of its reports.
@@ -132,8 +129,8 @@ pub data VesselTable {
   rows: List<Row>,
 }
 
-spec fn who_is_hampered(named: Set<Text>, own: Str, other: Str) -> Hampered {
-  Hampered { own: named.has(own), other: named.has(other) }
+spec fn who_is_hampered(named: Set<Text>, own: Str, other: Str) -> Who {
+  which_of(named.has(own), named.has(other))
 }
 
 spec fn is_up_to_date(
@@ -216,7 +213,7 @@ spec fn judged(before: Ledger, report: Report, other: Str, is_other_lost: Bool) 
 
 // One of the two is now held to keep clear, and wasn't before.
 spec fn begins_hold(previous: Ruling?, ruling: Ruling?) -> Bool {
-  ruling?.held is some(held) and previous?.held != held
+  ruling?.held is some(held) and held != :neither and previous?.held != held
 }
 
 spec fn is_left_behind(tracks: Map<Text, Track>, report: Report, vessel: Str) -> Bool {
@@ -343,7 +340,7 @@ spec fn is_judged(
   own: Track,
   other: Track,
   is_other_lost: Bool,
-  hampered: Hampered,
+  hampered: Who,
 ) -> Bool {
   must_stay = pairs.carried_over(lookout, previous, last, own, other) is not none
     or (previous is not none and opening_approach(lookout, own, other) is not none)
@@ -435,7 +432,7 @@ fn judge_pairs(
 
     // A harbour is full of vessels that can't be a pair, so don't look up who is hampered or lost.
     if previous is none and not is_moving(report.track) and not is_moving(other_track) { continue }
-    hampered = Hampered { own: is_own_hampered, other: named.has(other) }
+    hampered = which_of(is_own_hampered, named.has(other))
     pair =
       pairs.judge(lookout, previous, last, report.track, other_track, lost.has(other), hampered)
     if pair == previous { continue }

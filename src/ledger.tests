@@ -126,13 +126,13 @@ test "a hold begins on reports up to 3 minutes apart, whichever is the older" {
   lines: List<Text> = ["05:00| {older} {places[older]}", "{time}| {newer} {places[newer]}"]
   for line in each(lines, lines.reversed()) { expect hear(line) }
   expect rows("A")
-    == [("B", if is_held { overtaking } else { Ruling { ..overtaking, held: none } })]
+    == [("B", if is_held { overtaking } else { Ruling { ..overtaking, held: :neither } })]
 }
 
 test "a vessel that's astern but dropping back isn't held to overtaking" {
   expect hear("05:00| B 0 0 0.0 15.0")
   expect hear("05:00| A -0.01 0 0.0 5.0")
-  expect rows("A") == [("B", Ruling { ..overtaking, held: none })]
+  expect rows("A") == [("B", Ruling { ..overtaking, held: :neither })]
   expect hear("05:00| A 0.005 0.005 270.0 15.0")
   expect rows("A") == [("B", standing_on)]
 }

@@ -1,9 +1,9 @@
 // Whether two vessels are a pair, and what their tables say of it, each time that one of them
 // reports.
 import ./approach { Approach, Closest, Miles }
-import ./encounter { KeepsClear, Ruling, Situation, shown_roles }
+import ./encounter { KeepsClear, Ruling, Situation, Who, shown_roles, which_of }
 import ./report { Track }
-import ./rules { Hampered, Still, next_ruling, obeys_rules, stands_on_while_held }
+import ./rules { Conditions, next_ruling, obeys_rules, stands_on_while_held }
 
 const least_moving_speed = 5  // tenths of a knot
 
@@ -91,26 +91,23 @@ pub spec fn has_recent_figures(lookout: Lookout, pair: Pair?, time: Moment) -> B
 }
 
 // Two vessels have roles if neither is lost and their pair could begin now, and only if it could
-// begin or last. The roles fit their tracks.
+// begin or last. The roles obey the rules.
 pub spec fn is_called_for(
   lookout: Lookout,
   ruling: Ruling?,
   own: Track,
   other: Track,
   is_either_lost: Bool,
-  hampered: Hampered,
+  hampered: Who,
 ) -> Bool {
-  if ruling is none {
-    return is_either_lost or opening_approach(lookout, own, other) is none
-  }
-
-  still = who_is_still(own, other)
-  obeys_rules(ruling, lasting_approach(lookout, own, other), hampered, still)
-    or obeys_rules(ruling, opening_approach(lookout, own, other), hampered, still)
+  roles = ruling else return is_either_lost or opening_approach(lookout, own, other) is none
+  conditions = conditions_of(own, other, hampered)
+  obeys_rules(roles, lasting_approach(lookout, own, other), conditions)
+    or obeys_rules(roles, opening_approach(lookout, own, other), conditions)
 }
 
-spec fn who_is_still(own: Track, other: Track) -> Still {
-  Still { own: own.speed < 5, other: other.speed < 5 }
+spec fn conditions_of(own: Track, other: Track, hampered: Who) -> Conditions {
+  Conditions { hampered, still: which_of(own.speed < 5, other.speed < 5) }
 }
 
 pub fn is_moving(track: Track) -> Bool { track.speed >= least_moving_speed }
@@ -142,17 +139,16 @@ fn ruling_if_pair_lasts(
   last: Track?,
   own: Track,
   other: Track,
-  hampered: Hampered,
-  still: Still,
+  conditions: Conditions,
 ) -> Ruling? {
   distance = lookout.lasting_distance()
 
   // Without a hold or --watch, a pair that begins again is no different from one that goes on.
-  has_parted = (previous.held is not none or lookout.watch is not none)
+  has_parted = (previous.held != :neither or lookout.watch is not none)
     and last is some(before)
     and approach.have_parted(before, own, other, distance)
   if has_parted { return none }
-  next_ruling(previous, approach.assess(own, other, distance), hampered, still)
+  next_ruling(previous.held, try approach.assess(own, other, distance), conditions)
 }
 
 // The pair of two vessels that had `previous`, now that our vessel's track is `own` and not `last`.
@@ -163,26 +159,23 @@ pub fn judge(
   own: Track,
   other: Track,
   is_other_lost: Bool,
-  hampered: Hampered,
+  hampered: Who,
 ) -> Pair? {
   spec kept = carried_over(lookout, previous, last, own, other)
 
   // A pair goes on from the roles that it had, or else has to begin afresh. Only a new pair depends
   // on whether the other vessel is lost, which she can't be without --watch.
   claim if lookout.watch is not none or not is_other_lost {
-    result?.ruling
-      == if kept is some(pair) {
-        next_ruling(
-          pair.ruling,
-          lasting_approach(lookout, own, other),
-          hampered,
-          who_is_still(own, other),
-        )
-      } else if is_other_lost and previous is none {
-        none
-      } else {
-        next_ruling(none, opening_approach(lookout, own, other), hampered, who_is_still(own, other))
-      }
+    given = conditions_of(own, other, hampered)
+    if kept is some(pair) and lasting_approach(lookout, own, other) is some(near) {
+      result?.ruling == next_ruling(pair.ruling.held, near, given)
+    } else if is_other_lost and previous is none {
+      result is none
+    } else if opening_approach(lookout, own, other) is some(near) {
+      result?.ruling == next_ruling(:neither, near, given)
+    } else {
+      result is none
+    }
   }
 
   // The harm: a pair ends just because the other vessel is lost.
@@ -204,8 +197,8 @@ pub fn judge(
   // The harm: a hampered vessel has to get out of the way of a moving one that's crossing or
   // meeting her.
   claim if result?.ruling is some(roles) and roles.situation != :overtaking {
-    (hampered.other or other.speed < 5 or not (hampered.own and roles.gives_way()))
-      and (hampered.own or own.speed < 5 or not (hampered.other and roles.is_owed_way()))
+    not (hampered == :own and other.speed >= 5 and roles.gives_way())
+      and not (hampered == :other and own.speed >= 5 and roles.is_owed_way())
   }
 
   claim is_called_for(lookout, result?.ruling, own, other, is_other_lost, hampered)
@@ -214,8 +207,8 @@ pub fn judge(
     pair.figures == figures_for(lookout, kept, pair.ruling, own, other)
   }
 
-  still = Still { own: not is_moving(own), other: not is_moving(other) }
-  if still.own and still.other { return none }
+  conditions = Conditions { hampered, still: which_of(not is_moving(own), not is_moving(other)) }
+  if conditions.still == :both { return none }
 
   prove lasting_approach(lookout, own, other)
     == approach.assess(own, other, lookout.lasting_distance())
@@ -223,15 +216,14 @@ pub fn judge(
     == approach.assess(own, other, lookout.distance, lookout.ahead())
 
   if previous is some(begun)
-      and ruling_if_pair_lasts(lookout, begun.ruling, last, own, other, hampered, still)
+      and ruling_if_pair_lasts(lookout, begun.ruling, last, own, other, conditions)
         is some(lasting) {
     return with_figures(lookout, begun, lasting, own, other)
   }
 
   if is_other_lost and previous is none { return none }
   opening = try approach.assess(own, other, lookout.distance, lookout.ahead())
-  ruling = try next_ruling(none, opening, hampered, still)
-  with_figures(lookout, none, ruling, own, other)
+  with_figures(lookout, none, next_ruling(:neither, opening, conditions), own, other)
 }
 
 // The claims on updates compare `shown`, so it has to tell apart just new roles and new figures.
@@ -247,7 +239,7 @@ pub proof fn being_lost_only_stops_new_pairs(
   last: Track?,
   own: Track,
   other: Track,
-  hampered: Hampered,
+  hampered: Who,
 ) {
   spec if_lost = judge(lookout, previous, last, own, other, is_other_lost: true, hampered)
   spec if_heard = judge(lookout, previous, last, own, other, is_other_lost: false, hampered)
@@ -271,8 +263,8 @@ pub proof fn hampering_keeps_pairs_alike(
   own: Track,
   other: Track,
   is_other_lost: Bool,
-  in_one: Hampered,
-  in_two: Hampered,
+  in_one: Who,
+  in_two: Who,
 ) {
   spec first = judge(lookout, one, last, own, other, is_other_lost, in_one)
   spec second = judge(lookout, two, last, own, other, is_other_lost, in_two)

@@ -4,173 +4,167 @@
 // Each rule is written twice. The spec function `x_rule` says what it is, and `apply_x_rule` is its
 // code. The claim on `next_ruling` checks the code against the specs, so never merge the two.
 import ./approach { Approach }
-import ./encounter { Angle, KeepsClear, Ruling, classify, swapped }
+import ./encounter { Angle, KeepsClear, Ruling, Who, classify, which_of }
 
 const max_gap_for_hold = 3m  // between the two reports on which an overtaking begins to be held
 
-// Which of a pair's vessels the watch has named as hampered.
-pub data Hampered { own: Bool, other: Bool }
+// Who the watch has named as hampered, and who is under 0.5 knots.
+pub data Conditions { hampered: Who, still: Who }
 
-// Which of them is under 0.5 knots.
-pub data Still { own: Bool, other: Bool }
+// The roles of a pair that has been assessed again, in which `held` had begun to overtake.
+pub fn next_ruling(held: Who, near: Approach, conditions: Conditions) -> Ruling {
+  // The claims on `pairs.judge` call this too, so this says all that it does.
+  claim result == hampered_and_still_rules(conditions, hold_rule(held, near), near)
 
-// The roles of a pair that had `previous`, now that it has been assessed again.
-pub fn next_ruling(
-  previous: Ruling?,
-  assessed: Approach?,
-  hampered: Hampered,
-  still: Still,
-) -> Ruling? {
-  // The claims on `pairs.judge` call this too, so these say all that it does.
-  claim (result is none) == (assessed is none)
-  claim if assessed is some(plot) and result is some(roles) {
-    roles == hampered_and_still_rules(hampered, still, hold_rule(previous, plot), plot)
+  by_bearings = classify(near.own_bearing, near.other_bearing)
+  usual = apply_hold_rule(held, by_bearings, near.is_closing, near.gap)
+  coming_up = who_is_coming_up(by_bearings, near.is_closing)
+  apply_still_rule(conditions.still, apply_hampered_rule(conditions.hampered, usual, coming_up))
+}
+
+// Who is overtaking by the bearings, with the range falling.
+fn who_is_coming_up(by_bearings: Ruling, is_closing: Bool) -> Who {
+  if not is_closing or by_bearings.situation != :overtaking { return :neither }
+  which_of(by_bearings.gives_way(), by_bearings.is_owed_way())
+}
+
+// The roles of a hold by itself, if there is one.
+spec fn held_roles(held: Who) -> Ruling? {
+  match held {
+    :neither => none
+    :own => Ruling { situation: :overtaking, keeps_clear: :own, held }
+    :other => Ruling { situation: :overtaking, keeps_clear: :other, held }
+    :both => Ruling { situation: :overtaking, keeps_clear: :both, held }
   }
-
-  near = try assessed
-  fresh = classify(near.own_bearing, near.other_bearing)
-  settled = apply_hold_rule(previous, fresh, near.is_closing, near.gap)
-  apply_still_rule(still, apply_hampered_rule(hampered, settled, fresh, near.is_closing))
 }
 
 // The roles of the bearings, unless an overtaking is held. One that's seen now begins a hold.
-spec fn hold_rule(previous: Ruling?, near: Approach) -> Ruling {
+spec fn hold_rule(held: Who, near: Approach) -> Ruling {
   by_bearings = classify(near.own_bearing, near.other_bearing)
-  if previous?.held is some(held) and by_bearings.situation != :head_on {
-    kept = Ruling { situation: :overtaking, keeps_clear: held, held }
+  if held_roles(held) is some(kept) and by_bearings.situation != :head_on {
     if stands_on_from_astern(kept, near) {
       Ruling { ..kept, keeps_clear: :both, held: if near.gap <= 3m { :both } else { held } }
     } else {
       kept
     }
   } else if near.is_closing and by_bearings.situation == :overtaking and near.gap <= 3m {
-    Ruling { ..by_bearings, held: by_bearings.keeps_clear }
+    Ruling { ..by_bearings, held: if by_bearings.gives_way() { :own } else { :other } }
   } else {
     by_bearings
   }
 }
 
-// The roles of a pair that had `previous`, now that its bearings give `fresh`, on two reports that
-// are `gap` apart.
+table duty_of_overtakers(overtakers: Who) -> KeepsClear? {
+  :neither => none
+  :own     => :own
+  :other   => :other
+  :both    => :both
+}
+
+// The roles of a pair in which `held` had begun to overtake, on two reports that are `gap` apart.
 //
 // Under rule 13(d), a vessel that has begun to overtake keeps clear until she is past and clear,
 // however the bearings change. Head-on ends that, as the other vessel then has to act too. If the
 // other overtakes her meanwhile, each has that duty. Across a long gap an overtaking is only a
 // guess, so it gives its roles for now, and isn't held.
-fn apply_hold_rule(previous: Ruling?, fresh: Ruling, is_closing: Bool, gap: Duration) -> Ruling {
-  spec is_coming_up = is_closing and fresh.situation == :overtaking
+fn apply_hold_rule(held: Who, by_bearings: Ruling, is_closing: Bool, gap: Duration) -> Ruling {
+  spec is_coming_up = is_closing and by_bearings.situation == :overtaking
   spec is_seen = is_coming_up and gap <= 3m
-  claim if previous?.held is some(held) and fresh.situation != :head_on {
+  claim if held != :neither and by_bearings.situation != :head_on {
     result.situation == :overtaking
-      and result.gives_way() == (held != :other or (is_coming_up and fresh.gives_way()))
-      and result.is_owed_way() == (held != :own or (is_coming_up and fresh.is_owed_way()))
-      and result.held == if is_seen { result.keeps_clear } else { held }
+      and result.gives_way() == (held != :other or (is_coming_up and by_bearings.gives_way()))
+      and result.is_owed_way() == (held != :own or (is_coming_up and by_bearings.is_owed_way()))
+      and (is_seen or result.held == held)
   } else {
-    result.situation == fresh.situation
-      and result.keeps_clear == fresh.keeps_clear
-      and result.held == if is_seen { fresh.keeps_clear } else { none }
+    result.situation == by_bearings.situation
+      and result.keeps_clear == by_bearings.keeps_clear
+      and (is_seen or result.held == :neither)
+  }
+
+  claim if is_seen {
+    result.held == which_of(result.gives_way(), result.is_owed_way())
   }
 
   // The harm: nobody stands on into a head-on meeting, whatever came before.
-  claim if fresh.situation == :head_on and fresh.gives_way() { result.gives_way() }
+  claim if by_bearings.situation == :head_on and by_bearings.gives_way() { result.gives_way() }
 
   // Nor into the stern of a vessel that she's coming up with.
-  claim if fresh.situation == :overtaking and fresh.gives_way() and is_closing {
+  claim if by_bearings.situation == :overtaking and by_bearings.gives_way() and is_closing {
     result.gives_way()
   }
 
-  is_overtaking = is_closing and fresh.situation == :overtaking
-  begins_hold = is_overtaking and gap <= max_gap_for_hold
-  if previous?.held is some(held) and fresh.situation != :head_on {
-    keeps_clear: KeepsClear = if is_overtaking and fresh.keeps_clear != held { :both } else { held }
-    return Ruling {
-      situation: :overtaking,
-      keeps_clear,
-      held: if begins_hold { keeps_clear } else { held },
-    }
+  kept: Who = if by_bearings.situation == :head_on { :neither } else { held }
+  overtakers = kept.union(who_is_coming_up(by_bearings, is_closing))
+  keeps_clear = duty_of_overtakers(overtakers) else return Ruling { ..by_bearings, held: :neither }
+  Ruling {
+    situation: :overtaking,
+    keeps_clear,
+    held: if gap <= max_gap_for_hold { overtakers } else { kept },
   }
-
-  Ruling { ..fresh, held: if begins_hold { fresh.keeps_clear } else { none } }
 }
 
 // The `usual` roles, except that if just one vessel is hampered, only the other keeps clear, unless
 // that would have her stand on from astern, or during her own hold.
-spec fn hampered_rule(hampered: Hampered, usual: Ruling, near: Approach) -> Ruling {
-  if hampered.own == hampered.other { return usual }
-  spared = Ruling { ..usual, keeps_clear: if hampered.own { :other } else { :own } }
+spec fn hampered_rule(hampered: Who, usual: Ruling, near: Approach) -> Ruling {
+  if hampered is :neither | :both { return usual }
+  spared = Ruling { ..usual, keeps_clear: if hampered == :own { :other } else { :own } }
   if stands_on_from_astern(spared, near) or stands_on_while_held(spared) { usual } else { spared }
 }
 
 // A hampered vessel stands on, and the other keeps clear. But the `usual` roles stay if both are
 // hampered, as someone has to keep clear, or if she's coming up on the other's stern, or while her
 // own overtaking is held.
-fn apply_hampered_rule(
-  hampered: Hampered,
-  usual: Ruling,
-  fresh: Ruling,
-  is_closing: Bool,
-) -> Ruling {
-  if hampered.own == hampered.other { return usual }
-  spared: KeepsClear = if hampered.own { :own } else { :other }
-  is_coming_up = is_closing and fresh.situation == :overtaking and fresh.keeps_clear == spared
-  is_held = usual.held == spared or usual.held == :both
-  if is_coming_up or is_held { usual } else { Ruling { ..usual, keeps_clear: swapped(spared) } }
+fn apply_hampered_rule(hampered: Who, usual: Ruling, coming_up: Who) -> Ruling {
+  overtakers = usual.held.union(coming_up)
+  match hampered {
+    :own if not overtakers.has_own() => Ruling { ..usual, keeps_clear: :other }
+    :other if not overtakers.has_other() => Ruling { ..usual, keeps_clear: :own }
+    else => usual
+  }
 }
 
 // On top of `roles`, each vessel keeps clear of the other if that one is still.
-spec fn still_rule(still: Still, roles: Ruling) -> Ruling {
-  is_mutual = (roles.gives_way() or still.other) and (roles.is_owed_way() or still.own)
+spec fn still_rule(still: Who, roles: Ruling) -> Ruling {
+  is_mutual = (roles.gives_way() or still.has_other()) and (roles.is_owed_way() or still.has_own())
   if is_mutual { Ruling { ..roles, keeps_clear: :both } } else { roles }
 }
 
 // A still vessel may be moored, so it's never left to her alone to keep clear. But she may only
 // have stopped, so she keeps any duty that `roles` give her.
-fn apply_still_rule(still: Still, roles: Ruling) -> Ruling {
-  is_left_to_her =
-    (still.own and roles.keeps_clear == :own) or (still.other and roles.keeps_clear == :other)
+fn apply_still_rule(still: Who, roles: Ruling) -> Ruling {
+  is_left_to_her = (still.has_own() and roles.keeps_clear == :own)
+    or (still.has_other() and roles.keeps_clear == :other)
   if is_left_to_her { Ruling { ..roles, keeps_clear: :both } } else { roles }
 }
 
-spec fn hampered_and_still_rules(
-  hampered: Hampered,
-  still: Still,
-  usual: Ruling,
-  near: Approach,
-) -> Ruling {
-  still_rule(still, hampered_rule(hampered, usual, near))
+spec fn hampered_and_still_rules(conditions: Conditions, usual: Ruling, near: Approach) -> Ruling {
+  still_rule(conditions.still, hampered_rule(conditions.hampered, usual, near))
 }
 
-// Roles are those of the bearings, unless an overtaking has begun and hasn't turned head-on, or a
-// vessel is hampered or still.
-pub spec fn obeys_rules(
-  ruling: Ruling?,
-  assessed: Approach?,
-  hampered: Hampered,
-  still: Still,
-) -> Bool {
+// What can be checked of a pair's roles without knowing its past. They're those of the bearings,
+// unless an overtaking has begun and hasn't turned head-on, or a vessel is hampered or still.
+pub spec fn obeys_rules(roles: Ruling, assessed: Approach?, conditions: Conditions) -> Bool {
   opaque
 
   // The ledger's claims need just this much, and are slow to prove from the whole.
-  claim if result { (ruling is none) == (assessed is none) }
-  claim if result and ruling is some(roles) {
+  claim if result { assessed is not none }
+  claim if result {
     not stands_on_while_held(roles)
-      and (roles.gives_way() or not still.other)
-      and (roles.is_owed_way() or not still.own)
+      and (roles.gives_way() or not conditions.still.has_other())
+      and (roles.is_owed_way() or not conditions.still.has_own())
   }
 
-  near = assessed else return ruling is none
-  roles = ruling else return false
+  near = assessed else return false
   if stands_on_from_astern(roles, near) { return false }
-  fresh = classify(near.own_bearing, near.other_bearing)
-  if roles.held is some(held) {
-    kept = Ruling { situation: :overtaking, keeps_clear: held, held }
-    fresh.situation != :head_on
-      and (roles == hampered_and_still_rules(hampered, still, kept, near)
-        or roles
-          == hampered_and_still_rules(hampered, still, Ruling { ..kept, keeps_clear: :both }, near))
+  by_bearings = classify(near.own_bearing, near.other_bearing)
+  if held_roles(roles.held) is some(kept) {
+    mutual = Ruling { ..kept, keeps_clear: :both }
+    by_bearings.situation != :head_on
+      and (roles == hampered_and_still_rules(conditions, kept, near)
+        or roles == hampered_and_still_rules(conditions, mutual, near))
   } else {
-    roles == hampered_and_still_rules(hampered, still, fresh, near)
-      and not (fresh.situation == :overtaking and near.is_closing and near.gap <= 3m)
+    roles == hampered_and_still_rules(conditions, by_bearings, near)
+      and not (by_bearings.situation == :overtaking and near.is_closing and near.gap <= 3m)
   }
 }
 
@@ -184,30 +178,25 @@ spec fn stands_on_from_astern(roles: Ruling, near: Approach) -> Bool {
 
 // The harm: one of the two has begun to overtake, and isn't told to keep clear.
 pub spec fn stands_on_while_held(roles: Ruling) -> Bool {
-  roles.held is some(held) and roles.keeps_clear != held and roles.keeps_clear != :both
+  (roles.held.has_own() and not roles.gives_way())
+    or (roles.held.has_other() and not roles.is_owed_way())
 }
 
 pub proof fn swapping_vessels_swaps_roles(
   own: Angle,
   other: Angle,
-  previous: Ruling?,
   is_closing: Bool,
   gap: Duration,
-  hampered: Hampered,
-  still: Still,
+  who: Who,
   usual: Ruling,
 ) {
-  claim classify(other, own) == classify(own, other).mirrored()
-  claim apply_hold_rule(
-    previous.map(ruling => ruling.mirrored()),
-    classify(other, own),
-    is_closing,
-    gap,
-  ) == apply_hold_rule(previous, classify(own, other), is_closing, gap).mirrored()
-
-  reversed = Hampered { own: hampered.other, other: hampered.own }
-  claim apply_hampered_rule(reversed, usual.mirrored(), classify(other, own), is_closing)
-    == apply_hampered_rule(hampered, usual, classify(own, other), is_closing).mirrored()
-  claim apply_still_rule(Still { own: still.other, other: still.own }, usual.mirrored())
-    == apply_still_rule(still, usual).mirrored()
+  ours = classify(own, other)
+  theirs = classify(other, own)
+  claim theirs == ours.mirrored()
+  claim apply_hold_rule(who.mirrored(), theirs, is_closing, gap)
+    == apply_hold_rule(who, ours, is_closing, gap).mirrored()
+  claim apply_hampered_rule(who.mirrored(), usual.mirrored(), who_is_coming_up(theirs, is_closing))
+    == apply_hampered_rule(who, usual, who_is_coming_up(ours, is_closing)).mirrored()
+  claim apply_still_rule(who.mirrored(), usual.mirrored())
+    == apply_still_rule(who, usual).mirrored()
 }
