@@ -3,6 +3,7 @@ import io
 import tasks
 import time
 import ./approach { Closest }
+import ./board
 import ./encounter { Ruling }
 import ./feeds { Counts, Outcome }
 import ./ledger { Ledger, VesselTable }
@@ -49,13 +50,13 @@ fn block(heading: Str, tables: [VesselTable]) -> Text {
 pub fn show_updates() {
   // Each update is written whole, by one call, before the next is taken.
   claim before io.write_stdout(text) {
-    last ledger.next_update returned some(tables) and text == block("Update", tables).bytes
+    last board.next_update returned some(tables) and text == block("Update", tables).bytes
   }
 
-  claim before ledger.next_update() { io.write_stdout.calls.size == ledger.next_update.calls.size }
-  claim if succeeds { last ledger.next_update returned none }
+  claim before board.next_update() { io.write_stdout.calls.size == board.next_update.calls.size }
+  claim if succeeds { last board.next_update returned none }
 
-  while ledger.next_update() is some(tables) {
+  while board.next_update() is some(tables) {
     // A write that was cut short could show just one side of a pair.
     tasks.uncanceled(forever, () => io.write_stdout(block("Update", tables)))
   }
@@ -70,8 +71,8 @@ fn describe(counts: Counts) -> Text {
   "{counts.applied} applied, {counts.out_of_date} out of date, {counts.malformed} malformed"
 }
 
-pub fn summary(board: Ledger, outcomes: [Outcome]) -> Text {
-  tables = board.tables_of(board.tracks.keys())
+pub fn summary(ledger: Ledger, outcomes: [Outcome]) -> Text {
+  tables = ledger.tables_of(ledger.tracks.keys())
   var text = block("Summary: {totals(tables)}", tables)
   for outcome in outcomes {
     text.add("Feed {outcome.name}: {describe(outcome.counts)}\n")

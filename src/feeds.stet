@@ -3,7 +3,7 @@ import exec { Exec }
 import io
 import net { Net }
 import tasks
-import ./ledger
+import ./board
 import ./named_pipes { NamedPipe }
 import ./raw_lines { RawLine, share_core }
 import ./report { Malformed, Report }
@@ -97,7 +97,7 @@ fn Feed.give_up(edit self, failure: io.Error) {
 fn Feed.read_line(edit self) {
   proved require @state is :reading
 
-  claim never uses ledger.Board
+  claim never uses board.Board
 
   // It reads one line, and the feed ends just if there's none.
   claim raw_lines.next.calls.size == 1
@@ -140,17 +140,15 @@ fn Feed.held_time(self) -> Moment? {
 
 fn Feed.record_held(edit self) {
   // The held report is recorded once, and counted as the ledger answers.
-  claim before ledger.record(recorded) {
-    old @state is :holding(held) and identical(recorded, held)
-  }
+  claim before board.record(recorded) { old @state is :holding(held) and identical(recorded, held) }
 
-  claim ledger.record.calls.size == 1
+  claim board.record.calls.size == 1
   claim @outcome.counts.applied
-    == old @outcome.counts.applied + if ledger.record returned true { 1 } else { 0 }
+    == old @outcome.counts.applied + if board.record returned true { 1 } else { 0 }
   claim @state is :reading and @lines_read == old @lines_read
 
   :holding(held) = replace(edit @state, :reading) else panic("the feed holds a report")
-  if ledger.record(held) { @outcome.counts.applied += 1 } else { @outcome.counts.out_of_date += 1 }
+  if board.record(held) { @outcome.counts.applied += 1 } else { @outcome.counts.out_of_date += 1 }
 }
 
 // Records the feeds' reports in order of time, with a tie going to the feed that was named first.
@@ -168,7 +166,7 @@ fn merge(edit feeds: [Feed]) {
       next.record_held()
 
       // A file can wait for the display, so a replay shows every change. A live receiver can't.
-      if next.is_file() { ledger.wait_until_shown() }
+      if next.is_file() { board.wait_until_shown() }
     }
   }
 }

@@ -3,8 +3,9 @@ import clock { FakeClock }
 import sim
 import system { FakeDisk, FakeStdin, FakeStdout }
 import ./approach { Miles }
+import ./board { Board }
 import ./display
-import ./ledger { Board, Ledger }
+import ./ledger { Ledger }
 import ./model {
   Distance, Line, Lines, Model, Named, Step, Vessel, Watch, feed_text, figures_text, ids,
 }

@@ -1,5 +1,6 @@
-// Each vessel's latest track and her table of roles, shared by the feeds and the display.
-import tasks
+// Each vessel's latest track and her table of roles.
+part ledger/two_runs
+
 import ./approach { Miles }
 import ./encounter { Ruling, Who, which_of }
 import ./pairs { Lookout, Minutes, Pair, has_recent_figures, is_moving, opening_approach, shown }
@@ -103,12 +104,6 @@ pub type Ledger {
   claim every method except [take_update] {
     every vessel in old @unshown { @unshown.has(vessel) }
   }
-
-// A change is one method, so that no reader can come between a track and the roles that follow.
-pub shared port Board = Ledger { accept, has_update, take_update, snapshot }
-
-const update_ready = tasks.Notify.new()
-const update_taken = tasks.Notify.new()
 
 pub fn Ledger.new(
   distance: Miles,
@@ -446,7 +441,7 @@ fn judge_pairs(
 
 // Makes the report the vessel's latest and judges all of her pairs again, or returns false if it's
 // older than her latest.
-fn Ledger.accept(edit self, report: Report) -> Bool {
+pub fn Ledger.accept(edit self, report: Report) -> Bool {
   claim result
     == not ((old @tracks).get(report.vessel) is some(latest) and report.track.time < latest.time)
   claim if result {
@@ -671,61 +666,6 @@ fn Ledger.accept(edit self, report: Report) -> Bool {
   true
 }
 
-// Two runs of the same reports, which may name different vessels as hampered. They have the same
-// pairs, and a pair's roles and figures differ only if just one run names one of its vessels.
-pub spec fn are_in_step(one: Ledger, two: Ledger) -> Bool {
-  identical(one.lookout, two.lookout)
-    and (every a: Text {
-      identical(one.tracks.get(a), two.tracks.get(a)) and one.lost.has(a) == two.lost.has(a)
-    })
-    and every a: Text, b: Text { is_pair_in_step(one, two, a, b) }
-}
-
-spec fn is_pair_in_step(one: Ledger, two: Ledger, a: Str, b: Str) -> Bool {
-  pairs.are_alike(one.tables.pair(a, b), two.tables.pair(a, b))
-    and (who_is_hampered(one.hampered, a, b) != who_is_hampered(two.hampered, a, b)
-      or one.tables.pair(a, b) == two.tables.pair(a, b))
-}
-
-pub proof fn runs_begin_in_step(distance: Miles, watch: Minutes?, one: Set<Text>, two: Set<Text>) {
-  claim are_in_step(Ledger.new(distance, watch, one), Ledger.new(distance, watch, two))
-}
-
-// This is only here for its claim, as a lemma can't call `accept`.
-pub fn runs_stay_in_step(edit one: Ledger, edit two: Ledger, report: Report) {
-  proved require are_in_step(one, two)
-
-  claim are_in_step(one, two)
-
-  _ = one.accept(report)
-  _ = two.accept(report)
-
-  spec own = report.vessel
-  prove every a: Text { identical(one.tracks.get(a), two.tracks.get(a)) }
-  prove every a: Text { one.lost.has(a) == two.lost.has(a) }
-  prove every b: Text { is_pair_in_step(one, two, own, b) } by {
-    if (old one).tracks.get(b) is some(track) {
-      pairs.hampering_keeps_pairs_alike(
-        one.lookout,
-        (old one).tables.pair(own, b),
-        (old two).tables.pair(own, b),
-        (old one).tracks.get(own),
-        report.track,
-        track,
-        one.lost.has(b),
-        who_is_hampered(one.hampered, own, b),
-        who_is_hampered(two.hampered, own, b),
-      )
-    }
-  }
-
-  prove every a: Text { is_pair_in_step(one, two, a, own) } by {
-    prove is_pair_in_step(one, two, own, a)
-  }
-
-  prove every a: Text, b: Text { a == own or b == own or is_pair_in_step(one, two, a, b) }
-}
-
 // The table has its vessel's rows, the time of her latest report, whether she's hampered and who is
 // lost, as they are now.
 pub spec fn Ledger.agrees_with(self, table: VesselTable) -> Bool {
@@ -756,13 +696,13 @@ pub fn Ledger.tables_of(self, vessels: [Text]) -> List<VesselTable> {
   })
 }
 
-fn Ledger.has_update(self) -> Bool {
+pub fn Ledger.has_update(self) -> Bool {
   claim result == (@unshown.size > 0)
 
   not @unshown.is_empty()
 }
 
-fn Ledger.take_update(edit self) -> List<VesselTable> {
+pub fn Ledger.take_update(edit self) -> List<VesselTable> {
   // It has each table that's due, once, and no other.
   claim result.size == (old @unshown).size and @unshown.is_empty()
   claim every vessel: Text {
@@ -778,36 +718,4 @@ fn Ledger.take_update(edit self) -> List<VesselTable> {
   @tables_of(vessels.keys())
 }
 
-fn Ledger.snapshot(self) -> Ledger { self }
-
-// Applies a report, or returns false if it's out of date.
-pub fn record(report: Report) -> Bool {
-  claim result == (Board.accept returned true)
-  claim Board.accept.calls.size == 1
-  claim before Board.accept(accepted) { identical(accepted, report) }
-
-  if not Board.accept(report) { return false }
-  if Board.has_update() { update_ready.wake_all() }
-  true
-}
-
-// Waits until some tables have changed, and returns all that have, so both sides of a pair always
-// come together. Returns none once the task is canceled and nothing is left to show.
-pub fn next_update() -> List<VesselTable>? {
-  claim Board.take_update.calls.size == if result is none { 0 } else { 1 }
-  claim if result is none { last Board.has_update returned false }
-  claim if result is some(tables) {
-    last Board.take_update returned taken and identical(taken, tables)
-  }
-
-  _ = update_ready.wait_until(forever, () => Board.has_update())
-  if not Board.has_update() { return none }
-  tables = Board.take_update()
-  update_taken.wake_all()
-  tables
-}
-
-// Waits until `next_update` has taken the changes so far, if there are any.
-pub fn wait_until_shown() {
-  if Board.has_update() { _ = update_taken.wait(forever) }
-}
+pub fn Ledger.snapshot(self) -> Ledger { self }

@@ -1,3 +1,4 @@
+import ./board { Board, record }
 import ./model { Distance, Line, Named, Vessel, Watch, ids }
 import ./report
 

@@ -4,9 +4,10 @@ import io
 import sockets
 import tasks
 import ./approach { Miles }
+import ./board { Board }
 import ./display
 import ./feeds { Feeds, Outcome }
-import ./ledger { Board, Ledger }
+import ./ledger { Ledger }
 import ./pairs { Minutes }
 import ./raw_lines
 import ./report
