@@ -3,9 +3,9 @@ part ledger/two_runs
 
 import ./approach { Miles }
 import ./encounter { Ruling, Who, which_of }
-import ./pairs { Lookout, Minutes, Pair, has_recent_figures, is_moving, opening_approach, shown }
+import ./pairs { Lookout, Minutes, Pair, has_recent_figures, is_moving, opening_approach }
 import ./report { Report, Track }
-import ./tables { Row, Tables, are_rows_of }
+import ./tables { Row, Tables, are_rows_of, has_same_pairs, pair_differs }
 
 const max_silence = 10m  // With --watch, a vessel that falls further behind a report is lost.
 
@@ -16,7 +16,6 @@ pub type Ledger {
   pub readonly tables: Tables = Tables.new(),
   pub readonly lost: Set<Text> = Set(),
   active: Map<Text, Track> = Map(),  // the tracks that each report is compared with
-  unshown: Set<Text> = Set(),  // the vessels whose tables have changed since they were last shown
 }
   // Two vessels have roles if neither is lost and their pair could begin now, and only if it could
   // begin or last, and those fit the latest tracks.
@@ -88,7 +87,9 @@ pub type Ledger {
   // A table that changes is due to be shown, and stays so until an update takes it.
   claim every method {
     every a: Text, b: Text {
-      if pair_differs(old @tables, @tables, a, b) { @unshown.has(a) and @unshown.has(b) }
+      if pair_differs(old @tables, @tables, a, b) {
+        @tables.unshown.has(a) and @tables.unshown.has(b)
+      }
     }
   }
 
@@ -96,13 +97,13 @@ pub type Ledger {
   claim every method {
     every a: Text, b: Text {
       if is_lost_or_back(old @lost, @lost, a) and (a == b or @tables.pair(a, b) is not none) {
-        @unshown.has(b)
+        @tables.unshown.has(b)
       }
     }
   }
 
   claim every method except [take_update] {
-    every vessel in old @unshown { @unshown.has(vessel) }
+    every vessel in old @tables.unshown { @tables.unshown.has(vessel) }
   }
 
 pub fn Ledger.new(
@@ -175,10 +176,6 @@ proof fn no_meeting_is_missed(
         or tables.pair(a, b) is not none
     }
   }
-}
-
-spec fn pair_differs(before: Tables, after: Tables, own: Str, other: Str) -> Bool {
-  shown(before.pair(own, other)) != shown(after.pair(own, other))
 }
 
 // The reporting vessel's pair with `other` from before the report, unless it has ended by then.
@@ -267,18 +264,18 @@ fn retire_unpaired(edit active: Map<Text, Track>, tables: Tables, lost: [Text]) 
 
 // Makes the tables that name a vessel due, now that she's lost or back, and ends any pair of hers
 // in which both are lost.
-fn announce(edit tables: Tables, edit unshown: Set<Text>, lost: Set<Text>, vessel: Text) {
+fn announce(edit tables: Tables, lost: Set<Text>, vessel: Text) {
   claim every a: Text, b: Text {
     ends = (a == vessel or b == vessel) and lost.has(a) and lost.has(b)
     identical(tables.pair(a, b), if ends { none } else { (old tables).pair(a, b) })
   }
 
   claim every a: Text {
-    unshown.has(a)
-      == ((old unshown).has(a) or a == vessel or (old tables).pair(vessel, a) is not none)
+    tables.unshown.has(a)
+      == ((old tables.unshown).has(a) or a == vessel or (old tables).pair(vessel, a) is not none)
   }
 
-  unshown.add(vessel)
+  tables.mark_unshown(vessel)
   partners = tables.partners(vessel)
   for at, partner in partners {
     invariant every a: Text, b: Text {
@@ -288,23 +285,23 @@ fn announce(edit tables: Tables, edit unshown: Set<Text>, lost: Set<Text>, vesse
     }
 
     invariant every a: Text {
-      unshown.has(a) == ((old unshown).has(a) or a == vessel or partners[..at].has(a))
+      tables.unshown.has(a) == ((old tables.unshown).has(a) or a == vessel or partners[..at].has(a))
     }
 
-    unshown.add(partner)
+    tables.mark_unshown(partner)
     if lost.has(vessel) and lost.has(partner) { tables.set_pair(vessel, partner, none) }
   }
 }
 
-fn announce_all(edit tables: Tables, edit unshown: Set<Text>, lost: Set<Text>, vessels: [Text]) {
+fn announce_all(edit tables: Tables, lost: Set<Text>, vessels: [Text]) {
   claim every a: Text, b: Text {
     ends = (vessels.has(a) or vessels.has(b)) and lost.has(a) and lost.has(b)
     identical(tables.pair(a, b), if ends { none } else { (old tables).pair(a, b) })
   }
 
   claim every a: Text {
-    unshown.has(a)
-      == ((old unshown).has(a)
+    tables.unshown.has(a)
+      == ((old tables.unshown).has(a)
         or vessels.has(a)
         or any b: Text { vessels.has(b) and (old tables).pair(a, b) is not none })
   }
@@ -316,13 +313,13 @@ fn announce_all(edit tables: Tables, edit unshown: Set<Text>, lost: Set<Text>, v
     }
 
     invariant every a: Text {
-      unshown.has(a)
-        == ((old unshown).has(a)
+      tables.unshown.has(a)
+        == ((old tables.unshown).has(a)
           or vessels[..at].has(a)
           or any b: Text { vessels[..at].has(b) and (old tables).pair(a, b) is not none })
     }
 
-    announce(edit tables, edit unshown, lost, vessel)
+    announce(edit tables, lost, vessel)
   }
 }
 
@@ -349,7 +346,6 @@ spec fn is_judged(
 // `last`, and makes the tables that change due.
 fn judge_pairs(
   edit tables: Tables,
-  edit unshown: Set<Text>,
   lookout: Lookout,
   named: Set<Text>,
   lost: Set<Text>,
@@ -382,12 +378,12 @@ fn judge_pairs(
 
   claim every a: Text {
     a == report.vessel
-      or unshown.has(a)
-        == ((old unshown).has(a) or pair_differs(old tables, tables, a, report.vessel))
+      or tables.unshown.has(a)
+        == ((old tables.unshown).has(a) or pair_differs(old tables, tables, a, report.vessel))
   }
 
-  claim unshown.has(report.vessel)
-    == ((old unshown).has(report.vessel)
+  claim tables.unshown.has(report.vessel)
+    == ((old tables.unshown).has(report.vessel)
       or any b: Text { pair_differs(old tables, tables, report.vessel, b) })
 
   own = report.vessel
@@ -416,11 +412,12 @@ fn judge_pairs(
 
     invariant every a: Text {
       a == own
-        or unshown.has(a) == ((old unshown).has(a) or pair_differs(old tables, tables, a, own))
+        or tables.unshown.has(a)
+          == ((old tables.unshown).has(a) or pair_differs(old tables, tables, a, own))
     }
 
-    invariant unshown.has(own)
-      == ((old unshown).has(own) or any b: Text { pair_differs(old tables, tables, own, b) })
+    invariant tables.unshown.has(own)
+      == ((old tables.unshown).has(own) or any b: Text { pair_differs(old tables, tables, own, b) })
 
     if other == own { continue }
     previous = tables.pair(own, other)
@@ -430,12 +427,7 @@ fn judge_pairs(
     hampered = which_of(is_own_hampered, named.has(other))
     pair =
       pairs.judge(lookout, previous, last, report.track, other_track, lost.has(other), hampered)
-    if pair == previous { continue }
-    tables.set_pair(own, other, pair)
-    if shown(pair) != shown(previous) {
-      unshown.add(own)
-      unshown.add(other)
-    }
+    if pair != previous { tables.set_pair(own, other, pair) }
   }
 }
 
@@ -505,8 +497,8 @@ pub fn Ledger.accept(edit self, report: Report) -> Bool {
   // A table becomes due to be shown just when its vessel is first heard, or one of its pairs
   // has new roles or new figures, or a vessel that it names is lost or back.
   claim every vessel: Text {
-    @unshown.has(vessel)
-      == ((old @unshown).has(vessel)
+    @tables.unshown.has(vessel)
+      == ((old @tables.unshown).has(vessel)
         or @tracks.has(vessel) != (old @tracks).has(vessel)
         or is_lost_or_back(old @lost, @lost, vessel)
         or any other: Text {
@@ -524,19 +516,19 @@ pub fn Ledger.accept(edit self, report: Report) -> Bool {
   own = report.vessel
   last_track = @tracks.get(own)
   if last_track is some(latest) and report.track.time < latest.time { return false }
-  if last_track is none { @unshown.add(own) }
+  if last_track is none { @tables.mark_unshown(own) }
   @tracks[own] = report.track
   @active[own] = report.track
   if @lookout.watch is not none {
     behind = left_behind(@active, report)
     changed = update_lost(edit @lost, own, behind)
-    announce_all(edit @tables, edit @unshown, @lost, changed)
+    announce_all(edit @tables, @lost, changed)
     retire_unpaired(edit @active, @tables, behind)
   }
 
   // The proof takes the report in two stages: who is lost, and then her pairs.
   spec announced = @tables
-  spec due = @unshown
+  spec due = @tables.unshown
   prove every a: Text, b: Text {
     identical(
       announced.pair(a, b),
@@ -546,7 +538,7 @@ pub fn Ledger.accept(edit self, report: Report) -> Bool {
 
   prove every a: Text {
     due.has(a)
-      == ((old @unshown).has(a)
+      == ((old @tables.unshown).has(a)
         or @tracks.has(a) != (old @tracks).has(a)
         or is_lost_or_back(old @lost, @lost, a)
         or any b: Text {
@@ -569,7 +561,7 @@ pub fn Ledger.accept(edit self, report: Report) -> Bool {
     }
   }
 
-  judge_pairs(edit @tables, edit @unshown, @lookout, @hampered, @lost, @active, last_track, report)
+  judge_pairs(edit @tables, @lookout, @hampered, @lost, @active, last_track, report)
 
   // So that has judged all of her pairs.
   prove every b: Text {
@@ -603,20 +595,22 @@ pub fn Ledger.accept(edit self, report: Report) -> Bool {
 
   prove every a: Text, b: Text {
     if pair_differs(announced, @tables, a, b) {
-      @unshown.has(a) and @unshown.has(b) and pair_differs(old @tables, @tables, a, b)
+      @tables.unshown.has(a) and @tables.unshown.has(b) and pair_differs(old @tables, @tables, a, b)
     }
   }
 
   prove every a: Text, b: Text {
-    if pair_differs(old @tables, @tables, a, b) { @unshown.has(a) and @unshown.has(b) }
+    if pair_differs(old @tables, @tables, a, b) {
+      @tables.unshown.has(a) and @tables.unshown.has(b)
+    }
   }
 
   prove every a: Text {
-    if due.has(a) { @unshown.has(a) }
+    if due.has(a) { @tables.unshown.has(a) }
   }
 
   prove every a: Text {
-    if @unshown.has(a) and not due.has(a) {
+    if @tables.unshown.has(a) and not due.has(a) {
       any b: Text { pair_differs(old @tables, @tables, a, b) }
     }
   }
@@ -697,24 +691,24 @@ pub fn Ledger.tables_of(self, vessels: [Text]) -> List<VesselTable> {
 }
 
 pub fn Ledger.has_update(self) -> Bool {
-  claim result == (@unshown.size > 0)
+  claim result == (@tables.unshown.size > 0)
 
-  not @unshown.is_empty()
+  not @tables.unshown.is_empty()
 }
 
 pub fn Ledger.take_update(edit self) -> List<VesselTable> {
   // It has each table that's due, once, and no other.
-  claim result.size == (old @unshown).size and @unshown.is_empty()
+  claim result.size == (old @tables.unshown).size and @tables.unshown.is_empty()
   claim every vessel: Text {
-    (old @unshown).has(vessel) == result.any(table => table.vessel == vessel)
+    (old @tables.unshown).has(vessel) == result.any(table => table.vessel == vessel)
   }
 
   claim every table in result { @agrees_with(table) }
   claim identical(@tracks, old @tracks)
-    and identical(@tables, old @tables)
+    and has_same_pairs(old @tables, @tables)
     and identical(@lost, old @lost)
 
-  vessels = replace(edit @unshown, Set())
+  vessels = @tables.take_unshown()
   @tables_of(vessels.keys())
 }
 

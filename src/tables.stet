@@ -1,8 +1,11 @@
 // Every vessel's table of roles. Only `set_pair` can change them, and it writes both sides.
 import ./encounter { Ruling }
-import ./pairs { Pair }
+import ./pairs { Pair, shown }
 
-pub type Tables { by_vessel: Map<Text, Map<Text, Pair>> = Map() }
+pub type Tables {
+  by_vessel: Map<Text, Map<Text, Pair>> = Map(),
+  pub readonly unshown: Set<Text> = Set(),  // the vessels whose tables are due to be shown
+}
   // Each pair is in both vessels' tables, mirrored and with the same figures, or in neither.
   claim every a: Text, b: Text {
     @ruling(b, a) == @ruling(a, b).map(ruling => ruling.mirrored())
@@ -22,6 +25,15 @@ pub fn Tables.pair(self, own: Str, other: Str) -> Pair? {
 }
 
 pub spec fn Tables.ruling(self, own: Str, other: Str) -> Ruling? { @pair(own, other)?.ruling }
+
+pub spec fn has_same_pairs(before: Tables, after: Tables) -> Bool {
+  every a: Text, b: Text { identical(after.pair(a, b), before.pair(a, b)) }
+}
+
+// The pair has other roles or other figures.
+pub spec fn pair_differs(before: Tables, after: Tables, own: Str, other: Str) -> Bool {
+  shown(before.pair(own, other)) != shown(after.pair(own, other))
+}
 
 // The rows have all that the vessel's table has and nothing else, with no pair twice.
 pub spec fn are_rows_of(rows: [Row], tables: Tables, vessel: Str) -> Bool {
@@ -59,7 +71,23 @@ pub fn Tables.is_paired(self, vessel: Str) -> Bool {
   @by_vessel.get(vessel) is some(rows) and not rows.is_empty()
 }
 
-// Sets a pair as `own` sees it, or with none, takes it out of both tables.
+// Makes a table due to be shown, for a change that isn't to one of its pairs.
+pub fn Tables.mark_unshown(edit self, vessel: Str) {
+  claim every a: Text { @unshown.has(a) == ((old @unshown).has(a) or a == vessel) }
+  claim has_same_pairs(old self, self)
+
+  @unshown.add(vessel)
+}
+
+pub fn Tables.take_unshown(edit self) -> Set<Text> {
+  claim identical(result, old @unshown) and @unshown.is_empty()
+  claim has_same_pairs(old self, self)
+
+  replace(edit @unshown, Set())
+}
+
+// Sets a pair as `own` sees it, or with none, takes it out of both tables. They become due to be
+// shown if an officer could tell the difference.
 pub fn Tables.set_pair(edit self, own: Str, other: Str, pair: Pair?) {
   require own != other
 
@@ -70,13 +98,23 @@ pub fn Tables.set_pair(edit self, own: Str, other: Str, pair: Pair?) {
       or identical(@pair(a, b), (old self).pair(a, b))
   }
 
-  set_row(edit @by_vessel, own, other, pair)
-  set_row(edit @by_vessel, other, own, pair.map(seen => seen.mirrored()))
+  claim every a: Text {
+    is_changed = (a == own or a == other) and pair_differs(old self, self, own, other)
+    @unshown.has(a) == ((old @unshown).has(a) or is_changed)
+  }
+
+  previous = set_row(edit @by_vessel, own, other, pair)
+  _ = set_row(edit @by_vessel, other, own, pair.map(seen => seen.mirrored()))
+  if shown(pair) != shown(previous) {
+    @unshown.add(own)
+    @unshown.add(other)
+  }
 }
 
-fn set_row(edit by_vessel: Map<Text, Map<Text, Pair>>, own: Str, other: Str, pair: Pair?) {
+// Returns what the row had before.
+fn set_row(edit by_vessel: Map<Text, Map<Text, Pair>>, own: Str, other: Str, pair: Pair?) -> Pair? {
   edit rows = by_vessel.get_or_insert(own, Map())
-  if pair is some(seen) { rows[other] = seen } else { _ = rows.swap_remove(other) }
+  if pair is some(seen) { rows.put(other, seen) } else { rows.swap_remove(other) }
 }
 
 test "a vessel gives way to one neighbour and is owed way by another" {
