@@ -72,7 +72,7 @@ fn describe(counts: Counts) -> Text {
 }
 
 pub fn summary(ledger: Ledger, outcomes: [Outcome]) -> Text {
-  tables = ledger.tables_of(ledger.tracks.keys())
+  tables = ledger.tables_of(ledger.fleet.tracks.keys())
   var text = block("Summary: {totals(tables)}", tables)
   for outcome in outcomes {
     text.add("Feed {outcome.name}: {describe(outcome.counts)}\n")

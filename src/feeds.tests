@@ -20,8 +20,8 @@ data Role { vessel: Text, label: Text, other: Text, situation: Text }
 fn roles_in_ledger() -> Set<Role> {
   board = Board.snapshot()
   var roles = Set<Role>()
-  for vessel, _ in board.tracks {
-    for row in board.tables.rows(vessel, board.lost) {
+  for vessel, _ in board.fleet.tracks {
+    for row in board.tables.rows(vessel, board.fleet.lost) {
       (other, ruling) = (row.other, row.pair.ruling)
       situation = ruling.situation.label + figures_text(row.pair.figures)
       role = Role { vessel, label: "gives way to", other, situation }
@@ -48,7 +48,9 @@ fn is_consistent(distance: Miles, watch: Minutes?, hampered: [Vessel]) -> Bool {
   }
 
   board = Board.snapshot()
-  board.tracks == expected.tracks and board.lost == expected.lost and roles_in_ledger() == roles
+  board.fleet.tracks == expected.tracks
+    and board.fleet.lost == expected.lost
+    and roles_in_ledger() == roles
 }
 
 // Reads the output as an officer would, keeping the newest table of each vessel. Returns their
@@ -114,13 +116,13 @@ fn check_run(
     expect counts.applied + counts.out_of_date == lines.count(line => not line.is_malformed)
   }
 
-  tracks = Board.snapshot().tracks
+  tracks = Board.snapshot().fleet.tracks
   for vessel in Vessel.all {
     sound = (first + second + piped).filter(line => line.vessel == vessel and not line.is_malformed)
     expect tracks.get(vessel.name)?.time == sound.map(line => line.time()).max()
   }
 
-  expect read_display(Stdout.out.utf8_lossy()) == (roles_in_ledger(), Board.snapshot().lost)
+  expect read_display(Stdout.out.utf8_lossy()) == (roles_in_ledger(), Board.snapshot().fleet.lost)
 }
 
 data Drawn { first: Lines, second: Lines, piped: Lines, distance: Distance }
@@ -169,7 +171,7 @@ test "a vessel is lost and comes back while other feeds report" with Board = Led
   behind = [second, Line { ..second, second: 2, is_much_later: true }]
   check_run(ahead, behind, turning(:b, 1, 0), 2.0, 720)
   expect Stdout.out.contains("\nc, last report 1970-01-01T00:00:00.000Z, lost\n  ")
-  expect not Board.snapshot().lost.has("c")
+  expect not Board.snapshot().fleet.lost.has("c")
 }
 
 test "an overtaking is held at every step while another feed reports" with Board = Ledger.new(1.0) {

@@ -3,33 +3,28 @@ part ledger/two_runs
 
 import ./approach { Miles }
 import ./encounter { Ruling, Who, which_of }
+import ./fleet { Fleet, is_left_behind, is_lost_or_back }
 import ./pairs { Lookout, Minutes, Pair, has_recent_figures, is_moving, opening_approach }
 import ./report { Report, Track }
 import ./tables { Row, Tables, are_rows_of, has_same_pairs, pair_differs }
 
-const max_silence = 10m  // With --watch, a vessel that falls further behind a report is lost.
-
 pub type Ledger {
   lookout: Lookout,
-  hampered: Set<Text>,
-  pub readonly tracks: Map<Text, Track> = Map(),
+  pub readonly fleet: Fleet,
   pub readonly tables: Tables = Tables.new(),
-  pub readonly lost: Set<Text> = Set(),
-  active: Map<Text, Track> = Map(),  // the tracks that each report is compared with
 }
   // Two vessels have roles if neither is lost and their pair could begin now, and only if it could
   // begin or last, and those fit the latest tracks.
   // A pair is plotted from one of its two vessels. That both give the same plot is only tested.
   claim every a: Text, b: Text {
-    is_up_to_date(@lookout, @hampered, @tracks, @tables, @lost, a, b)
-      or is_up_to_date(@lookout, @hampered, @tracks, @tables, @lost, b, a)
+    is_up_to_date(@lookout, @fleet, @tables, a, b) or is_up_to_date(@lookout, @fleet, @tables, b, a)
   }
 
   // The harm: two vessels that aren't lost will soon be within the distance, and have no roles.
   claim every a: Text, b: Text {
-    if a != b and @tracks.get(a) is some(one) and @tracks.get(b) is some(two) {
-      @lost.has(a)
-        or @lost.has(b)
+    if a != b and @fleet.tracks.get(a) is some(one) and @fleet.tracks.get(b) is some(two) {
+      @fleet.lost.has(a)
+        or @fleet.lost.has(b)
         or opening_approach(@lookout, one, two) is none
         or opening_approach(@lookout, two, one) is none
         or @tables.pair(a, b) is not none
@@ -38,14 +33,14 @@ pub type Ledger {
 
   // The harm: two vessels that are both under 0.5 knots fill each other's tables.
   claim every a: Text, b: Text {
-    if @tracks.get(a) is some(one) and @tracks.get(b) is some(two) {
+    if @fleet.tracks.get(a) is some(one) and @fleet.tracks.get(b) is some(two) {
       one.speed >= 5 or two.speed >= 5 or @tables.ruling(a, b) is none
     }
   }
 
   // The harm: a moving vessel is told to stand on for one under 0.5 knots, who may be moored.
   claim every a: Text, b: Text {
-    if @tracks.get(a) is some(one) and @tracks.get(b) is some(two) {
+    if @fleet.tracks.get(a) is some(one) and @fleet.tracks.get(b) is some(two) {
       if @tables.ruling(a, b) is some(roles) and one.speed >= 5 and two.speed < 5 {
         roles.gives_way()
       }
@@ -59,29 +54,21 @@ pub type Ledger {
 
   // The harm: a pair's figures are 3 minutes older than one of its reports.
   claim every a: Text, b: Text {
-    if @tracks.get(a) is some(track) {
+    if @fleet.tracks.get(a) is some(track) {
       has_recent_figures(@lookout, @tables.pair(a, b), track.time)
     }
   }
 
   claim every a: Text, b: Text {
-    @tables.pair(a, b) is none or (@tracks.has(a) and @tracks.has(b))
+    @tables.pair(a, b) is none or (@fleet.tracks.has(a) and @fleet.tracks.has(b))
   }
 
-  // Nobody is lost without --watch, and two lost vessels aren't a pair.
-  claim every vessel in @lost { @lookout.watch is not none and @tracks.has(vessel) }
-  claim every a: Text, b: Text {
-    if @lost.has(a) and @lost.has(b) { @tables.pair(a, b) is none }
-  }
-
-  // A vessel is left out of `active` only if no report but her own can change her table.
-  claim every vessel, track in @active { identical(@tracks.get(vessel), track) }
-  claim every a: Text, b: Text {
-    if @tracks.has(a) and not @active.has(a) { @lost.has(a) and @tables.pair(a, b) is none }
-  }
+  // Nobody is lost without --watch.
+  claim @lookout.watch is not none or every vessel: Text { not @fleet.lost.has(vessel) }
+  claim @fleet.allows_pairs(@tables)
 
   claim every method {
-    identical(@lookout, old @lookout) and identical(@hampered, old @hampered)
+    identical(@lookout, old @lookout) and identical(@fleet.hampered, old @fleet.hampered)
   }
 
   // A table that changes is due to be shown, and stays so until an update takes it.
@@ -96,7 +83,8 @@ pub type Ledger {
   // So is each table that names a vessel who is lost or comes back.
   claim every method {
     every a: Text, b: Text {
-      if is_lost_or_back(old @lost, @lost, a) and (a == b or @tables.pair(a, b) is not none) {
+      if is_lost_or_back(old @fleet.lost, @fleet.lost, a)
+          and (a == b or @tables.pair(a, b) is not none) {
         @tables.unshown.has(b)
       }
     }
@@ -111,10 +99,10 @@ pub fn Ledger.new(
   watch: Minutes? = none,
   take hampered: Set<Text> = Set(),
 ) -> Ledger {
-  claim result.lookout == Lookout { distance, watch } and result.tracks.is_empty()
-  claim result.hampered == hampered
+  claim result.lookout == Lookout { distance, watch } and result.fleet.tracks.is_empty()
+  claim result.fleet.hampered == hampered
 
-  Ledger { lookout: Lookout { distance, watch }, hampered }
+  Ledger { lookout: Lookout { distance, watch }, fleet: Fleet.new(hampered) }
 }
 
 pub data VesselTable {
@@ -125,16 +113,10 @@ pub data VesselTable {
   rows: List<Row>,
 }
 
-spec fn who_is_hampered(named: Set<Text>, own: Str, other: Str) -> Who {
-  which_of(named.has(own), named.has(other))
-}
-
 spec fn is_up_to_date(
   lookout: Lookout,
-  hampered: Set<Text>,
-  tracks: Map<Text, Track>,
+  fleet: Fleet,
   tables: Tables,
-  lost: Set<Text>,
   own: Str,
   other: Str,
 ) -> Bool {
@@ -142,35 +124,28 @@ spec fn is_up_to_date(
 
   ruling = tables.ruling(own, other)
   (some(own_track), some(other_track)) =
-    (tracks.get(own), tracks.get(other)) else return ruling is none
+    (fleet.tracks.get(own), fleet.tracks.get(other)) else return ruling is none
   if own == other { return ruling is none }
   pairs.is_called_for(
     lookout,
     ruling,
     own_track,
     other_track,
-    lost.has(own) or lost.has(other),
-    who_is_hampered(hampered, own, other),
+    fleet.lost.has(own) or fleet.lost.has(other),
+    fleet.who_is_hampered(own, other),
   )
 }
 
 // Tables that are up to date leave out no meeting of two vessels that aren't lost.
-proof fn no_meeting_is_missed(
-  lookout: Lookout,
-  hampered: Set<Text>,
-  tracks: Map<Text, Track>,
-  tables: Tables,
-  lost: Set<Text>,
-) {
+proof fn no_meeting_is_missed(lookout: Lookout, fleet: Fleet, tables: Tables) {
   require every a: Text, b: Text {
-    is_up_to_date(lookout, hampered, tracks, tables, lost, a, b)
-      or is_up_to_date(lookout, hampered, tracks, tables, lost, b, a)
+    is_up_to_date(lookout, fleet, tables, a, b) or is_up_to_date(lookout, fleet, tables, b, a)
   }
 
   claim every a: Text, b: Text {
-    if a != b and tracks.get(a) is some(one) and tracks.get(b) is some(two) {
-      lost.has(a)
-        or lost.has(b)
+    if a != b and fleet.tracks.get(a) is some(one) and fleet.tracks.get(b) is some(two) {
+      fleet.lost.has(a)
+        or fleet.lost.has(b)
         or opening_approach(lookout, one, two) is none
         or opening_approach(lookout, two, one) is none
         or tables.pair(a, b) is not none
@@ -183,9 +158,9 @@ spec fn carried_over(before: Ledger, report: Report, other: Str) -> Pair? {
   pairs.carried_over(
     before.lookout,
     before.tables.pair(report.vessel, other),
-    before.tracks.get(report.vessel),
+    before.fleet.tracks.get(report.vessel),
     report.track,
-    try before.tracks.get(other),
+    try before.fleet.tracks.get(other),
   )
 }
 
@@ -195,132 +170,17 @@ spec fn judged(before: Ledger, report: Report, other: Str, is_other_lost: Bool) 
   pairs.judge(
     before.lookout,
     before.tables.pair(report.vessel, other),
-    before.tracks.get(report.vessel),
+    before.fleet.tracks.get(report.vessel),
     report.track,
-    try before.tracks.get(other),
+    try before.fleet.tracks.get(other),
     is_other_lost,
-    who_is_hampered(before.hampered, report.vessel, other),
+    before.fleet.who_is_hampered(report.vessel, other),
   )
 }
 
 // One of the two is now held to keep clear, and wasn't before.
 spec fn begins_hold(previous: Ruling?, ruling: Ruling?) -> Bool {
   ruling?.held is some(held) and held != :neither and previous?.held != held
-}
-
-spec fn is_left_behind(tracks: Map<Text, Track>, report: Report, vessel: Str) -> Bool {
-  tracks.get(vessel) is some(track) and report.track.time - track.time > 10m
-}
-
-spec fn is_lost_or_back(before: Set<Text>, after: Set<Text>, vessel: Str) -> Bool {
-  before.has(vessel) != after.has(vessel)
-}
-
-fn left_behind(tracks: Map<Text, Track>, report: Report) -> List<Text> {
-  claim every vessel: Text { result.has(vessel) == is_left_behind(tracks, report, vessel) }
-
-  var behind = List<Text>()
-  for vessel, track in tracks {
-    if report.track.time - track.time > max_silence { behind.push(vessel) }
-  }
-
-  behind
-}
-
-// Brings back the reporting vessel, and loses those that her report leaves `behind`. Returns all
-// that this changes.
-fn update_lost(edit lost: Set<Text>, own: Text, behind: [Text]) -> List<Text> {
-  proved require not behind.has(own)
-
-  claim every vessel: Text {
-    lost.has(vessel) == (behind.has(vessel) or ((old lost).has(vessel) and vessel != own))
-  }
-
-  claim every vessel: Text {
-    result.has(vessel) == is_lost_or_back(old lost, lost, vessel)
-  }
-
-  var changed = List<Text>()
-  if lost.swap_remove(own) { changed.push(own) }
-  for vessel in behind {
-    if lost.add(vessel) { changed.push(vessel) }
-  }
-
-  changed
-}
-
-// A long log is mostly ships that have left. One that's lost and in no pair can't begin one, so
-// reports needn't be compared with her until she's back.
-fn retire_unpaired(edit active: Map<Text, Track>, tables: Tables, lost: [Text]) {
-  claim every vessel: Text {
-    is_retired = lost.has(vessel) and not tables.is_paired(vessel)
-    identical(active.get(vessel), if is_retired { none } else { (old active).get(vessel) })
-  }
-
-  for vessel in lost {
-    if not tables.is_paired(vessel) { active.swap_remove(vessel) }
-  }
-}
-
-// Makes the tables that name a vessel due, now that she's lost or back, and ends any pair of hers
-// in which both are lost.
-fn announce(edit tables: Tables, lost: Set<Text>, vessel: Text) {
-  claim every a: Text, b: Text {
-    ends = (a == vessel or b == vessel) and lost.has(a) and lost.has(b)
-    identical(tables.pair(a, b), if ends { none } else { (old tables).pair(a, b) })
-  }
-
-  claim every a: Text {
-    tables.unshown.has(a)
-      == ((old tables.unshown).has(a) or a == vessel or (old tables).pair(vessel, a) is not none)
-  }
-
-  tables.mark_unshown(vessel)
-  partners = tables.partners(vessel)
-  for at, partner in partners {
-    invariant every a: Text, b: Text {
-      is_done = (a == vessel and partners[..at].has(b)) or (b == vessel and partners[..at].has(a))
-      ends = is_done and lost.has(a) and lost.has(b)
-      identical(tables.pair(a, b), if ends { none } else { (old tables).pair(a, b) })
-    }
-
-    invariant every a: Text {
-      tables.unshown.has(a) == ((old tables.unshown).has(a) or a == vessel or partners[..at].has(a))
-    }
-
-    tables.mark_unshown(partner)
-    if lost.has(vessel) and lost.has(partner) { tables.set_pair(vessel, partner, none) }
-  }
-}
-
-fn announce_all(edit tables: Tables, lost: Set<Text>, vessels: [Text]) {
-  claim every a: Text, b: Text {
-    ends = (vessels.has(a) or vessels.has(b)) and lost.has(a) and lost.has(b)
-    identical(tables.pair(a, b), if ends { none } else { (old tables).pair(a, b) })
-  }
-
-  claim every a: Text {
-    tables.unshown.has(a)
-      == ((old tables.unshown).has(a)
-        or vessels.has(a)
-        or any b: Text { vessels.has(b) and (old tables).pair(a, b) is not none })
-  }
-
-  for at, vessel in vessels {
-    invariant every a: Text, b: Text {
-      ends = (vessels[..at].has(a) or vessels[..at].has(b)) and lost.has(a) and lost.has(b)
-      identical(tables.pair(a, b), if ends { none } else { (old tables).pair(a, b) })
-    }
-
-    invariant every a: Text {
-      tables.unshown.has(a)
-        == ((old tables.unshown).has(a)
-          or vessels[..at].has(a)
-          or any b: Text { vessels[..at].has(b) and (old tables).pair(a, b) is not none })
-    }
-
-    announce(edit tables, lost, vessel)
-  }
 }
 
 // The pair is the one that `judge` makes of `previous`, with what `judge` claims of it.
@@ -342,19 +202,11 @@ spec fn is_judged(
     and (pair is not none or not must_stay)
 }
 
-// Judges the reporting vessel's pair with each of the `others`, now that her track is no longer
+// Judges the reporting vessel's pair with each active vessel, now that her track is no longer
 // `last`, and makes the tables that change due.
-fn judge_pairs(
-  edit tables: Tables,
-  lookout: Lookout,
-  named: Set<Text>,
-  lost: Set<Text>,
-  others: Map<Text, Track>,
-  last: Track?,
-  report: Report,
-) {
+fn judge_pairs(edit tables: Tables, lookout: Lookout, fleet: Fleet, last: Track?, report: Report) {
   claim every b: Text {
-    if b != report.vessel and others.get(b) is some(track) {
+    if b != report.vessel and fleet.active.get(b) is some(track) {
       is_judged(
         tables.pair(report.vessel, b),
         lookout,
@@ -362,8 +214,8 @@ fn judge_pairs(
         last,
         report.track,
         track,
-        lost.has(b),
-        who_is_hampered(named, report.vessel, b),
+        fleet.lost.has(b),
+        fleet.who_is_hampered(report.vessel, b),
       )
     } else {
       identical(tables.pair(report.vessel, b), (old tables).pair(report.vessel, b))
@@ -387,10 +239,10 @@ fn judge_pairs(
       or any b: Text { pair_differs(old tables, tables, report.vessel, b) })
 
   own = report.vessel
-  is_own_hampered = named.has(own)
-  for other, other_track in others {
+  is_own_hampered = fleet.hampered.has(own)
+  for other, other_track in fleet.active {
     invariant every b: Text {
-      if b != own and not _rest.has(b) and others.get(b) is some(track) {
+      if b != own and not _rest.has(b) and fleet.active.get(b) is some(track) {
         is_judged(
           tables.pair(own, b),
           lookout,
@@ -398,8 +250,8 @@ fn judge_pairs(
           last,
           report.track,
           track,
-          lost.has(b),
-          who_is_hampered(named, own, b),
+          fleet.lost.has(b),
+          fleet.who_is_hampered(own, b),
         )
       } else {
         identical(tables.pair(own, b), (old tables).pair(own, b))
@@ -424,9 +276,16 @@ fn judge_pairs(
 
     // A harbour is full of vessels that can't be a pair, so don't look up who is hampered or lost.
     if previous is none and not is_moving(report.track) and not is_moving(other_track) { continue }
-    hampered = which_of(is_own_hampered, named.has(other))
-    pair =
-      pairs.judge(lookout, previous, last, report.track, other_track, lost.has(other), hampered)
+    hampered = which_of(is_own_hampered, fleet.hampered.has(other))
+    pair = pairs.judge(
+      lookout,
+      previous,
+      last,
+      report.track,
+      other_track,
+      fleet.lost.has(other),
+      hampered,
+    )
     if pair != previous { tables.set_pair(own, other, pair) }
   }
 }
@@ -435,9 +294,10 @@ fn judge_pairs(
 // older than her latest.
 pub fn Ledger.accept(edit self, report: Report) -> Bool {
   claim result
-    == not ((old @tracks).get(report.vessel) is some(latest) and report.track.time < latest.time)
+    == not ((old @fleet.tracks).get(report.vessel) is some(latest)
+      and report.track.time < latest.time)
   claim if result {
-    @tracks.get(report.vessel) is some(track) and identical(track, report.track)
+    @fleet.tracks.get(report.vessel) is some(track) and identical(track, report.track)
   } else {
     identical(self, old self)
   }
@@ -445,10 +305,10 @@ pub fn Ledger.accept(edit self, report: Report) -> Bool {
   // With --watch, it brings her back, and loses just those that it's over 10 minutes ahead of.
   claim if result {
     every vessel: Text {
-      @lost.has(vessel)
+      @fleet.lost.has(vessel)
         == (@lookout.watch is not none
           and vessel != report.vessel
-          and ((old @lost).has(vessel) or is_left_behind(@tracks, report, vessel)))
+          and ((old @fleet.lost).has(vessel) or is_left_behind(@fleet.tracks, report, vessel)))
     }
   }
 
@@ -462,7 +322,7 @@ pub fn Ledger.accept(edit self, report: Report) -> Bool {
   // The harm: she loses her row for a vessel, lost or not, although she's heading for her.
   claim every other: Text {
     if result and (old @tables).pair(report.vessel, other) is not none {
-      opening_approach(@lookout, report.track, @tracks[other]) is none
+      opening_approach(@lookout, report.track, @fleet.tracks[other]) is none
         or @tables.pair(report.vessel, other) is not none
     }
   }
@@ -470,7 +330,7 @@ pub fn Ledger.accept(edit self, report: Report) -> Bool {
   // Each of her pairs is judged again.
   claim if result {
     every other: Text {
-      @tables.pair(report.vessel, other) == judged(old self, report, other, @lost.has(other))
+      @tables.pair(report.vessel, other) == judged(old self, report, other, @fleet.lost.has(other))
     }
   }
 
@@ -478,19 +338,19 @@ pub fn Ledger.accept(edit self, report: Report) -> Bool {
   claim every other: Text {
     previous = carried_over(old self, report, other)
     if result and begins_hold(previous?.ruling, @tables.ruling(report.vessel, other)) {
-      @tracks.get(other) is some(track) and -3m <= track.time - report.track.time <= 3m
+      @fleet.tracks.get(other) is some(track) and -3m <= track.time - report.track.time <= 3m
     }
   }
 
   // No other vessel's track changes, and no pair that she isn't in, unless both in it are lost.
   claim every other: Text {
-    other == report.vessel or identical(@tracks.get(other), (old @tracks).get(other))
+    other == report.vessel or identical(@fleet.tracks.get(other), (old @fleet.tracks).get(other))
   }
 
   claim every a: Text, b: Text {
     a == report.vessel
       or b == report.vessel
-      or (@lost.has(a) and @lost.has(b))
+      or (@fleet.lost.has(a) and @fleet.lost.has(b))
       or @tables.pair(a, b) == (old @tables).pair(a, b)
   }
 
@@ -499,90 +359,66 @@ pub fn Ledger.accept(edit self, report: Report) -> Bool {
   claim every vessel: Text {
     @tables.unshown.has(vessel)
       == ((old @tables.unshown).has(vessel)
-        or @tracks.has(vessel) != (old @tracks).has(vessel)
-        or is_lost_or_back(old @lost, @lost, vessel)
+        or @fleet.tracks.has(vessel) != (old @fleet.tracks).has(vessel)
+        or is_lost_or_back(old @fleet.lost, @fleet.lost, vessel)
         or any other: Text {
           pair_differs(old @tables, @tables, vessel, other)
             or ((old @tables).pair(vessel, other) is not none
-              and is_lost_or_back(old @lost, @lost, other))
+              and is_lost_or_back(old @fleet.lost, @fleet.lost, other))
         })
   }
 
   // The harm: no vessel is ever forgotten, or moved back to an earlier time.
-  claim every vessel, before in old @tracks {
-    @tracks.get(vessel) is some(after) and after.time >= before.time
+  claim every vessel, before in old @fleet.tracks {
+    @fleet.tracks.get(vessel) is some(after) and after.time >= before.time
   }
 
   own = report.vessel
-  last_track = @tracks.get(own)
+  last_track = @fleet.tracks.get(own)
   if last_track is some(latest) and report.track.time < latest.time { return false }
-  if last_track is none { @tables.mark_unshown(own) }
-  @tracks[own] = report.track
-  @active[own] = report.track
-  if @lookout.watch is not none {
-    behind = left_behind(@active, report)
-    changed = update_lost(edit @lost, own, behind)
-    announce_all(edit @tables, @lost, changed)
-    retire_unpaired(edit @active, @tables, behind)
-  }
+  @fleet.hear(edit @tables, @lookout, report)
 
   // The proof takes the report in two stages: who is lost, and then her pairs.
   spec announced = @tables
   spec due = @tables.unshown
-  prove every a: Text, b: Text {
-    identical(
-      announced.pair(a, b),
-      if @lost.has(a) and @lost.has(b) { none } else { (old @tables).pair(a, b) },
-    )
-  }
-
-  prove every a: Text {
-    due.has(a)
-      == ((old @tables.unshown).has(a)
-        or @tracks.has(a) != (old @tracks).has(a)
-        or is_lost_or_back(old @lost, @lost, a)
-        or any b: Text {
-          (old @tables).pair(a, b) is not none and is_lost_or_back(old @lost, @lost, b)
-        })
-  }
 
   // No pair of hers has changed yet, and a vessel that isn't active is in no pair.
-  prove @active.has(own)
-  prove every a: Text, b: Text { @active.has(a) or announced.pair(a, b) is none }
+  prove @fleet.active.has(own)
+  prove every a: Text, b: Text { @fleet.active.has(a) or announced.pair(a, b) is none }
   prove every b: Text {
     identical(announced.pair(own, b), (old @tables).pair(own, b))
   }
 
   prove every b: Text {
-    if @active.has(b) {
-      identical(@active.get(b), @tracks.get(b))
+    if @fleet.active.has(b) {
+      identical(@fleet.active.get(b), @fleet.tracks.get(b))
     } else {
-      announced.pair(own, b) is none and (@lost.has(b) or not @tracks.has(b))
+      announced.pair(own, b) is none and (@fleet.lost.has(b) or not @fleet.tracks.has(b))
     }
   }
 
-  judge_pairs(edit @tables, @lookout, @hampered, @lost, @active, last_track, report)
+  judge_pairs(edit @tables, @lookout, @fleet, last_track, report)
 
   // So that has judged all of her pairs.
   prove every b: Text {
-    if b != own and @active.has(b) {
+    if b != own and @fleet.active.has(b) {
       is_judged(
         @tables.pair(own, b),
         @lookout,
         (old @tables).pair(own, b),
         last_track,
         report.track,
-        @tracks[b],
-        @lost.has(b),
-        who_is_hampered(@hampered, own, b),
+        @fleet.tracks[b],
+        @fleet.lost.has(b),
+        @fleet.who_is_hampered(own, b),
       )
     } else {
       @tables.pair(own, b) is none and (old @tables).pair(own, b) is none
     }
   }
 
-  prove every a: Text, b: Text { @active.has(a) or @tables.pair(a, b) is none } by {
-    if not @active.has(a) {
+  prove every a: Text, b: Text { @fleet.active.has(a) or @tables.pair(a, b) is none } by {
+    if not @fleet.active.has(a) {
       prove @tables.pair(own, a) is none
       prove @tables.pair(a, own) is none
     }
@@ -616,46 +452,44 @@ pub fn Ledger.accept(edit self, report: Report) -> Bool {
   }
 
   // Her pairs are up to date, and so is any other that was before, from the same side.
-  prove every a: Text { a == own or identical(@tracks.get(a), (old @tracks).get(a)) }
   prove every a: Text {
-    if a != own and (old @lost).has(a) { @lost.has(a) }
+    a == own or identical(@fleet.tracks.get(a), (old @fleet.tracks).get(a))
+  }
+
+  prove every a: Text {
+    if a != own and (old @fleet.lost).has(a) { @fleet.lost.has(a) }
   }
 
   prove every a: Text, b: Text {
     if a != own and b != own {
       @tables.ruling(a, b)
-        == if @lost.has(a) and @lost.has(b) { none } else { (old @tables).ruling(a, b) }
+        == if @fleet.lost.has(a) and @fleet.lost.has(b) { none } else { (old @tables).ruling(a, b) }
     }
   }
 
-  prove every b: Text {
-    is_up_to_date(@lookout, @hampered, @tracks, @tables, @lost, own, b)
-  }
+  prove every b: Text { is_up_to_date(@lookout, @fleet, @tables, own, b) }
 
   prove every a: Text, b: Text {
-    if a != own
-        and b != own
-        and is_up_to_date(@lookout, @hampered, old @tracks, old @tables, old @lost, a, b) {
-      is_up_to_date(@lookout, @hampered, @tracks, @tables, @lost, a, b)
+    if a != own and b != own and is_up_to_date(@lookout, old @fleet, old @tables, a, b) {
+      is_up_to_date(@lookout, @fleet, @tables, a, b)
     }
   }
 
   prove every a: Text, b: Text {
     if a != own and b != own {
-      is_up_to_date(@lookout, @hampered, @tracks, @tables, @lost, a, b)
-        or is_up_to_date(@lookout, @hampered, @tracks, @tables, @lost, b, a)
+      is_up_to_date(@lookout, @fleet, @tables, a, b)
+        or is_up_to_date(@lookout, @fleet, @tables, b, a)
     }
   }
 
   prove every a: Text, b: Text {
-    is_up_to_date(@lookout, @hampered, @tracks, @tables, @lost, a, b)
-      or is_up_to_date(@lookout, @hampered, @tracks, @tables, @lost, b, a)
+    is_up_to_date(@lookout, @fleet, @tables, a, b) or is_up_to_date(@lookout, @fleet, @tables, b, a)
   } by {
     cases a == own
     cases b == own
   }
 
-  proof no_meeting_is_missed(@lookout, @hampered, @tracks, @tables, @lost)
+  proof no_meeting_is_missed(@lookout, @fleet, @tables)
 
   true
 }
@@ -663,11 +497,11 @@ pub fn Ledger.accept(edit self, report: Report) -> Bool {
 // The table has its vessel's rows, the time of her latest report, whether she's hampered and who is
 // lost, as they are now.
 pub spec fn Ledger.agrees_with(self, table: VesselTable) -> Bool {
-  @tracks.get(table.vessel)?.time == table.last_report
+  @fleet.tracks.get(table.vessel)?.time == table.last_report
     and are_rows_of(table.rows, @tables, table.vessel)
-    and table.is_hampered == @hampered.has(table.vessel)
-    and table.is_lost == @lost.has(table.vessel)
-    and every row in table.rows { row.is_lost == @lost.has(row.other) }
+    and table.is_hampered == @fleet.hampered.has(table.vessel)
+    and table.is_lost == @fleet.lost.has(table.vessel)
+    and every row in table.rows { row.is_lost == @fleet.lost.has(row.other) }
 }
 
 // These vessels' tables, in order of id.
@@ -682,10 +516,10 @@ pub fn Ledger.tables_of(self, vessels: [Text]) -> List<VesselTable> {
   vessels.sorted().map(vessel => {
     VesselTable {
       vessel,
-      last_report: @tracks[vessel].time,
-      is_hampered: @hampered.has(vessel),
-      is_lost: @lost.has(vessel),
-      rows: @tables.rows(vessel, @lost),
+      last_report: @fleet.tracks[vessel].time,
+      is_hampered: @fleet.hampered.has(vessel),
+      is_lost: @fleet.lost.has(vessel),
+      rows: @tables.rows(vessel, @fleet.lost),
     }
   })
 }
@@ -704,9 +538,9 @@ pub fn Ledger.take_update(edit self) -> List<VesselTable> {
   }
 
   claim every table in result { @agrees_with(table) }
-  claim identical(@tracks, old @tracks)
+  claim identical(@fleet.tracks, old @fleet.tracks)
     and has_same_pairs(old @tables, @tables)
-    and identical(@lost, old @lost)
+    and identical(@fleet.lost, old @fleet.lost)
 
   vessels = @tables.take_unshown()
   @tables_of(vessels.keys())

@@ -13,7 +13,7 @@ fn hear(line: Str) -> Bool {
 }
 
 fn Ledger.rulings(self, vessel: Str) -> List<(Text, Ruling)> {
-  @tables.rows(vessel, @lost).map(row => (row.other, row.pair.ruling))
+  @tables.rows(vessel, @fleet.lost).map(row => (row.other, row.pair.ruling))
 }
 
 fn rows(vessel: Str) -> List<(Text, Ruling)> { Board.snapshot().rulings(vessel) }
@@ -282,7 +282,7 @@ test "a pair that ends between reports and begins again has new figures"
   expect hear("02:00| B 0.1 0 180.0 30.0") and renewed() is not none
 }
 
-fn lost_vessels() -> List<Text> { Board.snapshot().lost.keys().sorted() }
+fn lost_vessels() -> List<Text> { Board.snapshot().fleet.lost.keys().sorted() }
 
 test "a vessel is lost to a report that's over 10 minutes ahead, and only with --watch" {
   watch: Minutes? = each(none, 60)

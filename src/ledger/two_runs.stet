@@ -7,14 +7,15 @@ part of ledger
 pub spec fn are_in_step(one: Ledger, two: Ledger) -> Bool {
   identical(one.lookout, two.lookout)
     and (every a: Text {
-      identical(one.tracks.get(a), two.tracks.get(a)) and one.lost.has(a) == two.lost.has(a)
+      identical(one.fleet.tracks.get(a), two.fleet.tracks.get(a))
+        and one.fleet.lost.has(a) == two.fleet.lost.has(a)
     })
     and every a: Text, b: Text { is_pair_in_step(one, two, a, b) }
 }
 
 spec fn is_pair_in_step(one: Ledger, two: Ledger, a: Str, b: Str) -> Bool {
   pairs.are_alike(one.tables.pair(a, b), two.tables.pair(a, b))
-    and (who_is_hampered(one.hampered, a, b) != who_is_hampered(two.hampered, a, b)
+    and (one.fleet.who_is_hampered(a, b) != two.fleet.who_is_hampered(a, b)
       or one.tables.pair(a, b) == two.tables.pair(a, b))
 }
 
@@ -32,20 +33,20 @@ pub fn runs_stay_in_step(edit one: Ledger, edit two: Ledger, report: Report) {
   _ = two.accept(report)
 
   spec own = report.vessel
-  prove every a: Text { identical(one.tracks.get(a), two.tracks.get(a)) }
-  prove every a: Text { one.lost.has(a) == two.lost.has(a) }
+  prove every a: Text { identical(one.fleet.tracks.get(a), two.fleet.tracks.get(a)) }
+  prove every a: Text { one.fleet.lost.has(a) == two.fleet.lost.has(a) }
   prove every b: Text { is_pair_in_step(one, two, own, b) } by {
-    if (old one).tracks.get(b) is some(track) {
+    if (old one).fleet.tracks.get(b) is some(track) {
       pairs.hampering_keeps_pairs_alike(
         one.lookout,
         (old one).tables.pair(own, b),
         (old two).tables.pair(own, b),
-        (old one).tracks.get(own),
+        (old one).fleet.tracks.get(own),
         report.track,
         track,
-        one.lost.has(b),
-        who_is_hampered(one.hampered, own, b),
-        who_is_hampered(two.hampered, own, b),
+        one.fleet.lost.has(b),
+        one.fleet.who_is_hampered(own, b),
+        two.fleet.who_is_hampered(own, b),
       )
     }
   }
