@@ -43,6 +43,27 @@ pub spec fn is_lost_or_back(before: Set<Text>, after: Set<Text>, vessel: Str) ->
   before.has(vessel) != after.has(vessel)
 }
 
+// Her table is new, or it names a vessel, perhaps herself, who has been lost or has come back.
+pub spec fn has_news(tables: Tables, before: Fleet, after: Fleet, vessel: Str) -> Bool {
+  after.tracks.has(vessel) != before.tracks.has(vessel)
+    or is_lost_or_back(before.lost, after.lost, vessel)
+    or any other: Text {
+      tables.pair(vessel, other) is not none and is_lost_or_back(before.lost, after.lost, other)
+    }
+}
+
+// All that the fleet's going from `before` to `after` does to the tables: it ends the pairs whose
+// vessels are both lost, and makes the tables that have news due.
+pub spec fn follows_fleet(earlier: Tables, tables: Tables, before: Fleet, after: Fleet) -> Bool {
+  (every a: Text, b: Text {
+    ends = after.lost.has(a) and after.lost.has(b)
+    identical(tables.pair(a, b), if ends { none } else { earlier.pair(a, b) })
+  })
+    and every a: Text {
+      tables.unshown.has(a) == (earlier.unshown.has(a) or has_news(earlier, before, after, a))
+    }
+}
+
 // Makes the report its vessel's latest. With --watch, that brings her back and may lose others.
 // Her own pairs are left for the caller to judge.
 pub fn Fleet.hear(edit self, edit tables: Tables, lookout: Lookout, report: Report) {
@@ -62,20 +83,7 @@ pub fn Fleet.hear(edit self, edit tables: Tables, lookout: Lookout, report: Repo
         and ((old @lost).has(vessel) or is_left_behind(@tracks, report, vessel)))
   }
 
-  claim every a: Text, b: Text {
-    ends = @lost.has(a) and @lost.has(b)
-    identical(tables.pair(a, b), if ends { none } else { (old tables).pair(a, b) })
-  }
-
-  claim every a: Text {
-    tables.unshown.has(a)
-      == ((old tables.unshown).has(a)
-        or @tracks.has(a) != (old @tracks).has(a)
-        or is_lost_or_back(old @lost, @lost, a)
-        or any b: Text {
-          (old tables).pair(a, b) is not none and is_lost_or_back(old @lost, @lost, b)
-        })
-  }
+  claim follows_fleet(old tables, tables, old self, self)
 
   own = report.vessel
   if @tracks.put(own, report.track) is none { tables.mark_unshown(own) }

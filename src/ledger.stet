@@ -1,9 +1,9 @@
-// Each vessel's latest track and her table of roles.
-part ledger/two_runs
+// Keeps the vessels' tables of roles up to date with their reports.
+part ledger/judging, ledger/lemmas, ledger/two_runs
 
 import ./approach { Miles }
-import ./encounter { Ruling, Who, which_of }
-import ./fleet { Fleet, is_left_behind, is_lost_or_back }
+import ./encounter { which_of }
+import ./fleet { Fleet, follows_fleet, has_news, is_left_behind, is_lost_or_back }
 import ./pairs { Lookout, Minutes, Pair, has_recent_figures, is_moving, opening_approach }
 import ./report { Report, Track }
 import ./tables { Row, Tables, are_rows_of, has_same_pairs, pair_differs }
@@ -16,41 +16,7 @@ pub type Ledger {
   // Two vessels have roles if neither is lost and their pair could begin now, and only if it could
   // begin or last, and those fit the latest tracks.
   // A pair is plotted from one of its two vessels. That both give the same plot is only tested.
-  claim every a: Text, b: Text {
-    is_up_to_date(@lookout, @fleet, @tables, a, b) or is_up_to_date(@lookout, @fleet, @tables, b, a)
-  }
-
-  // The harm: two vessels that aren't lost will soon be within the distance, and have no roles.
-  claim every a: Text, b: Text {
-    if a != b and @fleet.tracks.get(a) is some(one) and @fleet.tracks.get(b) is some(two) {
-      @fleet.lost.has(a)
-        or @fleet.lost.has(b)
-        or opening_approach(@lookout, one, two) is none
-        or opening_approach(@lookout, two, one) is none
-        or @tables.pair(a, b) is not none
-    }
-  }
-
-  // The harm: two vessels that are both under 0.5 knots fill each other's tables.
-  claim every a: Text, b: Text {
-    if @fleet.tracks.get(a) is some(one) and @fleet.tracks.get(b) is some(two) {
-      one.speed >= 5 or two.speed >= 5 or @tables.ruling(a, b) is none
-    }
-  }
-
-  // The harm: a moving vessel is told to stand on for one under 0.5 knots, who may be moored.
-  claim every a: Text, b: Text {
-    if @fleet.tracks.get(a) is some(one) and @fleet.tracks.get(b) is some(two) {
-      if @tables.ruling(a, b) is some(roles) and one.speed >= 5 and two.speed < 5 {
-        roles.gives_way()
-      }
-    }
-  }
-
-  // The harm: a vessel is told to stand on while her overtaking is held.
-  claim every a: Text, b: Text {
-    if @tables.ruling(a, b) is some(roles) and roles.held is :own | :both { roles.gives_way() }
-  }
+  claim are_up_to_date(@lookout, @fleet, @tables)
 
   // The harm: a pair's figures are 3 minutes older than one of its reports.
   claim every a: Text, b: Text {
@@ -94,6 +60,45 @@ pub type Ledger {
     every vessel in old @tables.unshown { @tables.unshown.has(vessel) }
   }
 
+// These hold of every ledger. They follow from its first claim, so no method has to prove them.
+pub proof fn tables_do_no_harm(ledger: Ledger) {
+  spec lookout = ledger.lookout
+  spec fleet = ledger.fleet
+  spec tables = ledger.tables
+
+  // The harm: two vessels that aren't lost will soon be within the distance, and have no roles.
+  claim every a: Text, b: Text {
+    if a != b and fleet.tracks.get(a) is some(one) and fleet.tracks.get(b) is some(two) {
+      fleet.lost.has(a)
+        or fleet.lost.has(b)
+        or opening_approach(lookout, one, two) is none
+        or opening_approach(lookout, two, one) is none
+        or tables.pair(a, b) is not none
+    }
+  }
+
+  // The harm: two vessels that are both under 0.5 knots fill each other's tables.
+  claim every a: Text, b: Text {
+    if fleet.tracks.get(a) is some(one) and fleet.tracks.get(b) is some(two) {
+      one.speed >= 5 or two.speed >= 5 or tables.ruling(a, b) is none
+    }
+  }
+
+  // The harm: a moving vessel is told to stand on for one under 0.5 knots, who may be moored.
+  claim every a: Text, b: Text {
+    if fleet.tracks.get(a) is some(one) and fleet.tracks.get(b) is some(two) {
+      if tables.ruling(a, b) is some(roles) and one.speed >= 5 and two.speed < 5 {
+        roles.gives_way()
+      }
+    }
+  }
+
+  // The harm: a vessel is told to stand on while her overtaking is held.
+  claim every a: Text, b: Text {
+    if tables.ruling(a, b) is some(roles) and roles.held is :own | :both { roles.gives_way() }
+  }
+}
+
 pub fn Ledger.new(
   distance: Miles,
   watch: Minutes? = none,
@@ -103,14 +108,6 @@ pub fn Ledger.new(
   claim result.fleet.hampered == hampered
 
   Ledger { lookout: Lookout { distance, watch }, fleet: Fleet.new(hampered) }
-}
-
-pub data VesselTable {
-  vessel: Text,
-  last_report: Moment,
-  is_hampered: Bool,
-  is_lost: Bool,
-  rows: List<Row>,
 }
 
 spec fn is_up_to_date(
@@ -136,20 +133,9 @@ spec fn is_up_to_date(
   )
 }
 
-// Tables that are up to date leave out no meeting of two vessels that aren't lost.
-proof fn no_meeting_is_missed(lookout: Lookout, fleet: Fleet, tables: Tables) {
-  require every a: Text, b: Text {
+spec fn are_up_to_date(lookout: Lookout, fleet: Fleet, tables: Tables) -> Bool {
+  every a: Text, b: Text {
     is_up_to_date(lookout, fleet, tables, a, b) or is_up_to_date(lookout, fleet, tables, b, a)
-  }
-
-  claim every a: Text, b: Text {
-    if a != b and fleet.tracks.get(a) is some(one) and fleet.tracks.get(b) is some(two) {
-      fleet.lost.has(a)
-        or fleet.lost.has(b)
-        or opening_approach(lookout, one, two) is none
-        or opening_approach(lookout, two, one) is none
-        or tables.pair(a, b) is not none
-    }
   }
 }
 
@@ -164,130 +150,32 @@ spec fn carried_over(before: Ledger, report: Report, other: Str) -> Pair? {
   )
 }
 
-// The same pair, once the report has been applied.
-spec fn judged(before: Ledger, report: Report, other: Str, is_other_lost: Bool) -> Pair? {
-  if other == report.vessel { return none }
-  pairs.judge(
-    before.lookout,
-    before.tables.pair(report.vessel, other),
-    before.fleet.tracks.get(report.vessel),
-    report.track,
-    try before.fleet.tracks.get(other),
-    is_other_lost,
-    before.fleet.who_is_hampered(report.vessel, other),
-  )
+// The harm: a pair of hers that would have gone on ends because one of the two is lost.
+spec fn ends_lasting_pair(before: Ledger, tables: Tables, report: Report, other: Str) -> Bool {
+  carried_over(before, report, other) is not none and tables.pair(report.vessel, other) is none
 }
 
-// One of the two is now held to keep clear, and wasn't before.
-spec fn begins_hold(previous: Ruling?, ruling: Ruling?) -> Bool {
-  ruling?.held is some(held) and held != :neither and previous?.held != held
+// The harm: she loses her row for a vessel, lost or not, although she's heading for her.
+spec fn drops_vessel_ahead(before: Ledger, tables: Tables, report: Report, other: Str) -> Bool {
+  track = before.fleet.tracks.get(other) else return false
+  opening_approach(before.lookout, report.track, track) is not none
+    and before.tables.pair(report.vessel, other) is not none
+    and tables.pair(report.vessel, other) is none
 }
 
-// The pair is the one that `judge` makes of `previous`, with what `judge` claims of it.
-spec fn is_judged(
-  pair: Pair?,
-  lookout: Lookout,
-  previous: Pair?,
-  last: Track?,
-  own: Track,
-  other: Track,
-  is_other_lost: Bool,
-  hampered: Who,
-) -> Bool {
-  must_stay = pairs.carried_over(lookout, previous, last, own, other) is not none
-    or (previous is not none and opening_approach(lookout, own, other) is not none)
-  pair == pairs.judge(lookout, previous, last, own, other, is_other_lost, hampered)
-    and pairs.is_called_for(lookout, pair?.ruling, own, other, is_other_lost, hampered)
-    and has_recent_figures(lookout, pair, max(own.time, other.time))
-    and (pair is not none or not must_stay)
+// The harm: one of the two begins to be held to keep clear, on a position that was only guessed.
+spec fn holds_on_a_guess(before: Ledger, tables: Tables, report: Report, other: Str) -> Bool {
+  held = tables.ruling(report.vessel, other)?.held else return false
+  is_new = held != :neither and held != carried_over(before, report, other)?.ruling.held
+  is_seen =
+    before.fleet.tracks.get(other) is some(track) and -3m <= track.time - report.track.time <= 3m
+  is_new and not is_seen
 }
 
-// Judges the reporting vessel's pair with each active vessel, now that her track is no longer
-// `last`, and makes the tables that change due.
-fn judge_pairs(edit tables: Tables, lookout: Lookout, fleet: Fleet, last: Track?, report: Report) {
-  claim every b: Text {
-    if b != report.vessel and fleet.active.get(b) is some(track) {
-      is_judged(
-        tables.pair(report.vessel, b),
-        lookout,
-        (old tables).pair(report.vessel, b),
-        last,
-        report.track,
-        track,
-        fleet.lost.has(b),
-        fleet.who_is_hampered(report.vessel, b),
-      )
-    } else {
-      identical(tables.pair(report.vessel, b), (old tables).pair(report.vessel, b))
-    }
-  }
-
-  claim every a: Text, b: Text {
-    a == report.vessel
-      or b == report.vessel
-      or identical(tables.pair(a, b), (old tables).pair(a, b))
-  }
-
-  claim every a: Text {
-    a == report.vessel
-      or tables.unshown.has(a)
-        == ((old tables.unshown).has(a) or pair_differs(old tables, tables, a, report.vessel))
-  }
-
-  claim tables.unshown.has(report.vessel)
-    == ((old tables.unshown).has(report.vessel)
-      or any b: Text { pair_differs(old tables, tables, report.vessel, b) })
-
-  own = report.vessel
-  is_own_hampered = fleet.hampered.has(own)
-  for other, other_track in fleet.active {
-    invariant every b: Text {
-      if b != own and not _rest.has(b) and fleet.active.get(b) is some(track) {
-        is_judged(
-          tables.pair(own, b),
-          lookout,
-          (old tables).pair(own, b),
-          last,
-          report.track,
-          track,
-          fleet.lost.has(b),
-          fleet.who_is_hampered(own, b),
-        )
-      } else {
-        identical(tables.pair(own, b), (old tables).pair(own, b))
-      }
-    }
-
-    invariant every a: Text, b: Text {
-      a == own or b == own or identical(tables.pair(a, b), (old tables).pair(a, b))
-    }
-
-    invariant every a: Text {
-      a == own
-        or tables.unshown.has(a)
-          == ((old tables.unshown).has(a) or pair_differs(old tables, tables, a, own))
-    }
-
-    invariant tables.unshown.has(own)
-      == ((old tables.unshown).has(own) or any b: Text { pair_differs(old tables, tables, own, b) })
-
-    if other == own { continue }
-    previous = tables.pair(own, other)
-
-    // A harbour is full of vessels that can't be a pair, so don't look up who is hampered or lost.
-    if previous is none and not is_moving(report.track) and not is_moving(other_track) { continue }
-    hampered = which_of(is_own_hampered, fleet.hampered.has(other))
-    pair = pairs.judge(
-      lookout,
-      previous,
-      last,
-      report.track,
-      other_track,
-      fleet.lost.has(other),
-      hampered,
-    )
-    if pair != previous { tables.set_pair(own, other, pair) }
-  }
+// Her table has news of a vessel, or one of its pairs has new roles or new figures.
+spec fn is_table_changed(before: Ledger, fleet: Fleet, tables: Tables, vessel: Str) -> Bool {
+  has_news(before.tables, before.fleet, fleet, vessel)
+    or any other: Text { pair_differs(before.tables, tables, vessel, other) }
 }
 
 // Makes the report the vessel's latest and judges all of her pairs again, or returns false if it's
@@ -312,33 +200,19 @@ pub fn Ledger.accept(edit self, report: Report) -> Bool {
     }
   }
 
-  // The harm: a pair of hers that would have gone on ends because one of the two is lost.
-  claim every other: Text {
-    if result and carried_over(old self, report, other) is not none {
-      @tables.pair(report.vessel, other) is not none
-    }
-  }
-
-  // The harm: she loses her row for a vessel, lost or not, although she's heading for her.
-  claim every other: Text {
-    if result and (old @tables).pair(report.vessel, other) is not none {
-      opening_approach(@lookout, report.track, @fleet.tracks[other]) is none
-        or @tables.pair(report.vessel, other) is not none
-    }
-  }
-
   // Each of her pairs is judged again.
   claim if result {
-    every other: Text {
-      @tables.pair(report.vessel, other) == judged(old self, report, other, @fleet.lost.has(other))
-    }
+    replaced = (old @fleet.tracks).get(report.vessel)
+    judging = Judging { lookout: @lookout, fleet: @fleet, last: replaced, report }
+    every other: Text { judging.is_done(other, old @tables, @tables) }
   }
 
-  // The harm: nobody is held to keep clear on a position that was only guessed.
+  // That does none of these harms.
   claim every other: Text {
-    previous = carried_over(old self, report, other)
-    if result and begins_hold(previous?.ruling, @tables.ruling(report.vessel, other)) {
-      @fleet.tracks.get(other) is some(track) and -3m <= track.time - report.track.time <= 3m
+    if result {
+      not ends_lasting_pair(old self, @tables, report, other)
+        and not drops_vessel_ahead(old self, @tables, report, other)
+        and not holds_on_a_guess(old self, @tables, report, other)
     }
   }
 
@@ -358,14 +232,7 @@ pub fn Ledger.accept(edit self, report: Report) -> Bool {
   // has new roles or new figures, or a vessel that it names is lost or back.
   claim every vessel: Text {
     @tables.unshown.has(vessel)
-      == ((old @tables.unshown).has(vessel)
-        or @fleet.tracks.has(vessel) != (old @fleet.tracks).has(vessel)
-        or is_lost_or_back(old @fleet.lost, @fleet.lost, vessel)
-        or any other: Text {
-          pair_differs(old @tables, @tables, vessel, other)
-            or ((old @tables).pair(vessel, other) is not none
-              and is_lost_or_back(old @fleet.lost, @fleet.lost, other))
-        })
+      == ((old @tables.unshown).has(vessel) or is_table_changed(old self, @fleet, @tables, vessel))
   }
 
   // The harm: no vessel is ever forgotten, or moved back to an earlier time.
@@ -373,125 +240,25 @@ pub fn Ledger.accept(edit self, report: Report) -> Bool {
     @fleet.tracks.get(vessel) is some(after) and after.time >= before.time
   }
 
-  own = report.vessel
-  last_track = @fleet.tracks.get(own)
-  if last_track is some(latest) and report.track.time < latest.time { return false }
+  last = @fleet.tracks.get(report.vessel)
+  if last is some(latest) and report.track.time < latest.time { return false }
   @fleet.hear(edit @tables, @lookout, report)
+  spec unjudged = @tables
+  judge_pairs(edit @tables, @lookout, @fleet, last, report)
 
-  // The proof takes the report in two stages: who is lost, and then her pairs.
-  spec announced = @tables
-  spec due = @tables.unshown
-
-  // No pair of hers has changed yet, and a vessel that isn't active is in no pair.
-  prove @fleet.active.has(own)
-  prove every a: Text, b: Text { @fleet.active.has(a) or announced.pair(a, b) is none }
-  prove every b: Text {
-    identical(announced.pair(own, b), (old @tables).pair(own, b))
-  }
-
-  prove every b: Text {
-    if @fleet.active.has(b) {
-      identical(@fleet.active.get(b), @fleet.tracks.get(b))
-    } else {
-      announced.pair(own, b) is none and (@fleet.lost.has(b) or not @fleet.tracks.has(b))
-    }
-  }
-
-  judge_pairs(edit @tables, @lookout, @fleet, last_track, report)
-
-  // So that has judged all of her pairs.
-  prove every b: Text {
-    if b != own and @fleet.active.has(b) {
-      is_judged(
-        @tables.pair(own, b),
-        @lookout,
-        (old @tables).pair(own, b),
-        last_track,
-        report.track,
-        @fleet.tracks[b],
-        @fleet.lost.has(b),
-        @fleet.who_is_hampered(own, b),
-      )
-    } else {
-      @tables.pair(own, b) is none and (old @tables).pair(own, b) is none
-    }
-  }
-
-  prove every a: Text, b: Text { @fleet.active.has(a) or @tables.pair(a, b) is none } by {
-    if not @fleet.active.has(a) {
-      prove @tables.pair(own, a) is none
-      prove @tables.pair(a, own) is none
-    }
-  }
-
-  // A pair that has changed did so in one of the two stages, which made its tables due.
-  prove every a: Text, b: Text {
-    if pair_differs(old @tables, announced, a, b) { due.has(a) and due.has(b) }
-  }
-
-  prove every a: Text, b: Text {
-    if pair_differs(announced, @tables, a, b) {
-      @tables.unshown.has(a) and @tables.unshown.has(b) and pair_differs(old @tables, @tables, a, b)
-    }
-  }
-
-  prove every a: Text, b: Text {
-    if pair_differs(old @tables, @tables, a, b) {
-      @tables.unshown.has(a) and @tables.unshown.has(b)
-    }
-  }
-
-  prove every a: Text {
-    if due.has(a) { @tables.unshown.has(a) }
-  }
-
-  prove every a: Text {
-    if @tables.unshown.has(a) and not due.has(a) {
-      any b: Text { pair_differs(old @tables, @tables, a, b) }
-    }
-  }
-
-  // Her pairs are up to date, and so is any other that was before, from the same side.
-  prove every a: Text {
-    a == own or identical(@fleet.tracks.get(a), (old @fleet.tracks).get(a))
-  }
-
-  prove every a: Text {
-    if a != own and (old @fleet.lost).has(a) { @fleet.lost.has(a) }
-  }
-
-  prove every a: Text, b: Text {
-    if a != own and b != own {
-      @tables.ruling(a, b)
-        == if @fleet.lost.has(a) and @fleet.lost.has(b) { none } else { (old @tables).ruling(a, b) }
-    }
-  }
-
-  prove every b: Text { is_up_to_date(@lookout, @fleet, @tables, own, b) }
-
-  prove every a: Text, b: Text {
-    if a != own and b != own and is_up_to_date(@lookout, old @fleet, old @tables, a, b) {
-      is_up_to_date(@lookout, @fleet, @tables, a, b)
-    }
-  }
-
-  prove every a: Text, b: Text {
-    if a != own and b != own {
-      is_up_to_date(@lookout, @fleet, @tables, a, b)
-        or is_up_to_date(@lookout, @fleet, @tables, b, a)
-    }
-  }
-
-  prove every a: Text, b: Text {
-    is_up_to_date(@lookout, @fleet, @tables, a, b) or is_up_to_date(@lookout, @fleet, @tables, b, a)
-  } by {
-    cases a == own
-    cases b == own
-  }
-
-  proof no_meeting_is_missed(@lookout, @fleet, @tables)
+  proof just_the_changed_tables_are_due(old self, @fleet, unjudged, @tables, report.vessel)
+  proof her_pairs_are_right(old self, @fleet, @tables, report)
+  proof other_pairs_stay_right(old self, @fleet, @tables, report.vessel)
 
   true
+}
+
+pub data VesselTable {
+  vessel: Text,
+  last_report: Moment,
+  is_hampered: Bool,
+  is_lost: Bool,
+  rows: List<Row>,
 }
 
 // The table has its vessel's rows, the time of her latest report, whether she's hampered and who is

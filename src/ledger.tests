@@ -1,4 +1,5 @@
 import ./board { Board, record }
+import ./encounter { Ruling }
 import ./model { Distance, Line, Named, Vessel, Watch, ids }
 import ./report
 

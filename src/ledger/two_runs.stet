@@ -19,6 +19,12 @@ spec fn is_pair_in_step(one: Ledger, two: Ledger, a: Str, b: Str) -> Bool {
       or one.tables.pair(a, b) == two.tables.pair(a, b))
 }
 
+proof fn both_sides_are_in_step(one: Ledger, two: Ledger, a: Text, b: Text) {
+  require is_pair_in_step(one, two, a, b)
+
+  claim is_pair_in_step(one, two, b, a)
+}
+
 pub proof fn runs_begin_in_step(distance: Miles, watch: Minutes?, one: Set<Text>, two: Set<Text>) {
   claim are_in_step(Ledger.new(distance, watch, one), Ledger.new(distance, watch, two))
 }
@@ -52,7 +58,7 @@ pub fn runs_stay_in_step(edit one: Ledger, edit two: Ledger, report: Report) {
   }
 
   prove every a: Text { is_pair_in_step(one, two, a, own) } by {
-    prove is_pair_in_step(one, two, own, a)
+    both_sides_are_in_step(one, two, own, a)
   }
 
   prove every a: Text, b: Text { a == own or b == own or is_pair_in_step(one, two, a, b) }
