@@ -5,7 +5,7 @@ import time
 import ./approach { Closest }
 import ./board
 import ./encounter { Ruling }
-import ./feeds { Counts, Outcome }
+import ./feed { Counts, Outcome }
 import ./ledger { Ledger, VesselTable }
 import ./tables { Row }
 

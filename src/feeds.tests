@@ -4,7 +4,7 @@ import sim
 import system { FakeDisk, FakeStdin, FakeStdout }
 import ./approach { Miles }
 import ./board { Board }
-import ./display
+import ./feed { Counts }
 import ./ledger { Ledger }
 import ./model {
   Distance, Line, Lines, Model, Named, Step, Vessel, Watch, feed_text, figures_text, ids,
@@ -98,16 +98,9 @@ fn check_run(
   feeds.open("-", none)
   feeds.open("second", "second")
 
-  (outcomes, _) = sim.always(
+  outcomes = sim.always(
     () => is_consistent(distance, watch, hampered),
-    () => simulate(
-      only: [],
-      () => tasks.all(() => {
-        ended = feeds.read_all()
-        tasks.cancel_siblings()
-        ended
-      }, display.show_updates),
-    ),
+    () => simulate(only: [], () => feeds.follow()),
   )
 
   for at, lines in [first, piped, second] {
@@ -203,12 +196,7 @@ fn read_dated(lines: [(Vessel, Lead)], is_piped: Bool) -> (Ledger, Counts) {
   if is_piped { feeds.open("-", none) } else { feeds.open("dated", "dated") }
 
   with Board = Ledger.new(1.0) {
-    (outcomes, _) = tasks.all(() => {
-      ended = feeds.read_all()
-      tasks.cancel_siblings()
-      ended
-    }, display.show_updates)
-
+    outcomes = feeds.follow()
     (Board.snapshot(), outcomes[0].counts)
   }
 }

@@ -6,7 +6,8 @@ import tasks
 import ./approach { Miles }
 import ./board { Board }
 import ./display
-import ./feeds { Feeds, Outcome }
+import ./feed
+import ./feeds { Feeds }
 import ./ledger { Ledger }
 import ./pairs { Minutes }
 import ./raw_lines
@@ -17,8 +18,8 @@ const summary_grace = 5s  // how long a signal waits for the summary to be writt
 const standard_input: Path = "/dev/stdin"  // leads to the pipe or file that `-` reads
 
 // Lines, reports and updates each have one route, so none gets past the claims on it.
-claim never uses raw_lines.next except [feeds.Feed.read_line]
-claim never uses Board.accept except [feeds.Feed.record_held]
+claim never uses raw_lines.next except [feed.Feed.read_line]
+claim never uses Board.accept except [feed.Feed.record_held]
 claim never uses Board.take_update except [display.show_updates]
 
 type FeedNames = List<cli.FileOrDash> where it.size > 0
@@ -63,23 +64,12 @@ fn open_feeds(names: [cli.FileOrDash]) -> Feeds {
   opened
 }
 
-// Reads the feeds to their end, and shows the tables meanwhile.
-fn follow(edit opened: Feeds) -> List<Outcome> {
-  (outcomes, _) = tasks.all(() => {
-    ended = opened.read_all()
-    tasks.cancel_siblings()
-    ended
-  }, display.show_updates)
-
-  outcomes
-}
-
 fn watch(edit opened: Feeds) -> u8 {
   // A plain print blocks every task while its reader is stalled, and so holds up every receiver.
   claim never uses Console except [io.write_stdout]
-  claim never uses Log except [feeds.report_failure]  // This covers standard error.
+  claim never uses Log except [feed.report_failure]  // This covers standard error.
 
-  outcomes = follow(edit opened)
+  outcomes = opened.follow()
   tasks.uncanceled(forever, () => io.write_stdout(display.summary(Board.snapshot(), outcomes)))
   if outcomes.any(outcome => outcome.failure is not none) { 1 } else { 0 }
 }

@@ -1,14 +1,11 @@
 // Splits a feed into lines, in bounded memory.
 import io
-import tasks
+import ./scheduling { share_core }
 
 // A receiver that never ends its line would otherwise use up the memory that every feed needs.
 const max_line_bytes = 65_536  // with the line's ending
 
 pub type RawLine = whole(List<u8>) | too_long
-
-// Reading a file never waits, so the other tasks need these turns. Returns false once canceled.
-pub fn share_core() -> Bool { tasks.yield_now() }
 
 // Returns none at the end of the input, or if it's canceled in a line that's too long.
 pub fn next(edit reader: io.Reader) -> RawLine? {
