@@ -3,7 +3,6 @@ import exec { Exec }
 import io
 import net { Net }
 import ./board
-import ./named_pipes { NamedPipe }
 import ./raw_lines { RawLine }
 import ./report { Malformed, Report }
 
@@ -27,9 +26,8 @@ data ReadLine { raw: RawLine, read_at: Moment }
 pub type State = reading | holding(Report) | ended
 
 pub type Feed {
-  pub readonly position: Int,
+  pub readonly position: Int,  // among the feeds on the command line
   reader: io.Reader,
-  pipe: NamedPipe?,  // With one, a feed that has ended goes on when it has a new writer.
   pub readonly outcome: Outcome,
   pub readonly state: State = :reading,
   lines_read: ProofOnly<List<ReadLine>> = proof_only([]),
@@ -44,8 +42,8 @@ pub type Feed {
   // The report that's held is the one that the latest line gave.
   claim if @state is :holding(held) { @lines_read.last() is some(line) and gives(line, held) }
 
-pub fn Feed.new(position: Int, name: Str, take reader: io.Reader, take pipe: NamedPipe?) -> Feed {
-  Feed { position, reader, pipe, outcome: Outcome { name } }
+pub fn Feed.new(position: Int, name: Str, take reader: io.Reader) -> Feed {
+  Feed { position, reader, outcome: Outcome { name } }
 }
 
 spec fn gives(line: ReadLine, given: Report) -> Bool {
@@ -90,9 +88,8 @@ fn report_failure(failure: io.Error) {
   }
 }
 
-// A feed that has failed isn't read again.
-fn Feed.give_up(edit self, failure: io.Error) {
-  @pipe = none
+// Reports the failure now, and keeps it for the summary.
+pub fn Feed.give_up(edit self, failure: io.Error) {
   @outcome.failure = "{failure}"
   report_failure(failure)
 }
@@ -156,26 +153,15 @@ pub fn Feed.record_held(edit self) {
 
 pub fn Feed.is_file(self) -> Bool { @reader.size() is not none }
 
-// Has a feed that has ended go on with its next writer's `reader`, or returns false if there's
-// none.
-fn Feed.resume(edit self, take reader: io.Reader?) -> Bool {
+pub fn Feed.has_failed(self) -> Bool { @outcome.failure is not none }
+
+// How many bytes have been read from the file or pipe since it was last opened.
+pub fn Feed.bytes_read(self) -> Size { @reader.position() }
+
+// Has a feed that has ended go on from another reader. Its counts and line numbers run on.
+pub fn Feed.resume(edit self, take reader: io.Reader) {
   require @state is :ended
 
-  @reader = take reader else return false
+  @reader = reader
   @state = :reading
-  true
-}
-
-pub fn Feed.wait_for_writer(edit self) -> Bool {
-  edit pipe = @pipe else return false
-  reader = pipe.wait_for_writer() catch e {
-    @give_up(e)
-    return false
-  }
-
-  @resume(reader)
-}
-
-pub fn Feed.has_more(edit self) -> Bool {
-  @state is not :ended or (@pipe is some(pipe) and @resume(pipe.present_writer(@reader)))
 }
