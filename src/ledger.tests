@@ -8,7 +8,8 @@ with Board = Ledger.new(1.0)
 const giving_way = Ruling { situation: :crossing, keeps_clear: :own }
 const standing_on = Ruling { situation: :crossing, keeps_clear: :other }
 
-// The line begins with its minute and second, as in "05:00".
+// Records a report, and returns whether it was applied. In place of its time, the line has the
+// minutes and seconds after 09:00 and then a bar, as in "05:00| A 0 0 0.0 10.0".
 fn hear(line: Str) -> Bool {
   record(report.parse("2027-01-07T09:{line.replace("| ", "Z ")}"))
 }

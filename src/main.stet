@@ -64,7 +64,7 @@ fn open_feeds(names: [cli.FileOrDash]) -> Feeds {
   opened
 }
 
-fn watch(edit opened: Feeds) -> u8 {
+fn follow_and_summarize(edit opened: Feeds) -> u8 {
   // A plain print blocks every task while its reader is stalled, and so holds up every receiver.
   claim never uses Console except [io.write_stdout]
   claim never uses Log except [feed.report_failure]  // This covers standard error.
@@ -82,7 +82,9 @@ fn main() -> u8 {
   with Board = Ledger.new(options.distance, options.watch, hampered) {
     // A live feed may never end, so a signal ends them all, and the summary is still written.
     (exit_code, received) = sockets.until_signal([:int, :term], summary_grace, () => {
-      watch(edit opened) catch e { io.report(3, "role-ledger: output was lost: {e}") }
+      follow_and_summarize(edit opened) catch e {
+        io.report(3, "role-ledger: output was lost: {e}")
+      }
     })
 
     if received is some(signal) { Signals.exit_with_signal(signal) }
