@@ -1,38 +1,22 @@
 #!/bin/sh
 # Runs the built program, $PROGRAM, on named pipes. One of them stays silent meanwhile.
 set -eu
+. "$(dirname "$0")/helpers.sh"
 
+alder='2027-01-07T09:00:00Z ALDER 50.0 -1.0 000.0 10.0'
 mkfifo silent busy
-timeout 60 "$PROGRAM" silent busy > out &
-ledger=$!
 
 # This is far more than a pipe holds, so it only ends if the program reads past the silent one.
-timeout 30 sh -c 'yes "2027-01-07T09:00:00Z ALDER 50.0 -1.0 000.0 10.0" | head -n 20000 > busy'
+start silent busy
+send busy "$alder" 20000
+send silent '2027-01-07T09:00:00Z BIRCH 50.1 -1.0 180.0 10.0'
+finish 0 '== Summary: 2 vessels, 1 pair' 'All feeds: 20001 applied, 0 out of date, 0 malformed'
 
-timeout 30 sh -c 'echo "2027-01-07T09:00:00Z BIRCH 50.1 -1.0 180.0 10.0" > silent'
-wait "$ledger"
-grep -qx '== Summary: 2 vessels, 1 pair' out
-grep -qx 'All feeds: 20001 applied, 0 out of date, 0 malformed' out
-
-# A signal ends a feed that's still open, and the summary is written.
-timeout 60 "$PROGRAM" silent busy > out &
-ledger=$!
-timeout 30 sh -c 'echo "2027-01-07T09:00:00Z ALDER 50.0 -1.0 000.0 10.0" > busy'
-timeout 30 sh -c 'until grep -q ALDER out; do sleep 0.05; done'
-kill "$ledger"
-code=0
-wait "$ledger" || code=$?
-test "$code" = 143
-grep -qx 'All feeds: 1 applied, 0 out of date, 0 malformed' out
-if grep failed out; then exit 1; fi
-
-# A receiver that never ends its line holds up neither another feed nor a signal.
-timeout 60 "$PROGRAM" /dev/zero busy > endless &
-ledger=$!
-timeout 30 sh -c 'echo "2027-01-07T09:00:00Z ALDER 50.0 -1.0 000.0 10.0" > busy'
-timeout 30 sh -c 'until grep -q ALDER endless; do sleep 0.05; done'
-kill "$ledger"
-code=0
-wait "$ledger" || code=$?
-test "$code" = 143
-grep -qx 'All feeds: 1 applied, 0 out of date, 0 malformed' endless
+# A receiver that's silent, or that never ends its line, holds up neither another feed nor a signal.
+for endless in silent /dev/zero; do
+  start "$endless" busy
+  send busy "$alder"
+  await ALDER
+  terminate 'All feeds: 1 applied, 0 out of date, 0 malformed'
+  if grep failed out; then exit 1; fi
+done

@@ -1,25 +1,9 @@
 #!/bin/sh
 # Runs the built program, $PROGRAM, on named pipes whose writers come and go.
 set -eu
+. "$(dirname "$0")/helpers.sh"
 
 mkfifo north south pipe4 pipe5 pipe6
-ledger=
-trap 'kill $ledger 2> /dev/null || true' EXIT
-
-start() {
-  : > out
-  timeout 100 "$PROGRAM" "$@" > out &
-  ledger=$!
-}
-
-await() { timeout 20 sh -c 'until grep -q "$0" out; do sleep 0.01; done' "$1"; }
-
-# Expects the run to end by itself, with these lines in its summary.
-finish() {
-  wait "$ledger"
-  ledger=
-  for line; do sed -n '/^== Summary/,$p' out | grep -qx "$line"; done
-}
 
 # A receiver that restarts is heard again. The pause lets the program see that it has left.
 start north south
@@ -32,12 +16,12 @@ sleep 0.5
 echo '2025-03-01T09:00:30Z ALDER 50.00 -1.00 000.0 10.0' > north
 await 'gives way to: BIRCH'
 exec 4>&-
-finish '  gives way to: BIRCH (crossing)' 'Feed north: 2 applied, 0 out of date, 0 malformed'
+finish 0 '  gives way to: BIRCH (crossing)' 'Feed north: 2 applied, 0 out of date, 0 malformed'
 
 # A lone pipe ends with its writer.
 start north
 echo '2025-03-01T09:00:00Z ALDER 50.00 -1.00 180.0 10.0' > north
-finish 'Feed north: 1 applied, 0 out of date, 0 malformed'
+finish 0 'Feed north: 1 applied, 0 out of date, 0 malformed'
 
 # No line is lost, and no writer killed, however fast they come. The last is cut off.
 start north south
@@ -45,7 +29,7 @@ exec 4> south
 for _ in $(seq 5000); do echo '2025-03-01T09:00:00Z ALDER 50.0 -1.0 000.0 10.0' > north; done
 printf '2025-03-01T09:00:00Z ALDER 50.0 -1.0 000.0 1' > north
 exec 4>&-
-finish 'Feed north: 5000 applied, 0 out of date, 1 malformed' '  first malformed: line 5001: .*'
+finish 0 'Feed north: 5000 applied, 0 out of date, 1 malformed' '  first malformed: line 5001: .*'
 
 # A pipe that has been removed just ends, and a file that takes its name isn't read.
 echo junk > junk
@@ -59,7 +43,7 @@ for replace in : 'cp junk gone'; do
   exec 5>&-
   await ALDER
   exec 4>&-
-  finish 'Feed gone: 1 applied, 0 out of date, 0 malformed'
+  finish 0 'Feed gone: 1 applied, 0 out of date, 0 malformed'
 done
 
 # Pipes with no writer, named or not, take under a second of processor time while another goes on.
@@ -98,7 +82,7 @@ draw_run() {
       }
     }
 
-    printf "exec 4>&- 5>&- 6>&-\nfinish"
+    printf "exec 4>&- 5>&- 6>&-\nfinish 0"
     for (fd = 4; fd <= 6; fd++)
       printf " \"Feed pipe%d: %d applied, 0 out of date, 0 malformed\"", fd, lines[fd]
     print ""
