@@ -38,7 +38,7 @@ pub fn Who.has_own(self) -> Bool { self is :own | :both }
 pub fn Who.has_other(self) -> Bool { self is :other | :both }
 
 pub fn Who.union(self, more: Who) -> Who {
-  which_of(@has_own() or more.has_own(), @has_other() or more.has_other())
+  if self == :neither { more } else if more == :neither or more == self { self } else { :both }
 }
 
 // The same vessels, as the other one sees them.

@@ -86,7 +86,13 @@ pub fn Fleet.hear(edit self, edit tables: Tables, lookout: Lookout, report: Repo
   claim follows_fleet(old tables, tables, old self, self)
 
   own = report.vessel
-  if @tracks.put(own, report.track) is none { tables.mark_unshown(own) }
+  if edit @tracks.get(own) is some(latest) {
+    latest = report.track
+  } else {
+    @tracks[own] = report.track
+    tables.mark_unshown(own)
+  }
+
   @active[own] = report.track
   if lookout.watch is none { return }
 

@@ -132,7 +132,8 @@ fn with_figures(
   Pair { ruling, figures: if is_due { fresh } else { figures } }
 }
 
-// The pair's roles, unless it has ended since our vessel's `last` report.
+// The pair's roles, unless it has ended since our vessel's `last` report. `carried_over` is the
+// spec of when that is.
 fn ruling_if_pair_lasts(
   lookout: Lookout,
   previous: Ruling,

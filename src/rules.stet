@@ -93,13 +93,14 @@ fn apply_hold_rule(held: Who, by_bearings: Ruling, is_closing: Bool, gap: Durati
     result.gives_way()
   }
 
-  kept: Who = if by_bearings.situation == :head_on { :neither } else { held }
-  overtakers = kept.union(who_is_coming_up(by_bearings, is_closing))
-  keeps_clear = duty_of_overtakers(overtakers) else return Ruling { ..by_bearings, held: :neither }
+  unheld = Ruling { ..by_bearings, held: :neither }
+  if by_bearings.situation == :head_on { return unheld }
+  overtakers = held.union(who_is_coming_up(by_bearings, is_closing))
+  keeps_clear = duty_of_overtakers(overtakers) else return unheld
   Ruling {
     situation: :overtaking,
     keeps_clear,
-    held: if gap <= max_gap_for_hold { overtakers } else { kept },
+    held: if gap <= max_gap_for_hold { overtakers } else { held },
   }
 }
 
@@ -115,10 +116,15 @@ spec fn hampered_rule(hampered: Who, usual: Ruling, near: Approach) -> Ruling {
 // hampered, as someone has to keep clear, or if she's coming up on the other's stern, or while her
 // own overtaking is held.
 fn apply_hampered_rule(hampered: Who, usual: Ruling, coming_up: Who) -> Ruling {
-  overtakers = usual.held.union(coming_up)
   match hampered {
-    :own if not overtakers.has_own() => Ruling { ..usual, keeps_clear: :other }
-    :other if not overtakers.has_other() => Ruling { ..usual, keeps_clear: :own }
+    :own if not (coming_up.has_own() or usual.held.has_own()) => Ruling {
+      ..usual,
+      keeps_clear: :other,
+    }
+    :other if not (coming_up.has_other() or usual.held.has_other()) => Ruling {
+      ..usual,
+      keeps_clear: :own,
+    }
     else => usual
   }
 }
